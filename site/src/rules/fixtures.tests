@@ -1,0 +1,37 @@
+// Experiments for the tests to share.
+import ./cell { Outcome, Side }
+import ./experiment { CellId, Experiment }
+import ./settings { Film, Settings, Treatment }
+
+// Reads a name such as "3ab".
+pub fn id(name: Str) -> CellId {
+  family = Size(name[..1].to_int() else panic("a name begins with its family"))
+  CellId { family, path: name[1..].bytes.map(letter => if letter == 'a' { Side.a } else { :b }) }
+}
+
+// Frames 1 to 100, half an hour apart, with two treatments and no cells.
+pub fn empty() -> Experiment {
+  Experiment(Settings {
+    title: "Trial",
+    film: Film { first_frame: 1, last_frame: 100, minutes_per_frame: 30.0 },
+    treatments: [Treatment { id: 0, name: "Control" }, Treatment { id: 1, name: "Drug" }],
+  })
+}
+
+// Families 1 and 2 are controls, and 3 has the drug. The complete cycles, in frames, are 1a 20,
+// 1b 24, 1aa 30, 1ab 22 and 2a 40, and then 3a 50 and 3b 60. Only 1bb and 3ba are unfinished.
+pub fn trial() -> Experiment {
+  var experiment = empty()
+  for treatment in [0, 0, 1] { experiment.add_family(experiment.next_number(), treatment) }
+  outcomes: List<(Str, Outcome)> = [
+    ("1", :divided(10)), ("1a", :divided(30)), ("1b", :divided(34)),
+    ("1aa", :divided(60)), ("1ab", :divided(52)), ("1ba", :died(40)),
+    ("1aaa", :reached_end), ("1aab", :reached_end), ("1aba", :left(70)), ("1abb", :reached_end),
+    ("2", :divided(5)), ("2a", :divided(45)), ("2b", :left(52)),
+    ("2aa", :reached_end), ("2ab", :reached_end),
+    ("3", :divided(20)), ("3a", :divided(70)), ("3b", :divided(80)),
+    ("3aa", :died(90)), ("3ab", :died(100)), ("3bb", :reached_end),
+  ]
+  for (name, outcome) in outcomes { experiment.record(id(name), outcome) }
+  experiment
+}
