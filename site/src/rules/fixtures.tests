@@ -1,6 +1,7 @@
 // Experiments for the tests to share.
 import ./cell { Outcome, Side }
 import ./experiment { CellId, Experiment }
+import ./lives { Lives }
 import ./settings { Film, Settings, Treatment }
 
 // Reads a name such as "3ab".
@@ -33,5 +34,35 @@ pub fn trial() -> Experiment {
     ("3aa", :died(90)), ("3ab", :died(100)), ("3bb", :reached_end),
   ]
   for (name, outcome) in outcomes { experiment.record(id(name), outcome) }
+  experiment
+}
+
+// One press of the keypad, for generated tests. `cell` picks among all the cells, so that some
+// presses are corrections.
+pub data Tap { cell: u8, kind: TapKind, frames_later: Int } where 0 <= frames_later <= 30
+pub type TapKind = start | divide | divide_too | divide_again | die | leave | end | reopen
+
+pub fn tapped(taps: [Tap]) -> Experiment {
+  var experiment = trial()
+  for tap in taps {
+    lives = Lives(experiment).all
+    life = lives[Int(tap.cell) % lives.size]
+    frame = life.born + tap.frames_later
+    outcome: Outcome = match tap.kind {
+      :start => {
+        experiment.add_family(experiment.next_number(), frame % 2)
+        continue
+      }
+      :divide | :divide_too | :divide_again => :divided(frame)
+      :die => :died(frame)
+      :leave => :left(frame)
+      :end => :reached_end
+      :reopen => :unfinished
+    }
+
+    // A tap that's refused changes nothing, as on the page.
+    experiment.record(life.id, outcome) catch _ { continue }
+  }
+
   experiment
 }

@@ -1,0 +1,69 @@
+// The family trees as a flat list of cells, which is what the page counts, draws and exports.
+import ./cell { Cell, Frame, Outcome }
+import ./experiment { CellId, Experiment }
+
+pub data Life { id: CellId, treatment: Size, born: Frame, outcome: Outcome, note: Text }
+  where outcome.is_after(born)
+
+// A starting cell was born before the time-lapse began, so its `born` is only the first frame.
+pub fn Life.is_starting(self) -> Bool { @id.path.is_empty() }
+
+// A cell that's unfinished counts as living, since nothing yet says that it isn't.
+pub fn Life.is_living_at(self, frame: Frame) -> Bool { @born <= frame and @outcome.is_after(frame) }
+
+pub fn Life.has_started_by(self, frame: Frame) -> Bool { @is_starting() and @born <= frame }
+
+pub fn Life.has_divided_by(self, frame: Frame) -> Bool { @outcome is :divided(at) and at <= frame }
+
+pub fn Life.has_died_by(self, frame: Frame) -> Bool { @outcome is :died(at) and at <= frame }
+
+pub fn Life.has_left_by(self, frame: Frame) -> Bool { @outcome is :left(at) and at <= frame }
+
+// How many more cells are living at a frame than these lives' own events account for.
+pub spec fn surplus(lives: [Life], frame: Frame) -> Int {
+  lives.count(it => it.is_living_at(frame))
+    - lives.count(it => it.has_started_by(frame))
+    - lives.count(it => it.has_divided_by(frame))
+    + lives.count(it => it.has_died_by(frame))
+    + lives.count(it => it.has_left_by(frame))
+}
+
+// Whole families, each with a mother first, then daughter a's line and then daughter b's.
+pub type Lives { pub readonly all: List<Life> }
+  claim every frame: Frame { surplus(@all, frame) == 0 }
+
+// Lists the cells of an experiment, or only those that have one treatment.
+pub fn Lives.new(experiment: Experiment, treatment: Size? = none) -> Lives {
+  first_frame = experiment.settings.film.first_frame
+  var all = List<Life>()
+  for family in experiment.families {
+    invariant every frame: Frame { surplus(all, frame) == 0 }
+
+    if treatment is some(wanted) and family.treatment != wanted { continue }
+    all.append(
+      line_of(family.founder, CellId { family: family.number }, family.treatment, first_frame)
+    )
+  }
+
+  Lives { all }
+}
+
+pub fn Lives.find(self, id: CellId) -> Life? { @all.first_where(life => life.id == id) }
+
+// Lists a cell and its descendants.
+fn line_of(cell: Cell, id: CellId, treatment: Size, born: Frame) -> List<Life> {
+  proved require cell.outcome.is_after(born)
+
+  // A daughter is one living cell that only her mother's division accounts for.
+  claim every frame: Frame {
+    surplus(result, frame) == Int(id.path.size > 0 and born <= frame)
+  }
+
+  var line: List<Life> = [Life { id, treatment, born, outcome: cell.outcome, note: cell.note }]
+  if cell.outcome is :divided(frame) {
+    line.append(line_of(cell.daughters[0], id.daughter(:a), treatment, frame))
+    line.append(line_of(cell.daughters[1], id.daughter(:b), treatment, frame))
+  }
+
+  line
+}

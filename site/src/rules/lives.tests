@@ -1,0 +1,15 @@
+import ./fixtures { id, trial }
+
+test "a treatment's cells are listed mothers first, and are born at their mother's division" {
+  lives = Lives(trial(), treatment: 1).all
+  expect lives.map(it => "{it.id.name()} {it.born}")
+    == ["3 1", "3a 20", "3aa 70", "3ab 70", "3b 20", "3ba 80", "3bb 80"]
+  expect lives.map(it => it.is_starting()) == [true, false, false, false, false, false, false]
+}
+
+test "a cell is found by its id" {
+  lives = Lives(trial())
+  expect lives.all.size == 23
+  expect lives.find(id("2b"))?.outcome == :left(52)
+  expect lives.find(id("2ba")) is none
+}
