@@ -1,0 +1,59 @@
+// Cycle times, in frames, of single cells and of sisters.
+import ./experiment { CellId }
+import ./lives { Life }
+
+// Only a cell that was seen from its birth to its division has a cycle time. A starting cell's
+// birth wasn't seen.
+pub fn cycle_frames(life: Life) -> Int? {
+  claim (result is not none) == (life.id.path.size > 0 and life.outcome is :divided(_))
+  claim if result is some(frames) { frames > 0 and life.outcome.frame() == life.born + frames }
+
+  :divided(frame) = life.outcome else return none
+  if life.is_starting() { return none }
+  frame - life.born
+}
+
+pub data Cycle { id: CellId, frames: Int }
+
+pub fn cycles(lives: [Life]) -> List<Cycle> {
+  claim result.size == lives.count(it => it.id.path.size > 0 and it.outcome is :divided(_))
+  claim every cycle in result {
+    any life in lives { life.id == cycle.id and cycle_frames(life) == cycle.frames }
+  }
+
+  var found = List<Cycle>()
+  for life in lives {
+    if cycle_frames(life) is some(frames) { found.push(Cycle { id: life.id, frames }) }
+  }
+
+  found
+}
+
+// Why the other cells have no cycle time. Each is counted once.
+pub data LeftOut { starting: Size, died: Size, left: Size, reached_end: Size, unfinished: Size }
+
+pub fn left_out(lives: [Life]) -> LeftOut {
+  daughters = lives.filter(it => not it.is_starting())
+  LeftOut {
+    starting: lives.count(it => it.is_starting()),
+    died: daughters.count(it => it.outcome is :died(_)),
+    left: daughters.count(it => it.outcome is :left(_)),
+    reached_end: daughters.count(it => it.outcome is :reached_end),
+    unfinished: daughters.count(it => it.outcome is :unfinished),
+  }
+}
+
+// The cycle times of a mother's two daughters.
+pub data Sisters { mother: CellId, a: Int, b: Int }
+
+pub fn Sisters.gap(self) -> Int { (@a - @b).abs() }
+
+// Finds the pairs in which both sisters have a cycle time.
+pub fn sisters(lives: [Life]) -> List<Sisters> {
+  frames_of = Map.of(cycles(lives), cycle => (cycle.id, cycle.frames))
+  lives.filter_map(mother => Sisters {
+    mother: mother.id,
+    a: try frames_of.get(mother.id.daughter(:a)),
+    b: try frames_of.get(mother.id.daughter(:b)),
+  })
+}
