@@ -1,11 +1,15 @@
 // One time-lapse, with a family of cells for each cell that's followed from its first frame.
+import json { Json }
 import ./cell { Cell, Frame, Outcome, Side }
+import ./saved
 import ./settings { Film, Settings }
 
 // A cell is known by its family's number and its path, and is named as in "3", "3a" and "3ab".
 pub data CellId { family: Size, path: List<Side> = [] }
 
-pub fn CellId.name(self) -> Text { "{@family}{@path.map(side => side.name).join("")}" }
+pub fn CellId.name(self) -> Text { "{@family}{@letters()}" }
+
+pub fn CellId.letters(self) -> Text { @path.map(side => side.name).join("") }
 
 pub fn CellId.daughter(self, side: Side) -> CellId { CellId { ..self, path: @path + [side] } }
 
@@ -32,6 +36,16 @@ pub type Experiment { pub readonly settings: Settings, pub readonly families: Li
   claim every later in 0..@families.size {
     every earlier in 0..later { @families[earlier].number < @families[later].number }
   }
+
+pub Experiment is Json { is_saved = true }
+
+pub Experiment is StandIn {
+  rejection = "must have two daughters for each division, and its events in order"
+
+  fn stand_in(self) -> saved.SavedExperiment { saved.flatten(self) }
+
+  fn from_stand_in(take flat: saved.SavedExperiment) -> Experiment? { saved.rebuild(flat) }
+}
 
 pub fn Experiment.new(take settings: Settings) -> Experiment { Experiment { settings } }
 
