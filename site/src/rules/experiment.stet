@@ -13,6 +13,10 @@ pub fn CellId.letters(self) -> Text { @path.map(side => side.name).join("") }
 
 pub fn CellId.daughter(self, side: Side) -> CellId { CellId { ..self, path: @path + [side] } }
 
+pub fn CellId.mother(self) -> CellId? {
+  if @path.is_empty() { none } else { CellId { ..self, path: @path[..@path.size - 1] } }
+}
+
 pub data Family { key number: Size, treatment: Size, founder: Cell }
 
 pub type Refusal =

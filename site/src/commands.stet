@@ -1,0 +1,78 @@
+// What the keypad's keys do, whether they're tapped or pressed on a keyboard.
+import widgets/shortcuts { Command }
+import ./rules/cell { Frame, Outcome }
+import ./rules/entry { Digit }
+import ./tracking
+
+pub table Fate | label: Str        | key: Str {
+  divided      | "Divided"         | "d"
+  died         | "Died"            | "x"
+  left         | "Left the view"   | "l"
+  reached_end  | "Reached the end" | "e"
+}
+
+pub type Action = record(Fate) | step(Int) | erase | undo | redo
+
+pub const all: List<Command<Action>> = Fate.all.map(fate => Command {
+  id: Action.record(fate),
+  label: fate.label,
+  keys: fate.key,
+})
+  + [
+    Command { id: :step(1), label: "Next frame", keys: "right" },
+    Command { id: :step(-1), label: "Previous frame", keys: "left" },
+    Command { id: :step(10), label: "Ten frames on", keys: "shift+right" },
+    Command { id: :step(-10), label: "Ten frames back", keys: "shift+left" },
+    Command { id: :erase, label: "Erase a digit", keys: "backspace" },
+    Command { id: :undo, label: "Undo", keys: "mod+z" },
+    Command { id: :redo, label: "Redo", keys: "mod+shift+z" },
+  ]
+
+var listener = shortcuts.Listener()
+
+pub fn press(key: KeyEvent) {
+  if digit_of(key) is some(digit) {
+    tracking.type_digit(digit)
+
+    // An Enter after the number would otherwise press whichever button was clicked last.
+    return focus_display()
+  }
+
+  action = @listener.press(key, all) else return
+
+  // A key that's held down mustn't finish one branch after another.
+  if key.repeat and action is :record(_) { return }
+  run(action)
+}
+
+pub fn focus_display() { Window.focus("frame") }
+
+fn digit_of(key: KeyEvent) -> Digit? {
+  if key.in_text_field or key.ctrl or key.meta or key.alt { return none }
+  Digit.of(try key.key.to_int())
+}
+
+fn run(action: Action) {
+  match action {
+    :record(fate) => record(fate)
+    :step(frames) => tracking.step(frames)
+    :erase => tracking.erase()
+    :undo => tracking.undo_change()
+    :redo => tracking.redo_change()
+  }
+}
+
+pub fn record(fate: Fate) {
+  outcome =
+    outcome_of(fate, tracking.entry.frame) else return tracking.refuse("Enter the frame first.")
+  tracking.record(outcome)
+}
+
+fn outcome_of(fate: Fate, frame: Frame?) -> Outcome? {
+  match fate {
+    :divided => :divided(try frame)
+    :died => :died(try frame)
+    :left => :left(try frame)
+    :reached_end => :reached_end
+  }
+}

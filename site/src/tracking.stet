@@ -1,0 +1,106 @@
+// The cell that's being followed, the frame on the display, and every change to the open
+// experiment.
+import extra/undo
+import ./library
+import ./rules/branches { next_branch }
+import ./rules/cell { Frame, Outcome }
+import ./rules/entry { Digit, Entry }
+import ./rules/experiment { CellId, Experiment }
+import ./rules/lives { Life, Lives }
+import ./words
+
+// What the last press of the keypad came to.
+pub type Notice = recorded(CellId, Outcome) | refused(Text) | undone | redone
+
+// Undo brings back the cell and the frame too, so that the right key can be pressed straight away.
+data Snapshot { experiment: Experiment, cell: CellId?, entry: Entry? }
+
+var history = undo.History<Snapshot>.new(max_steps: 200)
+var chosen: CellId? = none
+var typed: Entry? = none
+pub var notice: Notice? = none
+
+pub live film = library.open.settings.film
+pub live lives = Lives(library.open)
+pub live current: Life? = find_current(@lives, @chosen)
+pub live entry: Entry = @typed else Entry.at(@suggested_frame)
+pub live can_undo = @history.can_undo()
+pub live can_redo = @history.can_redo()
+
+live suggested_frame: Frame = match @current {
+  some(life) if life.outcome is not :reached_end => life.outcome.frame() else life.born
+  else => @film.last_frame
+}
+
+fn find_current(all: Lives, wanted: CellId?) -> Life? {
+  if wanted is some(id) and all.find(id) is some(life) { return life }
+  next_branch(all.all, wanted)
+}
+
+pub fn follow(id: CellId?) { (@chosen, @typed, @notice) = (id, none, none) }
+
+pub fn type_digit(digit: Digit) { show(@entry.with_digit(digit)) }
+
+pub fn erase() { show(@entry.erased()) }
+
+pub fn step(frames: Int) { show(@entry.stepped(frames, @suggested_frame, @film)) }
+
+fn show(next: Entry) {
+  @typed = next
+  if @notice is some(:refused(_)) { @notice = none }
+}
+
+// Records what became of the current cell, and moves on to the next branch.
+pub fn record(outcome: Outcome) {
+  id = copy (@current?.id else return)
+  change(it => it.record(id, outcome)) catch refusal {
+    return refuse(match refusal {
+      cell.Refusal(why) => words.cell_refusal(why, id)
+      experiment.Refusal(why) => words.experiment_refusal(why)
+    })
+  }
+
+  follow(next_branch(@lives.all, id)?.id)
+  @notice = :recorded(id, outcome)
+}
+
+// The next digit starts a new number, since the one that was refused is no use.
+pub fn refuse(reason: Str) {
+  if @entry.frame is some(frame) { @typed = Entry.at(frame) }
+  @notice = :refused(reason)
+}
+
+// Saves a change as one step that can be undone.
+fn change<E>(make_change: fn(edit Experiment) fails E) fails E {
+  before = snapshot()
+  var changed = copy before.experiment
+  make_change(edit changed)
+  if changed == before.experiment { return }
+  @history.record(before)
+  library.save(changed)
+}
+
+pub fn undo_change() {
+  var state = snapshot()
+  if @history.undo(edit state) { restore(state, :undone) }
+}
+
+pub fn redo_change() {
+  var state = snapshot()
+  if @history.redo(edit state) { restore(state, :redone) }
+}
+
+fn snapshot() -> Snapshot {
+  Snapshot { experiment: library.open, cell: @current?.id, entry: @typed }
+}
+
+fn restore(state: Snapshot, why: Notice) {
+  library.save(state.experiment)
+  (@chosen, @typed, @notice) = (state.cell, state.entry, why)
+}
+
+// Undo would erase another tab's work, and so would a tap on a cell that it has just finished.
+pub fn hear_outside_change() {
+  @history.clear()
+  if @chosen is none or @current?.outcome != :unfinished { follow(none) }
+}

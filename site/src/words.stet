@@ -1,0 +1,37 @@
+// The sentences that the page makes from what's been recorded.
+import ./rules/cell { Outcome }
+import ./rules/experiment { CellId }
+
+// This goes after a cell's name.
+pub fn outcome_phrase(outcome: Outcome) -> Text {
+  match outcome {
+    :unfinished => "is unfinished"
+    :divided(frame) => "divided at frame {frame}"
+    :died(frame) => "died at frame {frame}"
+    :left(frame) => "left the view at frame {frame}"
+    :reached_end => "reached the end"
+  }
+}
+
+pub fn cell_refusal(refusal: cell.Refusal, id: CellId) -> Text {
+  match refusal {
+    :no_such_cell => "There's no cell {id.name()} any more."
+    :not_after_birth(born) if id.path.is_empty() =>
+      "{id.name()} starts at frame {born}, so enter a later frame."
+    :not_after_birth(born) => "{id.name()} was born at frame {born}, so enter a later frame."
+    :not_before_daughter(side, frame) =>
+      "{id.daughter(side).name()} has an event at frame {frame}, so enter an earlier frame."
+  }
+}
+
+pub fn experiment_refusal(refusal: experiment.Refusal) -> Text {
+  match refusal {
+    :no_such_family => "That family has been removed."
+    :no_such_treatment => "That treatment has been removed."
+    :number_taken => "Another family has that number."
+    :after_last_frame(last) => "The time-lapse ends at frame {last}."
+    :event_outside_film(family, frame) =>
+      "Family {family} has an event at frame {frame}, which these frames have no room for."
+    :treatment_in_use(name) => "“{name}” can't be removed while a family has it."
+  }
+}
