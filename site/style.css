@@ -14,6 +14,27 @@
 [data-fate="left"] { --fate: light-dark(#9a6200, #ffc86b); }
 [data-fate="reached_end"] { --fate: light-dark(#4b6480, #a9c6ea); }
 
+/* Each treatment has a color, from Okabe and Ito's set for color-blind readers. */
+[data-hue="0"] { --hue: light-dark(#00906a, #3fd6a4); }
+[data-hue="1"] { --hue: light-dark(#0072b2, #62b8f0); }
+[data-hue="2"] { --hue: light-dark(#b8568f, #e896c6); }
+[data-hue="3"] { --hue: light-dark(#d55e00, #ff9752); }
+[data-hue="4"] { --hue: light-dark(#8f8500, #e6dc55); }
+[data-hue="5"] { --hue: light-dark(#555f66, #bcc6cc); }
+
+.swatch::before {
+  content: "";
+  display: inline-block;
+  flex: none;
+  width: 0.65em;
+  height: 0.65em;
+  margin-inline-end: 0.45em;
+  border-radius: 50%;
+  background: var(--hue);
+}
+
+body { background: var(--sidebar); }
+
 .app { max-width: 96rem; margin-inline: auto; padding: 0 1.25rem 2rem; outline: none; }
 .app > header { display: flex; align-items: center; gap: 0.5rem; min-height: 3.75rem; }
 .app > header h1 { margin: 0; font-size: 1.1rem; }
@@ -29,3 +50,10 @@
   background: #0d1614;
   color: var(--foreground);
 }
+
+.sheet { display: grid; grid-template-columns: minmax(0, 1fr); gap: 0.75rem; padding: 1rem 1.25rem; border: 1px solid var(--border); border-radius: 14px; background: var(--card); }
+.sheet > header, .sheet > footer { display: flex; flex-wrap: wrap; align-items: center; gap: 0.5rem; }
+.sheet > header > :first-child, .sheet > footer > :first-child { margin-inline-end: auto; }
+.sheet h2 { margin: 0; font-size: 1.1rem; }
+.sheet p { margin: 0; }
+.sheet hgroup p, .sheet footer small { font-size: 0.85rem; color: var(--muted-foreground); }

@@ -2,6 +2,7 @@
 import widgets/tooltips
 import ./commands
 import ./library
+import ./views/family { FamilyPanel }
 import ./views/keypad { Keypad }
 import ./views/prompt { Prompt }
 
@@ -14,6 +15,7 @@ view Page() {
           <Prompt/>
           <Keypad/>
         </section>
+        <FamilyPanel/>
       </main>
     }
     <tooltips.Tooltips/>

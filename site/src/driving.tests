@@ -1,11 +1,30 @@
 // The steps and readings that the page tests share.
+import json
 import test_tabs { BrowserTab, css, open_tab, wait }
+import ./rules/experiment { Experiment }
 
 pub fn open_page() -> BrowserTab {
   tab = open_tab("/")
   wait(1s)
   tab
 }
+
+// Opens the page in a browser that has this experiment saved and open.
+pub fn open_with(experiment: Experiment) -> BrowserTab {
+  tab = open_page()
+  tab.store_file("experiments/practice", json.encode(experiment).bytes)
+  wait(1s)
+  tab
+}
+
+// Reads the percentage in an attribute, to the nearest tenth.
+pub fn percent(tab: BrowserTab, selector: Str, name: Str) -> Text {
+  text = tab.attribute(css(selector), name) else panic("{selector} has no {name}")
+  (text.replace("%", "").to_float() else panic("{text} isn't a number")).to_fixed(1)
+}
+
+// Picks a cell in the large tree.
+pub fn pick(tab: BrowserTab, name: Str) { tab.press_in("Cell {name}", "enter") }
 
 // Taps a frame's digits, and then a fate.
 pub fn tap(tab: BrowserTab, frame: Int, fate: Str) {

@@ -5,7 +5,7 @@ import ./library
 import ./rules/branches { next_branch }
 import ./rules/cell { Frame, Outcome }
 import ./rules/entry { Digit, Entry }
-import ./rules/experiment { CellId, Experiment }
+import ./rules/experiment { CellId, Experiment, Family }
 import ./rules/lives { Life, Lives }
 import ./words
 
@@ -26,6 +26,13 @@ pub live current: Life? = find_current(@lives, @chosen)
 pub live entry: Entry = @typed else Entry.at(@suggested_frame)
 pub live can_undo = @history.can_undo()
 pub live can_redo = @history.can_redo()
+
+// When the last branch is finished, its family stays in sight.
+pub live family: Family? = {
+  id = if @notice is some(:recorded(last, _)) { @current?.id else last } else { @current?.id }
+  families = library.open.families
+  families.first_where(it => it.number == id?.family) else families.last()
+}
 
 live suggested_frame: Frame = match @current {
   some(life) if life.outcome is not :reached_end => life.outcome.frame() else life.born

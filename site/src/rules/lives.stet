@@ -50,6 +50,10 @@ pub fn Lives.new(experiment: Experiment, treatment: Size? = none) -> Lives {
 
 pub fn Lives.find(self, id: CellId) -> Life? { @all.first_where(life => life.id == id) }
 
+pub fn Lives.of_family(self, number: Size) -> List<Life> {
+  @all.filter(life => life.id.family == number)
+}
+
 // Lists a cell and its descendants.
 fn line_of(cell: Cell, id: CellId, treatment: Size, born: Frame) -> List<Life> {
   proved require cell.outcome.is_after(born)

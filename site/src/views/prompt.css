@@ -4,3 +4,4 @@ h2 { margin: 0; font-size: 1.5rem; line-height: 1.25; font-weight: 500; }
 p { margin: 0.2rem 0 0; color: var(--muted-foreground); overflow-wrap: anywhere; }
 h2 b { color: var(--glow); font-weight: 700; }
 p b { color: var(--foreground); font-size: 1.15em; }
+h2.correcting b { color: var(--warning); overflow-wrap: anywhere; }

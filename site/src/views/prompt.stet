@@ -1,14 +1,20 @@
 // Says which cell to follow, and where in the time-lapse to find it.
 import ../rules/lives { Life }
 import ../tracking
+import ../words
 
 pub view Prompt() {
   <div class="prompt" aria-live="polite">
-    if tracking.current is some(life) {
-      <h2>"{direction(life, tracking.notice)} " <b>"frame {life.born}"</b></h2>
-      <p>"and follow " <b>{life.id.name()}</b> ", {relation(life)}."</p>
-    } else {
-      <h2>"Every branch is finished"</h2>
+    match tracking.current {
+      some(life) if life.outcome is :unfinished => {
+        <h2>"{direction(life, tracking.notice)} " <b>"frame {life.born}"</b></h2>
+        <p>"and follow " <b>{life.id.name()}</b> ", {relation(life)}."</p>
+      }
+      some(life) => {
+        <h2 class="correcting">"Correcting " <b>{life.id.name()}</b></h2>
+        <p>"It {words.outcome_phrase(life.outcome)}. What you tap replaces that."</p>
+      }
+      none => <h2>"Every branch is finished"</h2>
     }
   </div>
 }

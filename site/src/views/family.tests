@@ -1,0 +1,50 @@
+import test_tabs { BrowserTab, css }
+import ../driving { display, notice, open_with, percent, pick, prompt, tap }
+import ../rules/fixtures { trial }
+
+with test_tabs
+
+// The trial has frames 1 to 100, so frame n is (n - 1) / 99 of the way across.
+fn span(tab: BrowserTab, name: Str) -> Text {
+  line = "[aria-label='Cell {name}'] .life"
+  "{percent(tab, line, "x1")} to {percent(tab, line, "x2")}"
+}
+
+fn height(tab: BrowserTab, name: Str, part: Str, attribute: Str) -> Text {
+  percent(tab, "[aria-label='Cell {name}'] .{part}", attribute)
+}
+
+test "each line runs from its cell's birth to its end, and has the right mark" {
+  tab = open_with(trial())
+  expect tab.texts(css(".family hgroup > *")) == ["Family 1", "11 cells, 1 unfinished"]
+  expect ["1", "1b", "1ba", "1aba", "1abb", "1bb"].map(name => span(tab, name)) == [
+    "0.0 to 9.1", "9.1 to 33.3", "33.3 to 39.4", "51.5 to 69.7", "51.5 to 100.0", "33.3 to 33.3",
+  ]
+  expect ["1ba", "1aba", "1abb"].map(
+    it => tab.attribute(css("[aria-label='Cell {it}'] .mark"), "data-fate") else ""
+  ) == ["died", "left", "reached_end"]
+  expect tab.count(css("[aria-label='Cell 1bb'][aria-current=true] .open")) == 1
+  expect height(tab, "1b", "fork", "y1") == height(tab, "1ba", "life", "y1")
+  expect height(tab, "1b", "fork", "y2") == height(tab, "1bb", "life", "y1")
+}
+
+test "the tree grows with a division, and its cursor follows the display" {
+  tab = open_with(trial())
+  tap(tab, 67, "Divided")
+  expect span(tab, "1bb") == "33.3 to 66.7"
+  expect tab.texts(css(".family hgroup p")) == ["13 cells, 2 unfinished"]
+  tab.click("Next frame")
+  expect percent(tab, ".cursor", "x1") == "67.7"
+}
+
+test "a division is corrected by picking its cell, but can't pass a daughter's event" {
+  tab = open_with(trial())
+  pick(tab, "1b")
+  expect prompt(tab) == "Correcting 1b It divided at frame 34. What you tap replaces that."
+  expect display(tab) == "34"
+  tap(tab, 40, "Divided")
+  expect notice(tab) == "1ba has an event at frame 40, so enter an earlier frame."
+  tap(tab, 23, "Divided")
+  expect span(tab, "1ba") == "22.2 to 39.4"
+  expect prompt(tab) == "Stay at frame 23 and follow 1bb, the second daughter of 1b."
+}
