@@ -33,7 +33,7 @@
   background: var(--hue);
 }
 
-body { background: var(--sidebar); }
+html, body { background: var(--sidebar); }
 
 .app { max-width: 96rem; margin-inline: auto; padding: 0 1.25rem 2rem; outline: none; }
 .app > header { display: flex; align-items: center; gap: 0.5rem; min-height: 3.75rem; }
@@ -50,6 +50,8 @@ body { background: var(--sidebar); }
   background: #0d1614;
   color: var(--foreground);
 }
+
+.panel { display: grid; grid-template-columns: minmax(0, 1fr); gap: 1rem; }
 
 .sheet { display: grid; grid-template-columns: minmax(0, 1fr); gap: 0.75rem; padding: 1rem 1.25rem; border: 1px solid var(--border); border-radius: 14px; background: var(--card); }
 .sheet > header, .sheet > footer { display: flex; flex-wrap: wrap; align-items: center; gap: 0.5rem; }

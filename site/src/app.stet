@@ -1,10 +1,14 @@
 // Cell Division Tapper: a keypad for tracking cells by hand through a time-lapse.
+import widgets/dialog
 import widgets/tooltips
 import ./commands
 import ./library
+import ./tracking
 import ./views/family { FamilyPanel }
 import ./views/keypad { Keypad }
+import ./views/notes { Notes }
 import ./views/prompt { Prompt }
+import ./views/starting { StartFamily }
 
 view Page() {
   <div class="app" on.keydown={if not library.is_loading { commands.press(event) }}>
@@ -14,10 +18,13 @@ view Page() {
         <section class="pad dark" aria-label="Keypad">
           <Prompt/>
           <Keypad/>
+          if tracking.current is some(life) { <Notes life={life}/> }
+          <StartFamily/>
         </section>
-        <FamilyPanel/>
+        <div class="panel"><FamilyPanel/></div>
       </main>
     }
+    <dialog.ConfirmDialog/>
     <tooltips.Tooltips/>
   </div>
 }

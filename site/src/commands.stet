@@ -1,4 +1,5 @@
 // What the keypad's keys do, whether they're tapped or pressed on a keyboard.
+import widgets/dialog
 import widgets/shortcuts { Command }
 import ./rules/cell { Frame, Outcome }
 import ./rules/entry { Digit }
@@ -11,7 +12,7 @@ pub table Fate | label: Str        | key: Str {
   reached_end  | "Reached the end" | "e"
 }
 
-pub type Action = record(Fate) | step(Int) | erase | undo | redo
+pub type Action = record(Fate) | step(Int) | erase | stop_correcting | undo | redo
 
 pub const all: List<Command<Action>> = Fate.all.map(fate => Command {
   id: Action.record(fate),
@@ -24,6 +25,7 @@ pub const all: List<Command<Action>> = Fate.all.map(fate => Command {
     Command { id: :step(10), label: "Ten frames on", keys: "shift+right" },
     Command { id: :step(-10), label: "Ten frames back", keys: "shift+left" },
     Command { id: :erase, label: "Erase a digit", keys: "backspace" },
+    Command { id: :stop_correcting, label: "Stop correcting a cell", keys: "escape" },
     Command { id: :undo, label: "Undo", keys: "mod+z" },
     Command { id: :redo, label: "Redo", keys: "mod+shift+z" },
   ]
@@ -57,6 +59,7 @@ fn run(action: Action) {
     :record(fate) => record(fate)
     :step(frames) => tracking.step(frames)
     :erase => tracking.erase()
+    :stop_correcting => tracking.stop_correcting()
     :undo => tracking.undo_change()
     :redo => tracking.redo_change()
   }
@@ -65,7 +68,36 @@ fn run(action: Action) {
 pub fn record(fate: Fate) {
   outcome =
     outcome_of(fate, tracking.entry.frame) else return tracking.refuse("Enter the frame first.")
-  tracking.record(outcome)
+  record_outcome(outcome)
+}
+
+// A correction that would take recorded descendants with it is confirmed first.
+pub action record_outcome(outcome: Outcome) {
+  skip if running
+
+  id = copy (tracking.current?.id else return)
+  descendants = tracking.lives.all.filter(life => life.id.descends_from(id))
+  if outcome is not :divided(_) and descendants.any(life => life.has_record()) {
+    is_sure = await dialog.confirm(
+      "Remove the {descendants.size} descendants of {id.name()}?",
+      detail: "Only a cell that divided can have any.",
+      accept: "Remove them",
+      is_destructive: true,
+    )
+    if not is_sure { return }
+  }
+
+  tracking.record(id, outcome)
+}
+
+pub action remove_family(number: Size) {
+  skip if running
+
+  cells = tracking.lives.of_family(number).size.with_noun("cell", "cells")
+  question = "Remove family {number} and its {cells}?"
+  if await dialog.confirm(question, accept: "Remove it", is_destructive: true) {
+    tracking.remove_family(number)
+  }
 }
 
 fn outcome_of(fate: Fate, frame: Frame?) -> Outcome? {

@@ -32,7 +32,7 @@ pub fn tap(tab: BrowserTab, frame: Int, fate: Str) {
   tab.click(fate)
 }
 
-pub fn prompt(tab: BrowserTab) -> Text { tab.texts(css(".prompt > *")).join(" ") }
+pub fn prompt(tab: BrowserTab) -> Text { tab.texts(css(".prompt h2, .prompt p")).join(" ") }
 
 pub fn display(tab: BrowserTab) -> Text { tab.texts(css("#frame strong")).join("") }
 

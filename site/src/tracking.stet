@@ -16,6 +16,10 @@ pub type Notice = recorded(CellId, Outcome) | refused(Text) | undone | redone
 data Snapshot { experiment: Experiment, cell: CellId?, entry: Entry? }
 
 var history = undo.History<Snapshot>.new(max_steps: 200)
+
+// Typing a note is one step, however many keys it takes. This is the cell of the note being typed.
+var noting: CellId? = none
+
 var chosen: CellId? = none
 var typed: Entry? = none
 pub var notice: Notice? = none
@@ -46,6 +50,13 @@ fn find_current(all: Lives, wanted: CellId?) -> Life? {
 
 pub fn follow(id: CellId?) { (@chosen, @typed, @notice) = (id, none, none) }
 
+// Leaves a finished cell as it is, and returns to the nearest branch that's waiting.
+pub fn stop_correcting() {
+  if @current is some(life) and life.outcome is not :unfinished {
+    follow(next_branch(@lives.all, life.id)?.id)
+  }
+}
+
 pub fn type_digit(digit: Digit) { show(@entry.with_digit(digit)) }
 
 pub fn erase() { show(@entry.erased()) }
@@ -57,9 +68,8 @@ fn show(next: Entry) {
   if @notice is some(:refused(_)) { @notice = none }
 }
 
-// Records what became of the current cell, and moves on to the next branch.
-pub fn record(outcome: Outcome) {
-  id = copy (@current?.id else return)
+// Records what became of a cell, and moves on to the next branch.
+pub fn record(id: CellId, outcome: Outcome) {
   change(it => it.record(id, outcome)) catch refusal {
     return refuse(match refusal {
       cell.Refusal(why) => words.cell_refusal(why, id)
@@ -67,8 +77,36 @@ pub fn record(outcome: Outcome) {
     })
   }
 
-  follow(next_branch(@lives.all, id)?.id)
+  follow(if outcome is :unfinished { id } else { next_branch(@lives.all, id)?.id })
   @notice = :recorded(id, outcome)
+}
+
+pub fn start_family(treatment: Size) {
+  number = library.open.next_number()
+  change(it => it.add_family(number, treatment)) catch why {
+    return refuse(words.experiment_refusal(why))
+  }
+
+  follow(CellId { family: number })
+}
+
+pub fn remove_family(number: Size) {
+  change(it => it.remove_family(number)) catch why { return refuse(words.experiment_refusal(why)) }
+  follow(none)
+}
+
+pub fn set_treatment(number: Size, treatment: Size) {
+  change(it => it.set_treatment(number, treatment)) catch why {
+    refuse(words.experiment_refusal(why))
+  }
+}
+
+pub fn set_note(id: CellId, note: Str) {
+  change(it => it.set_note(id, note), is_new_step: @noting != id) catch _ {
+    return refuse(words.cell_refusal(:no_such_cell, id))
+  }
+
+  @noting = id
 }
 
 // The next digit starts a new number, since the one that was refused is no use.
@@ -78,12 +116,13 @@ pub fn refuse(reason: Str) {
 }
 
 // Saves a change as one step that can be undone.
-fn change<E>(make_change: fn(edit Experiment) fails E) fails E {
+fn change<E>(make_change: fn(edit Experiment) fails E, is_new_step: Bool = true) fails E {
   before = snapshot()
   var changed = copy before.experiment
   make_change(edit changed)
   if changed == before.experiment { return }
-  @history.record(before)
+  if is_new_step { @history.record(before) }
+  @noting = none
   library.save(changed)
 }
 
@@ -103,11 +142,13 @@ fn snapshot() -> Snapshot {
 
 fn restore(state: Snapshot, why: Notice) {
   library.save(state.experiment)
+  @noting = none
   (@chosen, @typed, @notice) = (state.cell, state.entry, why)
 }
 
 // Undo would erase another tab's work, and so would a tap on a cell that it has just finished.
 pub fn hear_outside_change() {
   @history.clear()
+  @noting = none
   if @chosen is none or @current?.outcome != :unfinished { follow(none) }
 }

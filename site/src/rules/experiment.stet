@@ -17,6 +17,11 @@ pub fn CellId.mother(self) -> CellId? {
   if @path.is_empty() { none } else { CellId { ..self, path: @path[..@path.size - 1] } }
 }
 
+pub fn CellId.descends_from(self, other: CellId) -> Bool {
+  depth = other.path.size
+  @family == other.family and @path.size > depth and @path[..depth] == other.path
+}
+
 pub data Family { key number: Size, treatment: Size, founder: Cell }
 
 pub type Refusal =

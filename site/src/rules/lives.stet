@@ -8,6 +8,8 @@ pub data Life { id: CellId, treatment: Size, born: Frame, outcome: Outcome, note
 // A starting cell was born before the time-lapse began, so its `born` is only the first frame.
 pub fn Life.is_starting(self) -> Bool { @id.path.is_empty() }
 
+pub fn Life.has_record(self) -> Bool { @outcome is not :unfinished or not @note.is_empty() }
+
 // A cell that's unfinished counts as living, since nothing yet says that it isn't.
 pub fn Life.is_living_at(self, frame: Frame) -> Bool { @born <= frame and @outcome.is_after(frame) }
 

@@ -11,6 +11,9 @@ pub fn Film.has_room_for(self, outcome: Outcome) -> Bool { (outcome.frame() else
 
 pub data Treatment { key id: Size, name: Text }
 
+// Which of the style sheet's six colors a treatment has.
+pub fn hue(treatment: Size) -> Int { treatment % 6 }
+
 pub data Settings { title: Text, film: Film, treatments: List<Treatment> }
   where has_distinct_ids(treatments), "must have a treatment, and a different id for each"
 

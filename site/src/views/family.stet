@@ -1,29 +1,77 @@
-// The family that's being followed.
+// The family that's being followed, and the branches that are waiting.
+import icons { Icon }
+import ../commands
 import ../library
 import ../rules/experiment { Family }
+import ../rules/settings
 import ../tracking
 import ./tree { LargeTree, Legend }
 
 pub view FamilyPanel() {
-  if tracking.family is some(family) { <FamilyCard family={family}/> }
+  if tracking.family is some(family) {
+    <FamilyCard key={family.number} family={family}/>
+    <Waiting/>
+  } else {
+    <p class="empty">"Add a starting cell on the keypad, and its family tree will grow here."</p>
+  }
 }
 
 view FamilyCard(family: Family) {
   live cells = tracking.lives.of_family(family.number)
   live unfinished = @cells.count(life => life.outcome is :unfinished)
 
-  <section class="sheet family" data-hue={family.treatment % 6}>
+  // The focus goes back to the keypad, or the next key would pick another treatment.
+  fn set_treatment(id: Size) {
+    tracking.set_treatment(family.number, id)
+    commands.focus_display()
+  }
+
+  <section class="sheet family" data-hue={settings.hue(family.treatment)}>
     <header>
       <hgroup>
-        <h2>"Family {family.number}"</h2>
+        <h2 class="swatch">"Family {family.number}"</h2>
         <p>"{@cells.size.with_noun("cell", "cells")}, {@unfinished} unfinished"</p>
       </hgroup>
-      <span class="swatch">{library.open.settings.treatment_name(family.treatment)}</span>
+      <select aria-label="Treatment" value={family.treatment} on.change={set_treatment(value)}>
+        for treatment in library.open.settings.treatments {
+          <option value="{treatment.id}">{treatment.name}</option>
+        }
+      </select>
+      <button
+        class="ghost icon"
+        aria-label="Remove this family"
+        data-tip="Remove this family"
+        on.click={commands.remove_family(family.number)}
+      >
+        <Icon name={icons.trash_2}/>
+      </button>
     </header>
     <LargeTree family={@cells}/>
     <footer>
       <Legend/>
-      <small>"Frames run across. Pick a cell to follow it or correct it."</small>
+      <small>"Frames run across. Pick a cell to follow or correct it."</small>
     </footer>
   </section>
+}
+
+view Waiting() {
+  live unfinished = tracking.lives.all.filter(life => life.outcome is :unfinished)
+
+  if not @unfinished.is_empty() {
+    <section class="sheet waiting">
+      <h2>{@unfinished.size.with_noun("unfinished branch", "unfinished branches")}</h2>
+      <div class="row">
+        for life in @unfinished key life.id.name() {
+          <button
+            class="small"
+            data-hue={settings.hue(life.treatment)}
+            aria-pressed={tracking.current?.id == life.id}
+            on.click={tracking.follow(life.id)}
+          >
+            <span class="swatch"><b>{life.id.name()}</b> " from frame {life.born}"</span>
+          </button>
+        }
+      </div>
+    </section>
+  }
 }

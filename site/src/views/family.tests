@@ -1,6 +1,6 @@
 import test_tabs { BrowserTab, css }
 import ../driving { display, notice, open_with, percent, pick, prompt, tap }
-import ../rules/fixtures { trial }
+import ../rules/fixtures { empty, trial }
 
 with test_tabs
 
@@ -40,11 +40,60 @@ test "the tree grows with a division, and its cursor follows the display" {
 test "a division is corrected by picking its cell, but can't pass a daughter's event" {
   tab = open_with(trial())
   pick(tab, "1b")
-  expect prompt(tab) == "Correcting 1b It divided at frame 34. What you tap replaces that."
+  expect prompt(tab) == "Correcting 1b It divided at frame 34. A tap replaces that."
   expect display(tab) == "34"
   tap(tab, 40, "Divided")
   expect notice(tab) == "1ba has an event at frame 40, so enter an earlier frame."
   tap(tab, 23, "Divided")
   expect span(tab, "1ba") == "22.2 to 39.4"
   expect prompt(tab) == "Stay at frame 23 and follow 1bb, the second daughter of 1b."
+}
+
+test "a correction that would remove descendants asks first" {
+  tab = open_with(trial())
+  pick(tab, "1a")
+  tab.click("Died")
+  expect tab.is_visible("Remove the 6 descendants of 1a?")
+  tab.click("Cancel")
+  expect tab.texts(css(".family hgroup p")) == ["11 cells, 1 unfinished"]
+  tab.click("Mark as unfinished")
+  tab.click("Remove them")
+  expect tab.texts(css(".family hgroup p")) == ["5 cells, 2 unfinished"]
+  expect prompt(tab) == "Go to frame 10 and follow 1a, the first daughter of 1."
+}
+
+test "a correction can be called off" {
+  tab = open_with(trial())
+  pick(tab, "1ba")
+  tab.press("7")
+  tab.press("escape")
+  expect (prompt(tab), display(tab))
+    == ("Go to frame 34 and follow 1bb, the second daughter of 1b.", "34")
+  expect tab.is_disabled("Undo")
+}
+
+test "any waiting branch can be taken up, and the last one's family stays in sight" {
+  tab = open_with(trial())
+  expect tab.texts(css(".waiting button")) == ["1bb from frame 34", "3ba from frame 80"]
+  tab.click("3ba from frame 80")
+  expect tab.texts(css(".family h2")) == ["Family 3"] and tab.value("Treatment") == "1"
+  tab.click("Reached the end")
+  tab.click("Reached the end")
+  expect prompt(tab).starts_with("Every branch is finished")
+  expect tab.texts(css(".family h2")) == ["Family 1"] and tab.is_disabled("Divided")
+}
+
+test "a family is started, moved to another treatment, removed and brought back" {
+  tab = open_with(empty())
+  expect prompt(tab) == "Pick a cell in frame 1 and add it as a starting cell, below."
+  tab.double_click("Add a starting cell in Drug")
+  expect prompt(tab) == "Go to frame 1 and follow 1, a starting cell."
+  tab.type("Treatment", "Control")
+  tab.click("Remove this family")
+  tab.click("Remove it")
+  expect tab.count(css(".family")) == 0
+  tab.click("Undo")
+  expect tab.value("Treatment") == "0"
+  tab.click("Undo")
+  expect tab.value("Treatment") == "1"
 }

@@ -1,4 +1,5 @@
 // Says which cell to follow, and where in the time-lapse to find it.
+import ../commands
 import ../rules/lives { Life }
 import ../tracking
 import ../words
@@ -12,9 +13,22 @@ pub view Prompt() {
       }
       some(life) => {
         <h2 class="correcting">"Correcting " <b>{life.id.name()}</b></h2>
-        <p>"It {words.outcome_phrase(life.outcome)}. What you tap replaces that."</p>
+        <p>"It {words.outcome_phrase(life.outcome)}. A tap replaces that."</p>
+        <div class="row">
+          <button class="link" on.click={commands.record_outcome(:unfinished)}>
+            "Mark as unfinished"
+          </button>
+          <button class="link" on.click={tracking.stop_correcting()}>"Leave it as it is"</button>
+        </div>
       }
-      none => <h2>"Every branch is finished"</h2>
+      none if tracking.lives.all.is_empty() => {
+        <h2>"Pick a cell in " <b>"frame {tracking.film.first_frame}"</b></h2>
+        <p>"and add it as a starting cell, below."</p>
+      }
+      none => {
+        <h2>"Every branch is " <b>"finished"</b></h2>
+        <p>"Add another starting cell, or look over the results."</p>
+      }
     }
   </div>
 }
