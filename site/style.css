@@ -36,8 +36,7 @@
 html, body { background: var(--sidebar); }
 
 .app { max-width: 96rem; margin-inline: auto; padding: 0 1.25rem 2rem; outline: none; }
-.app > header { display: flex; align-items: center; gap: 0.5rem; min-height: 3.75rem; }
-.app > header h1 { margin: 0; font-size: 1.1rem; }
+.app > .alert { margin-block: 0 1rem; }
 
 .app > main { display: grid; grid-template-columns: 24rem minmax(0, 1fr); gap: 0 1.75rem; align-items: start; }
 

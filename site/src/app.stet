@@ -9,11 +9,17 @@ import ./views/keypad { Keypad }
 import ./views/notes { Notes }
 import ./views/prompt { Prompt }
 import ./views/starting { StartFamily }
+import ./views/top_bar { TopBar }
 
 view Page() {
   <div class="app" on.keydown={if not library.is_loading { commands.press(event) }}>
-    <header><h1>"Cell Division Tapper"</h1></header>
     if not library.is_loading {
+      <TopBar/>
+      if library.is_incomplete {
+        <p class="alert warning" role="alert">
+          "Some of what's saved in this browser couldn't be read, so an experiment may be missing."
+        </p>
+      }
       <main>
         <section class="pad dark" aria-label="Keypad">
           <Prompt/>

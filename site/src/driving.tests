@@ -12,7 +12,9 @@ pub fn open_page() -> BrowserTab {
 // Opens the page in a browser that has this experiment saved and open.
 pub fn open_with(experiment: Experiment) -> BrowserTab {
   tab = open_page()
-  tab.store_file("experiments/practice", json.encode(experiment).bytes)
+  tab.store_file("experiments/trial", json.encode(experiment).bytes)
+  tab.store(:local, "last-opened", "trial")
+  tab.reload()
   wait(1s)
   tab
 }
@@ -25,6 +27,11 @@ pub fn percent(tab: BrowserTab, selector: Str, name: Str) -> Text {
 
 // Picks a cell in the large tree.
 pub fn pick(tab: BrowserTab, name: Str) { tab.press_in("Cell {name}", "enter") }
+
+pub fn choose(tab: BrowserTab, menu: Str, item: Str) {
+  tab.click(menu)
+  tab.click(css("[role^=menuitem]", text: item))
+}
 
 // Taps a frame's digits, and then a fate.
 pub fn tap(tab: BrowserTab, frame: Int, fate: Str) {

@@ -7,6 +7,7 @@ import ./rules/cell { Frame, Outcome }
 import ./rules/entry { Digit, Entry }
 import ./rules/experiment { CellId, Experiment, Family }
 import ./rules/lives { Life, Lives }
+import ./rules/settings { Settings }
 import ./words
 
 // What the last press of the keypad came to.
@@ -101,6 +102,10 @@ pub fn set_treatment(number: Size, treatment: Size) {
   }
 }
 
+pub fn change_settings(settings: Settings) fails experiment.Refusal {
+  change(it => it.change_settings(settings))
+}
+
 pub fn set_note(id: CellId, note: Str) {
   change(it => it.set_note(id, note), is_new_step: @noting != id) catch _ {
     return refuse(words.cell_refusal(:no_such_cell, id))
@@ -144,6 +149,12 @@ fn restore(state: Snapshot, why: Notice) {
   library.save(state.experiment)
   @noting = none
   (@chosen, @typed, @notice) = (state.cell, state.entry, why)
+}
+
+pub fn start_afresh() {
+  @history.clear()
+  @noting = none
+  follow(none)
 }
 
 // Undo would erase another tab's work, and so would a tap on a cell that it has just finished.

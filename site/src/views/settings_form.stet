@@ -1,0 +1,102 @@
+// The dialog for setting up an experiment, or for changing the one that's open.
+import icons { Icon }
+import widgets/dialog
+import ../library
+import ../rules/experiment { Experiment }
+import ../rules/settings
+import ../rules/settings_draft { SettingsDraft }
+import ../tracking
+import ../words
+
+pub view SettingsDialog(is_new: Bool, on.close) {
+  var draft = if is_new { SettingsDraft {} } else { SettingsDraft.of(library.open.settings) }
+  var problem: Text? = none
+
+  live heading = if is_new { "New experiment" } else { "Settings" }
+  live in_use: List<Size> = if is_new { [] } else { library.open.families.map(it => it.treatment) }
+
+  fn submit() {
+    finished = @draft.finish() catch e {
+      @problem = e.message
+      return
+    }
+
+    if is_new {
+      library.add(Experiment(finished))
+    } else {
+      tracking.change_settings(finished) catch why {
+        @problem = words.experiment_refusal(why)
+        return
+      }
+    }
+
+    on.close()
+  }
+
+  <dialog.AlertDialog aria-label={@heading} on.close={on.close()}>
+    <form on.submit={submit()}>
+      <h2>{@heading}</h2>
+      <label>"Name" <input autofocus autocomplete="off" value={edit @draft.title}/></label>
+      <div class="film">
+        <label>"First frame" <input inputmode="numeric" value={edit @draft.first_frame}/></label>
+        <label>"Last frame" <input inputmode="numeric" value={edit @draft.last_frame}/></label>
+        <label>
+          "Minutes a frame" <input inputmode="decimal" value={edit @draft.minutes_per_frame}/>
+        </label>
+      </div>
+      if not is_new { <LongerFilmWarning last_frame={@draft.last_frame}/> }
+      <Treatments draft={edit @draft} in_use={@in_use}/>
+      if @problem is some(message) { <p class="alert danger" role="alert">{message}</p> }
+      <footer>
+        <button type="button" on.click={on.close()}>"Cancel"</button>
+        <button class="primary">
+          if is_new { "Create" } else { "Save" }
+        </button>
+      </footer>
+    </form>
+  </dialog.AlertDialog>
+}
+
+view LongerFilmWarning(last_frame: Int?) {
+  live survivors = tracking.lives.all.count(life => life.outcome is :reached_end)
+
+  if last_frame is some(last) and last > tracking.film.last_frame and @survivors > 0 {
+    <p class="alert warning">
+      "{@survivors.with_noun("cell", "cells")} that reached the end will count as living until frame {last}."
+    </p>
+  }
+}
+
+view Treatments(edit draft: SettingsDraft, in_use: [Size]) {
+  fn add() {
+    id = @draft.add_treatment()
+    Window.focus("treatment-{id}")
+  }
+
+  <fieldset class="treatments">
+    <legend>"Treatments"</legend>
+    <small>"The others are compared with the first. One that a family has can't be removed."</small>
+    for i, treatment in @draft.treatments {
+      <div class="swatch" data-hue={settings.hue(treatment.id)}>
+        <input
+          id="treatment-{treatment.id}"
+          aria-label="Treatment {i + 1}"
+          autocomplete="off"
+          value={edit @draft.treatments[i].name}
+        />
+        <button
+          type="button"
+          class="ghost icon"
+          aria-label="Remove treatment {i + 1}"
+          disabled={@draft.treatments.size == 1 or in_use.has(treatment.id)}
+          on.click={@draft.treatments.retain(it => it.id != treatment.id)}
+        >
+          <Icon name={icons.x}/>
+        </button>
+      </div>
+    }
+    <button type="button" class="ghost small" on.click={add()}>
+      <Icon name={icons.plus}/>"Add a treatment"
+    </button>
+  </fieldset>
+}

@@ -1,0 +1,108 @@
+// The bar along the top, for choosing an experiment and setting it up.
+import icons { Icon }
+import widgets/dialog
+import widgets/menus
+import widgets/shortcuts
+import ../commands
+import ../library
+import ./settings_form { SettingsDialog }
+
+type Overlay = new_experiment | settings | help
+
+var overlay: Overlay? = none
+
+pub fn set_up_experiment() { @overlay = :new_experiment }
+
+pub action ask_to_delete() {
+  skip if running
+
+  key = copy library.open_key
+  (question, accept) = if library.is_practice {
+    ("Start the practice over?", "Start over")
+  } else {
+    ("Delete “{library.open.settings.title}”?", "Delete")
+  }
+
+  if await dialog.confirm(
+    question,
+    detail: "This can't be undone.",
+    accept: accept,
+    is_destructive: true,
+  ) {
+    library.delete(key)
+  }
+}
+
+pub view TopBar() {
+  <header>
+    <Logo/>
+    <h1>"Cell Division Tapper"</h1>
+    <ExperimentMenu/>
+    <button
+      class="ghost icon"
+      aria-label="Settings"
+      data-tip="Settings"
+      on.click={@overlay = :settings}
+    >
+      <Icon name={icons.settings_2}/>
+    </button>
+    <button class="ghost icon end" aria-label="Help" data-tip="Help" on.click={@overlay = :help}>
+      <Icon name={icons.circle_question_mark}/>
+    </button>
+  </header>
+  match @overlay {
+    some(:new_experiment) => <SettingsDialog is_new={true} on.close={@overlay = none}/>
+    some(:settings) => <SettingsDialog
+      key={library.open_key}
+      is_new={false}
+      on.close={@overlay = none}
+    />
+    some(:help) => <Help on.close={@overlay = none}/>
+    none => {}
+  }
+}
+
+view ExperimentMenu() {
+  <menus.Menu aria-label="Experiments" class="chooser">
+    view label() {
+      <span>{library.open.settings.title}</span><Icon name={icons.chevron_down}/>
+    }
+    for listing in library.listings {
+      <menus.RadioItem checked={listing.is_open} on.click={library.switch_to(listing.id)}>
+        {listing.title}
+      </menus.RadioItem>
+    }
+    <hr/>
+    <menus.MenuItem on.click={set_up_experiment()}>"New experiment…"</menus.MenuItem>
+    <menus.MenuItem on.click={ask_to_delete()}>
+      if library.is_practice { "Start the practice over…" } else { "Delete this experiment…" }
+    </menus.MenuItem>
+  </menus.Menu>
+}
+
+view Logo() {
+  <svg viewBox="0 0 32 32" width="30" height="30" aria-hidden="true">
+    <rect width="32" height="32" rx="9" fill="#0d1614"/>
+    <g fill="#5cf0ae"><circle cx="11" cy="19" r="6.5"/><circle cx="21" cy="13" r="6.5"/></g>
+    <g fill="#0d1614"><circle cx="10" cy="19.6" r="2.2"/><circle cx="22" cy="12.4" r="2.2"/></g>
+  </svg>
+}
+
+view Help(on.close) {
+  <dialog.Dialog aria-label="Help" on.close={on.close()}>
+    <h2>"How to track"</h2>
+    <ol>
+      <li>"Pick a cell in the first frame of your viewer, and add it as a starting cell."</li>
+      <li>
+        "Step forward until something happens. Enter the first frame that shows it, and tap what it was. “Reached the end” needs no frame."
+      </li>
+      <li>
+        "A division makes two daughters, a and b. Call the left or upper one a, or leave yourself a note."
+      </li>
+      <li>"When a branch ends, go to the frame and the cell that the keypad names."</li>
+    </ol>
+    <p>"Your work is kept in this browser only, so download a backup of anything that matters."</p>
+    <shortcuts.Sheet commands={commands.all}/>
+    <footer><button on.click={on.close()}>"Close"</button></footer>
+  </dialog.Dialog>
+}
