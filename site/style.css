@@ -38,9 +38,16 @@ html, body { background: var(--sidebar); }
 .app { max-width: 96rem; margin-inline: auto; padding: 0 1.25rem 2rem; outline: none; }
 .app > .alert { margin-block: 0 1rem; }
 
-.app > main { display: grid; grid-template-columns: 24rem minmax(0, 1fr); gap: 0 1.75rem; align-items: start; }
+.app > main {
+  display: grid;
+  grid-template: "pad tabs" auto "pad panel" 1fr / 24rem minmax(0, 1fr);
+  gap: 0 1.5rem;
+  align-items: start;
+}
+.app > main > [role="tablist"] { grid-area: tabs; margin-block: 0 1rem; overflow-x: auto; }
 
 .pad {
+  grid-area: pad;
   display: grid;
   gap: 10px;
   padding: 1.1rem;
@@ -50,7 +57,7 @@ html, body { background: var(--sidebar); }
   color: var(--foreground);
 }
 
-.panel { display: grid; grid-template-columns: minmax(0, 1fr); gap: 1rem; }
+.panel { grid-area: panel; margin: 0; padding: 0; display: grid; grid-template-columns: minmax(0, 1fr); gap: 1rem; }
 
 .sheet { display: grid; grid-template-columns: minmax(0, 1fr); gap: 0.75rem; padding: 1rem 1.25rem; border: 1px solid var(--border); border-radius: 14px; background: var(--card); }
 .sheet > header, .sheet > footer { display: flex; flex-wrap: wrap; align-items: center; gap: 0.5rem; }
@@ -58,3 +65,16 @@ html, body { background: var(--sidebar); }
 .sheet h2 { margin: 0; font-size: 1.1rem; }
 .sheet p { margin: 0; }
 .sheet hgroup p, .sheet footer small { font-size: 0.85rem; color: var(--muted-foreground); }
+
+/* The keypad stays in sight while the results scroll, if the window has room for all of it. */
+@media (min-width: 58.01rem) and (min-height: 44rem) {
+  .pad { position: sticky; top: 0.75rem; }
+}
+
+/* On a phone, or in a narrow window beside the viewer, the keypad comes first. */
+@media (max-width: 58rem) {
+  .app { padding-inline: 0.6rem; }
+  .app > main { grid-template: "pad" "tabs" "panel" / minmax(0, 1fr); }
+  .pad { margin-bottom: 0.75rem; padding: 0.85rem; }
+  .sheet { padding-inline: 0.85rem; }
+}

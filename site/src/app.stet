@@ -4,10 +4,10 @@ import widgets/tooltips
 import ./commands
 import ./library
 import ./tracking
-import ./views/family { FamilyPanel }
 import ./views/keypad { Keypad }
 import ./views/notes { Notes }
 import ./views/prompt { Prompt }
+import ./views/results { Results }
 import ./views/starting { StartFamily }
 import ./views/top_bar { TopBar }
 
@@ -27,7 +27,7 @@ view Page() {
           if tracking.current is some(life) { <Notes life={life}/> }
           <StartFamily/>
         </section>
-        <div class="panel"><FamilyPanel/></div>
+        <Results/>
       </main>
     }
     <dialog.ConfirmDialog/>

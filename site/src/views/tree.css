@@ -1,13 +1,17 @@
 .frame { padding: 1.6rem 4.5rem 0.25rem 0.75rem; overflow-x: auto; }
 
 svg { overflow: visible; }
-.large { display: block; width: 100%; }
+.large, .small { display: block; width: 100%; }
+.small { margin-block: auto; }
 
 .life, .fork { stroke: var(--hue); stroke-width: 2; stroke-linecap: round; }
 .dot { fill: var(--hue); }
 .mark { fill: none; stroke: var(--fate); stroke-width: 2.2; stroke-linecap: round; stroke-linejoin: round; }
 .open { stroke: var(--hue); stroke-width: 2; fill: var(--card); }
 .open path { stroke-dasharray: 3 3; }
+
+.small :is(.life, .fork, .mark) { stroke-width: 1.5; }
+.small :is(.dot, .mark) { scale: 0.7; }
 
 .grid { stroke: var(--border); }
 .cursor { stroke: var(--foreground); stroke-dasharray: 2 4; opacity: 0.7; }

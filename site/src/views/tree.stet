@@ -32,6 +32,15 @@ pub view LargeTree(family: [Life]) {
   </div>
 }
 
+pub view SmallTree(family: [Life]) {
+  live layout = lay_out(family)
+  live row_height = (120.0 / F64(@layout.rows)).clamp(9.0, 24.0)
+
+  <svg class="small tree" height={F64(@layout.rows) * @row_height} aria-hidden="true">
+    for i, branch in @layout.branches key i { <Line branch={branch} row_height={@row_height}/> }
+  </svg>
+}
+
 // Marks the frame that's on the keypad's display.
 view Cursor() {
   if tracking.current is not none and tracking.entry.frame is some(frame) {
