@@ -25,6 +25,13 @@ pub fn percent(tab: BrowserTab, selector: Str, name: Str) -> Text {
   (text.replace("%", "").to_float() else panic("{text} isn't a number")).to_fixed(1)
 }
 
+// Reads a table's body, with a line for each row.
+pub fn rows(tab: BrowserTab, label: Str) -> List<Text> {
+  table = "table[aria-label='{label}']"
+  columns = tab.count(css("{table} thead th"))
+  tab.texts(css("{table} tbody :is(td, th)")).chunks(columns).map(row => row.join(" | "))
+}
+
 // Picks a cell in the large tree.
 pub fn pick(tab: BrowserTab, name: Str) { tab.press_in("Cell {name}", "enter") }
 

@@ -1,13 +1,17 @@
 // The tabs beside the keypad.
 import widgets/tabs
+import ../library
+import ../rules/comparison
 import ../rules/experiment { CellId }
 import ../tracking
 import ./family { FamilyPanel }
 import ./forest { Forest }
+import ./treatments { TreatmentsPanel }
 
 pub table Tab | label: Str {
   family      | "This family"
   forest      | "All trees"
+  treatments  | "Treatments"
 }
 
 pub var selected = Tab.family
@@ -26,6 +30,10 @@ pub view Results() {
     match @selected {
       :family => <FamilyPanel/>
       :forest => <Forest on.pick={show(value)}/>
+      :treatments => <TreatmentsPanel
+        groups={comparison.groups(library.open)}
+        film={tracking.film}
+      />
     }
   </tabs.Panel>
 }

@@ -1,0 +1,39 @@
+import test_tabs { css }
+import ../driving { open_with, percent, rows, tap }
+import ../rules/fixtures { empty, trial }
+
+with test_tabs
+
+// The controls took 10, 11, 12, 15 and 20 hours, and the cells with the drug 25 and 30.
+test "the figures are those of the complete cycles" {
+  tab = open_with(trial())
+  tab.click("Treatments")
+  expect rows(tab, "Cycle times") == [
+    "Control | 5 | 2 | 12.0 h | – | 13.6 h | 4.0 h",
+    "Drug | 2 | 1 | 27.5 h | +129% | 27.5 h | 3.5 h",
+  ]
+  expect rows(tab, "Cells with no cycle time")
+    == ["Control | 2 | 1 | 2 | 5 | 1", "Drug | 1 | 2 | 0 | 1 | 1"]
+}
+
+test "the dots, the box and the median are where the scale says" {
+  tab = open_with(trial())
+  tab.click("Treatments")
+  expect tab.texts(css(".scale text")) == ["10", "15", "20", "25", "30", "Cycle time in hours"]
+  control = "[aria-label='Cycle times in Control']"
+  expect tab.count(css("{control} circle")) == 5
+  expect percent(tab, "{control} [data-tip='2a: 20.0 h']", "cx") == "50.0"
+  expect percent(tab, "{control} .median", "x1") == "10.0"
+  expect ["x", "width"].map(name => percent(tab, "{control} rect", name)) == ["5.0", "20.0"]
+}
+
+test "the first cycle time comes with the second division" {
+  tab = open_with(empty())
+  tab.click("Treatments")
+  tab.click("Add a starting cell in Drug")
+  tap(tab, 10, "Divided")
+  expect tab.has_text(css(".panel"), "There are no cycle times yet.")
+  tap(tab, 45, "Divided")
+  expect rows(tab, "Cycle times")
+    == ["Control | 0 | 0 | – | – | – | –", "Drug | 1 | 1 | 17.5 h | – | 17.5 h | –"]
+}
