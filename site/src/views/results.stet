@@ -6,15 +6,19 @@ import ../rules/experiment { CellId }
 import ../tracking
 import ./family { FamilyPanel }
 import ./forest { Forest }
+import ./sisters { SistersPanel }
 import ./treatments { TreatmentsPanel }
 
 pub table Tab | label: Str {
   family      | "This family"
   forest      | "All trees"
   treatments  | "Treatments"
+  sisters     | "Sisters"
 }
 
 pub var selected = Tab.family
+
+live groups = comparison.groups(library.open)
 
 pub view Results() {
   <tabs.Tabs
@@ -30,10 +34,8 @@ pub view Results() {
     match @selected {
       :family => <FamilyPanel/>
       :forest => <Forest on.pick={show(value)}/>
-      :treatments => <TreatmentsPanel
-        groups={comparison.groups(library.open)}
-        film={tracking.film}
-      />
+      :treatments => <TreatmentsPanel groups={@groups} film={tracking.film}/>
+      :sisters => <SistersPanel groups={@groups} film={tracking.film}/>
     }
   </tabs.Panel>
 }

@@ -6,6 +6,7 @@ import ../rules/comparison { Group }
 import ../rules/settings { Film }
 import ../rules/swarm { swarm }
 import ../rules/units { in_unit, time }
+import ./columns { figure, heading }
 
 pub view TreatmentsPanel(groups: [Group], film: Film) {
   live times = groups.flat_map(group => group.cycles.map(it => in_unit(F64(it.frames), film)))
@@ -94,7 +95,7 @@ view Figures(groups: [Group], film: Film) {
   })
 
   live columns = [
-    data_table.column("name", "Treatment", sortable: false),
+    heading("name", "Treatment"),
     figure("cycles", "Cycles"),
     figure("families", "Families"),
     figure("median", "Median"),
@@ -102,13 +103,9 @@ view Figures(groups: [Group], film: Film) {
     figure("mean", "Mean"),
     figure("deviation", "SD"),
   ]
-  live table = data_table.table(@rows, row => row.name, @columns)
+  live table = data_table.table(@rows, row => row.name, @columns, is_paged: false)
 
   <data_table.Table table={@table} label="Cycle times"/>
-}
-
-pub fn figure(field: Str, label: Str) -> data_table.Column {
-  data_table.column(field, label, sortable: false, numeric: true)
 }
 
 fn change(group: Group, reference: Group) -> Text {
@@ -140,14 +137,14 @@ view LeftOut(groups: [Group]) {
   })
 
   live columns = [
-    data_table.column("name", "Treatment", sortable: false),
+    heading("name", "Treatment"),
     figure("starting", "Birth not seen"),
     figure("died", "Died"),
     figure("left", "Left the view"),
     figure("reached_end", "Reached the end"),
     figure("unfinished", "Unfinished"),
   ]
-  live table = data_table.table(@rows, row => row.name, @columns)
+  live table = data_table.table(@rows, row => row.name, @columns, is_paged: false)
 
   <section class="sheet left-out">
     <hgroup>
