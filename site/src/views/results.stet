@@ -6,6 +6,7 @@ import ../rules/experiment { CellId }
 import ../tracking
 import ./family { FamilyPanel }
 import ./forest { Forest }
+import ./population { PopulationPanel }
 import ./sisters { SistersPanel }
 import ./treatments { TreatmentsPanel }
 
@@ -14,6 +15,7 @@ pub table Tab | label: Str {
   forest      | "All trees"
   treatments  | "Treatments"
   sisters     | "Sisters"
+  population  | "Living count"
 }
 
 pub var selected = Tab.family
@@ -35,6 +37,7 @@ pub view Results() {
       :family => <FamilyPanel/>
       :forest => <Forest on.pick={show(value)}/>
       :treatments => <TreatmentsPanel groups={@groups} film={tracking.film}/>
+      :population => <PopulationPanel/>
       :sisters => <SistersPanel groups={@groups} film={tracking.film}/>
     }
   </tabs.Panel>

@@ -1,0 +1,17 @@
+.sheet { --chart-height: 15rem; }
+
+.sum { display: flex; justify-content: center; align-items: baseline; gap: clamp(0.2rem, 1.4vw, 1.1rem); }
+.sum span { display: grid; justify-items: center; min-width: 2.75rem; color: var(--fate, inherit); }
+.sum b { font-size: clamp(1.3rem, 4vw, 2rem); line-height: 1.2; font-variant-numeric: tabular-nums; }
+.sum small { color: var(--muted-foreground); }
+.sum i { font-size: 1.3rem; font-style: normal; color: var(--muted-foreground); }
+.sum .total { padding: 0.3rem 0.7rem; border-radius: var(--radius); background: var(--secondary); }
+
+svg { overflow: visible; }
+path { fill: none; stroke: var(--hue); stroke-width: 2.25; stroke-linejoin: round; vector-effect: non-scaling-stroke; }
+.unsettled { stroke-dasharray: 4 4; }
+circle { fill: var(--hue); stroke: var(--card); stroke-width: 1.5; }
+.cursor { stroke: var(--muted-foreground); }
+
+/* The slider's thumb lines up with the chart's cursor. */
+input { width: auto; margin-inline: calc(3.4rem - 8px) calc(0.9rem - 8px); }
