@@ -1,5 +1,6 @@
 // Cell Division Tapper: a keypad for tracking cells by hand through a time-lapse.
 import widgets/dialog
+import widgets/toasts
 import widgets/tooltips
 import ./commands
 import ./library
@@ -31,6 +32,7 @@ view Page() {
       </main>
     }
     <dialog.ConfirmDialog/>
+    <toasts.ToastList/>
     <tooltips.Tooltips/>
   </div>
 }

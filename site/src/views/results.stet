@@ -4,6 +4,7 @@ import ../library
 import ../rules/comparison
 import ../rules/experiment { CellId }
 import ../tracking
+import ./cells { CellsPanel }
 import ./family { FamilyPanel }
 import ./forest { Forest }
 import ./population { PopulationPanel }
@@ -16,6 +17,7 @@ pub table Tab | label: Str {
   treatments  | "Treatments"
   sisters     | "Sisters"
   population  | "Living count"
+  cells       | "Cells"
 }
 
 pub var selected = Tab.family
@@ -37,8 +39,9 @@ pub view Results() {
       :family => <FamilyPanel/>
       :forest => <Forest on.pick={show(value)}/>
       :treatments => <TreatmentsPanel groups={@groups} film={tracking.film}/>
-      :population => <PopulationPanel/>
       :sisters => <SistersPanel groups={@groups} film={tracking.film}/>
+      :population => <PopulationPanel/>
+      :cells => <CellsPanel on.pick={show(value)}/>
     }
   </tabs.Panel>
 }

@@ -1,9 +1,11 @@
 // The bar along the top, for choosing an experiment and setting it up.
 import icons { Icon }
+import uploads
 import widgets/dialog
 import widgets/menus
 import widgets/shortcuts
 import ../commands
+import ../files
 import ../library
 import ./settings_form { SettingsDialog }
 
@@ -46,7 +48,8 @@ pub view TopBar() {
     >
       <Icon name={icons.settings_2}/>
     </button>
-    <button class="ghost icon end" aria-label="Help" data-tip="Help" on.click={@overlay = :help}>
+    <FileButtons/>
+    <button class="ghost icon" aria-label="Help" data-tip="Help" on.click={@overlay = :help}>
       <Icon name={icons.circle_question_mark}/>
     </button>
   </header>
@@ -77,6 +80,27 @@ view ExperimentMenu() {
     <menus.MenuItem on.click={ask_to_delete()}>
       if library.is_practice { "Start the practice over…" } else { "Delete this experiment…" }
     </menus.MenuItem>
+  </menus.Menu>
+}
+
+view FileButtons() {
+  <uploads.FileButton
+    class="ghost end"
+    aria-label="Open a backup"
+    accept=".json"
+    multiple={false}
+    on.files={for file in value { files.open_backup(file) }}
+  >
+    <Icon name={icons.folder_open}/><span class="wide-only">"Open a backup"</span>
+  </uploads.FileButton>
+  <menus.Menu class="ghost" aria-label="Download">
+    view label() {
+      <Icon name={icons.download}/><span class="wide-only">"Download"</span>
+    }
+    <menus.MenuItem on.click={files.download_spreadsheet()}>
+      "Spreadsheet of cells (CSV)"
+    </menus.MenuItem>
+    <menus.MenuItem on.click={files.download_backup()}>"Backup (JSON)"</menus.MenuItem>
   </menus.Menu>
 }
 
