@@ -40,7 +40,7 @@ html, body { background: var(--sidebar); }
 
 .app > main {
   display: grid;
-  grid-template: "pad tabs" auto "pad panel" 1fr / 24rem minmax(0, 1fr);
+  grid-template: "pad tabs" auto "pad practice" auto "pad panel" 1fr / 24rem minmax(0, 1fr);
   gap: 0 1.5rem;
   align-items: start;
 }
@@ -74,7 +74,7 @@ html, body { background: var(--sidebar); }
 /* On a phone, or in a narrow window beside the viewer, the keypad comes first. */
 @media (max-width: 58rem) {
   .app { padding-inline: 0.6rem; }
-  .app > main { grid-template: "pad" "tabs" "panel" / minmax(0, 1fr); }
+  .app > main { grid-template: "practice" "pad" "tabs" "panel" / minmax(0, 1fr); }
   .pad { margin-bottom: 0.75rem; padding: 0.85rem; }
   .sheet { padding-inline: 0.85rem; }
 }

@@ -7,6 +7,7 @@ import ./library
 import ./tracking
 import ./views/keypad { Keypad }
 import ./views/notes { Notes }
+import ./views/practice { Practice }
 import ./views/prompt { Prompt }
 import ./views/results { Results }
 import ./views/starting { StartFamily }
@@ -28,6 +29,7 @@ view Page() {
           if tracking.current is some(life) { <Notes life={life}/> }
           <StartFamily/>
         </section>
+        if library.is_practice { <Practice class.set-aside={results.selected != :family}/> }
         <Results/>
       </main>
     }

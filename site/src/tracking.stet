@@ -64,6 +64,8 @@ pub fn erase() { show(@entry.erased()) }
 
 pub fn step(frames: Int) { show(@entry.stepped(frames, @suggested_frame, @film)) }
 
+pub fn step_to(frame: Int) { show(Entry.at(frame.clamp(@film.first_frame, @film.last_frame))) }
+
 fn show(next: Entry) {
   @typed = next
   if @notice is some(:refused(_)) { @notice = none }
