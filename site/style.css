@@ -44,7 +44,7 @@ html, body { background: var(--sidebar); }
   gap: 0 1.5rem;
   align-items: start;
 }
-.app > main > [role="tablist"] { grid-area: tabs; margin-block: 0 1rem; overflow-x: auto; }
+.app > main > [role="tablist"] { grid-area: tabs; flex-wrap: wrap; row-gap: 0; margin-block: 0 1rem; }
 
 .pad {
   grid-area: pad;

@@ -47,6 +47,17 @@ test "a double click finishes only one cell" {
   expect notice(tab) == "1ab reached the end."
 }
 
+test "a key that's held down, or a stray Space, finishes only one cell" {
+  tab = open_page()
+  tab.key_down("e")
+  tab.key_repeat("e")
+  tab.key_up("e")
+  expect notice(tab) == "1ab reached the end."
+  tab.click("Reached the end")
+  tab.press("space")
+  expect notice(tab) == "1b reached the end."
+}
+
 test "undo brings back the cell and its frame, so the right key can be tapped" {
   tab = open_page()
   expect tab.is_disabled("Undo")
@@ -77,4 +88,23 @@ test "two tabs take turns, and neither undoes or overwrites the other's work" {
   wait(1s)
   expect one.is_disabled("Undo")
   expect prompt(one) == "Go to frame 90 and follow 1abb, the second daughter of 1ab."
+}
+
+test "no tab overflows a phone, and no figure is cut off on a small laptop" {
+  set_time_limit(120s)
+  tab = open_page()
+  for name in ["This family", "All trees", "Treatments", "Sisters", "Living count", "Cells"] {
+    tab.resize(1024, 700)
+    tab.click(name)
+    wait(1s)
+    expect tab.bounding_boxes(css(".sheet, .sheet th")).all(box => box.x + box.width <= 1024.0)
+    tab.resize(360, 740)
+    wait(1s)
+    expect not tab.overflows_horizontally(css("html"))
+  }
+}
+
+test "random use never breaks the page" {
+  set_time_limit(120s)
+  open_page().run_random_steps(200)
 }

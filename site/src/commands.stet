@@ -65,7 +65,9 @@ fn run(action: Action) {
   }
 }
 
+// The focus leaves the key, or a Space that was meant for the viewer would press it again.
 pub fn record(fate: Fate) {
+  focus_display()
   outcome =
     outcome_of(fate, tracking.entry.frame) else return tracking.refuse("Enter the frame first.")
   record_outcome(outcome)

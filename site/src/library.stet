@@ -35,7 +35,8 @@ pub live listings: List<Listing> = {
   }
 
   locale.sort_by(edit own, it => it.title)
-  own + [Listing { id: practice_key, title: @fresh_practice.settings.title, is_open: @is_practice }]
+  title = @saved.all.get(practice_key)?.settings.title else @fresh_practice.settings.title
+  own + [Listing { id: practice_key, title, is_open: @is_practice }]
 }
 
 pub fn save(experiment: Experiment) { @saved.set(@open_key, experiment) }

@@ -41,7 +41,8 @@ pub live family: Family? = {
 
 live suggested_frame: Frame = match @current {
   some(life) if life.outcome is not :reached_end => life.outcome.frame() else life.born
-  else => @film.last_frame
+  some(_) => @film.last_frame
+  none => @film.first_frame
 }
 
 fn find_current(all: Lives, wanted: CellId?) -> Life? {
@@ -64,7 +65,9 @@ pub fn erase() { show(@entry.erased()) }
 
 pub fn step(frames: Int) { show(@entry.stepped(frames, @suggested_frame, @film)) }
 
-pub fn step_to(frame: Int) { show(Entry.at(frame.clamp(@film.first_frame, @film.last_frame))) }
+pub fn step_to(frame: Int) {
+  show(Entry.at(frame.clamp(@film.first_frame, @film.last_frame)))
+}
 
 fn show(next: Entry) {
   @typed = next

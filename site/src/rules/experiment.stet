@@ -9,6 +9,11 @@ pub data CellId { family: Size, path: List<Side> = [] }
 
 pub fn CellId.name(self) -> Text { "{@family}{@letters()}" }
 
+// For a drawing, where a late generation's name would run off the edge.
+pub fn CellId.short_name(self) -> Text {
+  if @path.size <= 7 { @name() } else { "{@family}…{@letters()[@path.size - 5..]}" }
+}
+
 pub fn CellId.letters(self) -> Text { @path.map(side => side.name).join("") }
 
 pub fn CellId.daughter(self, side: Side) -> CellId { CellId { ..self, path: @path + [side] } }

@@ -7,6 +7,7 @@ fn with_frames(experiment: Experiment, first_frame: Frame, last_frame: Frame) ->
 }
 
 expect id("3").daughter(:a).daughter(:b).name() == "3ab"
+expect id("3aaaaaab").short_name() == "3aaaaaab" and id("3aaabaabb").short_name() == "3…baabb"
 
 test "an event can be in the last frame, but not after it or in the first" {
   var experiment = empty()

@@ -19,7 +19,7 @@ pub view CellsPanel(on.pick: CellId) {
   live table = data_table.table(report.rows(library.open), row => row.cell, @columns)
 
   <section class="sheet">
-    <DataTable table={@table} label="Cells">
+    <DataTable class="in-pane" table={@table} label="Cells">
       view cell(row, field) {
         match field {
           "cell" => <button class="link" on.click={on.pick(row.id)}>{row.cell}</button>

@@ -5,6 +5,8 @@ pub fn heading(field: Str, label: Str) -> Column {
   data_table.column(field, label, sortable: false)
 }
 
+// It's only as wide as its heading needs, so that a row of figures fits beside the keypad.
 pub fn figure(field: Str, label: Str) -> Column {
-  data_table.column(field, label, sortable: false, numeric: true)
+  width = (28 + 7 * label.char_count()).clamp(80, 160)
+  data_table.column(field, label, sortable: false, width: width, numeric: true)
 }

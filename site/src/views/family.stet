@@ -5,6 +5,7 @@ import ../library
 import ../rules/experiment { Family }
 import ../rules/settings
 import ../tracking
+import ./help { Steps }
 import ./tree { LargeTree, Legend }
 
 pub view FamilyPanel() {
@@ -12,7 +13,7 @@ pub view FamilyPanel() {
     <FamilyCard key={family.number} family={family}/>
     <Waiting/>
   } else {
-    <p class="empty">"Add a starting cell on the keypad, and its family tree will grow here."</p>
+    <section class="sheet"><h2>"Your first family tree will grow here"</h2><Steps/></section>
   }
 }
 

@@ -35,6 +35,7 @@ test "the tree grows with a division, and its cursor follows the display" {
   expect tab.texts(css(".family hgroup p")) == ["13 cells, 2 unfinished"]
   tab.click("Next frame")
   expect percent(tab, ".cursor", "x1") == "67.7"
+  expect percent(tab, "[aria-current=true] .halo", "x2") == "67.7"
 }
 
 test "a division is corrected by picking its cell, but can't pass a daughter's event" {
@@ -86,6 +87,7 @@ test "any waiting branch can be taken up, and the last one's family stays in sig
 test "a family is started, moved to another treatment, removed and brought back" {
   tab = open_with(empty())
   expect prompt(tab) == "Pick a cell in frame 1 and add it as a starting cell, below."
+  expect display(tab) == "1"
   tab.double_click("Add a starting cell in Drug")
   expect prompt(tab) == "Go to frame 1 and follow 1, a starting cell."
   tab.type("Treatment", "Control")

@@ -81,7 +81,7 @@ view Status() {
         some(:refused(reason)) => "{reason}"
         some(:undone) => "Undone."
         some(:redone) => "Redone."
-        none => "Enter the first frame that shows it, then tap what happened."
+        none => "When something happens, enter the first frame that shows it, and tap what it was."
       }
     </p>
     <button

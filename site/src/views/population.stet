@@ -141,7 +141,7 @@ view Figures(frame: Frame) {
   ]
   live table = data_table.table(@rows, row => row.name, @columns, is_paged: false)
 
-  <data_table.Table table={@table} label="Living cells">
+  <data_table.Table class="in-pane" table={@table} label="Living cells">
     view cell(row, field) {
       if field == "name" {
         <span class="swatch" data-hue={settings.hue(row.treatment)}>{row.name}</span>

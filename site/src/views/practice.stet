@@ -95,7 +95,7 @@ view Ring(sprite: Sprite) {
   <text
     class="name"
     x={@side * (@radius + 5.0)}
-    y="-12"
+    y="4"
     text-anchor={if @side > 0.0 { "start" } else { "end" }}
   >
     {sprite.id.name()}

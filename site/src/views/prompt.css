@@ -5,4 +5,4 @@ p { margin: 0.2rem 0 0; color: var(--muted-foreground); overflow-wrap: anywhere;
 h2 b { color: var(--glow); font-weight: 700; }
 p b { color: var(--foreground); font-size: 1.15em; }
 h2.correcting b { color: var(--warning); overflow-wrap: anywhere; }
-.row { font-size: 0.875rem; }
+.row { --gap: 1.25rem; font-size: 0.875rem; }

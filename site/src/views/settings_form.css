@@ -1,4 +1,4 @@
-.film { display: grid; grid-template-columns: repeat(3, minmax(0, 1fr)); gap: 0.75rem; align-items: end; }
+.film { display: grid; grid-template-columns: minmax(0, 1fr) minmax(0, 1fr) minmax(0, 1.3fr); gap: 0.75rem; align-items: end; }
 .film input { width: 100%; }
 
 .treatments { display: grid; gap: 0.4rem; }

@@ -41,7 +41,7 @@ pub view SettingsDialog(is_new: Bool, on.close) {
         <label>"First frame" <input inputmode="numeric" value={edit @draft.first_frame}/></label>
         <label>"Last frame" <input inputmode="numeric" value={edit @draft.last_frame}/></label>
         <label>
-          "Minutes a frame" <input inputmode="decimal" value={edit @draft.minutes_per_frame}/>
+          "Minutes per frame" <input inputmode="decimal" value={edit @draft.minutes_per_frame}/>
         </label>
       </div>
       if not is_new { <LongerFilmWarning last_frame={@draft.last_frame}/> }

@@ -97,5 +97,5 @@ view Figures(groups: [Group], film: Film) {
   ]
   live table = data_table.table(@rows, row => row.name, @columns, is_paged: false)
 
-  <data_table.Table table={@table} label="Sisters"/>
+  <data_table.Table class="in-pane" table={@table} label="Sisters"/>
 }

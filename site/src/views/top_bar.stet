@@ -3,10 +3,9 @@ import icons { Icon }
 import uploads
 import widgets/dialog
 import widgets/menus
-import widgets/shortcuts
-import ../commands
 import ../files
 import ../library
+import ./help { Help }
 import ./settings_form { SettingsDialog }
 
 type Overlay = new_experiment | settings | help
@@ -110,23 +109,4 @@ view Logo() {
     <g fill="#5cf0ae"><circle cx="11" cy="19" r="6.5"/><circle cx="21" cy="13" r="6.5"/></g>
     <g fill="#0d1614"><circle cx="10" cy="19.6" r="2.2"/><circle cx="22" cy="12.4" r="2.2"/></g>
   </svg>
-}
-
-view Help(on.close) {
-  <dialog.Dialog aria-label="Help" on.close={on.close()}>
-    <h2>"How to track"</h2>
-    <ol>
-      <li>"Pick a cell in the first frame of your viewer, and add it as a starting cell."</li>
-      <li>
-        "Step forward until something happens. Enter the first frame that shows it, and tap what it was. “Reached the end” needs no frame."
-      </li>
-      <li>
-        "A division makes two daughters, a and b. Call the left or upper one a, or leave yourself a note."
-      </li>
-      <li>"When a branch ends, go to the frame and the cell that the keypad names."</li>
-    </ol>
-    <p>"Your work is kept in this browser only, so download a backup of anything that matters."</p>
-    <shortcuts.Sheet commands={commands.all}/>
-    <footer><button on.click={on.close()}>"Close"</button></footer>
-  </dialog.Dialog>
 }

@@ -14,7 +14,7 @@ test "an experiment is set up, with its mistakes pointed out, and is open after 
   tab.click("Create")
   expect tab.texts(role(:alert)) == ["Enter the last frame, from 0 to 999,999."]
   tab.type("Last frame", "288")
-  tab.type("Minutes a frame", "7.5")
+  tab.type("Minutes per frame", "7.5")
   tab.click("Add a treatment")
   expect tab.is_focused("Treatment 2")
   tab.type("Treatment 2", "Taxol")

@@ -6,5 +6,5 @@ svg { display: block; width: 100%; overflow: visible; }
 text { font-size: 0.8rem; fill: var(--muted-foreground); text-anchor: middle; }
 .grid { stroke: var(--border); }
 rect { fill: var(--hue); opacity: 0.14; }
-.median { stroke: var(--foreground); stroke-width: 2; stroke-linecap: round; }
+.median { stroke: var(--foreground); stroke-width: 2; stroke-linecap: round; pointer-events: none; }
 circle { fill: var(--hue); stroke: var(--card); }

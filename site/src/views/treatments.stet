@@ -54,9 +54,7 @@ view Strip(group: Group, scale: Axis, film: Film) {
     if group.spread is some(spread) {
       low = place(spread.lower_quartile, scale, film)
       high = place(spread.upper_quartile, scale, film)
-      median = place(spread.median, scale, film)
       <rect x="{low}%" width="{high - low}%" y="14" height="56" rx="4"/>
-      <line class="median" x1="{median}%" x2="{median}%" y1="9" y2="75"/>
     }
     for i, cycle in group.cycles key i {
       <circle
@@ -65,6 +63,10 @@ view Strip(group: Group, scale: Axis, film: Film) {
         r="4.5"
         data-tip="{cycle.id.name()}: {time(F64(cycle.frames), film)}"
       />
+    }
+    if group.spread is some(spread) {
+      median = place(spread.median, scale, film)
+      <line class="median" x1="{median}%" x2="{median}%" y1="9" y2="75"/>
     }
   </svg>
 }
@@ -105,7 +107,7 @@ view Figures(groups: [Group], film: Film) {
   ]
   live table = data_table.table(@rows, row => row.name, @columns, is_paged: false)
 
-  <data_table.Table table={@table} label="Cycle times"/>
+  <data_table.Table class="in-pane" table={@table} label="Cycle times"/>
 }
 
 fn change(group: Group, reference: Group) -> Text {
@@ -153,6 +155,6 @@ view LeftOut(groups: [Group]) {
         "Slow cells are the likeliest to run out of frames, so the times above tend to be short, and most of all for a slow treatment."
       </p>
     </hgroup>
-    <data_table.Table table={@table} label="Cells with no cycle time"/>
+    <data_table.Table class="in-pane" table={@table} label="Cells with no cycle time"/>
   </section>
 }

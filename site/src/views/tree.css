@@ -17,6 +17,7 @@ svg { overflow: visible; }
 .cursor { stroke: var(--foreground); stroke-dasharray: 2 4; opacity: 0.7; }
 
 text { font-size: 0.8rem; fill: var(--muted-foreground); }
+.large text { stroke: var(--card); stroke-width: 3; paint-order: stroke; }
 .tick, .above { text-anchor: middle; }
 
 [role="button"] { cursor: pointer; outline: none; }

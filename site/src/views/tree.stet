@@ -55,25 +55,34 @@ view PickableCell(branch: Branch, row_height: F64) {
   live y = (branch.row + 0.5) * row_height
   live start = x_of(@life.born)
   live end = x_of(last_seen(@life))
+  live is_current = tracking.current?.id == @life.id
+  live label = @life.id.short_name()
+
+  // The highlight on the cell that's being followed stretches to the frame on the display.
+  live reach: F64 = if @is_current and @life.outcome is :unfinished {
+    x_of(tracking.entry.frame else @life.born).clamp(@start, 100.0)
+  } else {
+    @end
+  }
 
   <g
     role="button"
     tabindex="0"
     aria-label="Cell {@name}"
-    aria-current={tracking.current?.id == @life.id}
+    aria-current={@is_current}
     data-tip="{@name} {words.outcome_phrase(@life.outcome)}"
     on.click={tracking.follow(@life.id)}
     on.keydown.enter={tracking.follow(@life.id)}
     on.keydown.space.prevent={tracking.follow(@life.id)}
   >
-    <line class="halo" x1="{@start}%" x2="{@end}%" y1={@y} y2={@y}/>
+    <line class="halo" x1="{@start}%" x2="{@reach}%" y1={@y} y2={@y}/>
     <Line branch={branch} row_height={row_height}/>
     if branch.fork is none {
       <text x="{@end}%" y={@y} dx={if @life.outcome is :unfinished { 36 } else { 11 }} dy="4">
-        {@name}
+        {@label}
       </text>
-    } else if @end - @start >= percent_per_letter * F64(@name.size) {
-      <text class="above" x="{(@start + @end) / 2.0}%" y={@y} dy="-7">{@name}</text>
+    } else if @end - @start >= percent_per_letter * F64(@label.char_count()) {
+      <text class="above" x="{(@start + @end) / 2.0}%" y={@y} dy="-7">{@label}</text>
     }
   </g>
 }
