@@ -50,7 +50,7 @@ fn find_current(all: Lives, wanted: CellId?) -> Life? {
   next_branch(all.all, wanted)
 }
 
-pub fn follow(id: CellId?) { (@chosen, @typed, @notice) = (id, none, none) }
+pub fn follow(take id: CellId?) { (@chosen, @typed, @notice) = (id, none, none) }
 
 // Leaves a finished cell as it is, and returns to the nearest branch that's waiting.
 pub fn stop_correcting() {

@@ -17,6 +17,9 @@ pub fn Outcome.frame(self) -> Frame? {
 }
 
 pub fn Outcome.is_after(self, frame: Int) -> Bool {
+  // The other claims lean on this function, so it has one of its own.
+  claim result == not (self is :divided(at) | :died(at) | :left(at) and at <= frame)
+
   if @frame() is some(own) { own > frame } else { true }
 }
 

@@ -83,6 +83,16 @@ pub fn Experiment.set_treatment(edit self, number: Size, treatment: Size) fails 
 }
 
 pub fn Experiment.record(edit self, id: CellId, outcome: Outcome) fails Refusal | cell.Refusal {
+  // An outcome is accepted exactly when its cell exists, and its frame is within the time-lapse,
+  // after the cell's birth and before its daughters' events.
+  claim succeeds
+    == ((outcome.frame() else 0) <= old @settings.film.last_frame and any family in old @families {
+      family.number == id.family
+        and family.founder.at(id.path) is some(found)
+        and found.has_room_for(outcome)
+        and outcome.is_after(family.founder.birth_at(id.path, old @settings.film.first_frame))
+    })
+
   claim if fails { identical(self, old self) }
   claim @families.size == old @families.size
   claim every i, family in @families {

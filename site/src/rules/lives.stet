@@ -34,12 +34,25 @@ pub spec fn surplus(lives: [Life], frame: Frame) -> Int {
 pub type Lives { pub readonly all: List<Life> }
   claim every frame: Frame { surplus(@all, frame) == 0 }
 
+// Whether a life has the treatment, the birth and the outcome that the experiment has for its cell.
+pub spec fn is_recorded(life: Life, experiment: Experiment) -> Bool {
+  any family in experiment.families {
+    family.number == life.id.family
+      and family.treatment == life.treatment
+      and family.founder.outcome_at(life.id.path) == life.outcome
+      and family.founder.birth_at(life.id.path, experiment.settings.film.first_frame) == life.born
+  }
+}
+
 // Lists the cells of an experiment, or only those that have one treatment.
 pub fn Lives.new(experiment: Experiment, treatment: Size? = none) -> Lives {
+  claim every life in result.all { is_recorded(life, experiment) }
+
   first_frame = experiment.settings.film.first_frame
   var all = List<Life>()
   for family in experiment.families {
     invariant every frame: Frame { surplus(all, frame) == 0 }
+    invariant every life in all { is_recorded(life, experiment) }
 
     if treatment is some(wanted) and family.treatment != wanted { continue }
     all.append(
@@ -63,6 +76,16 @@ fn line_of(cell: Cell, id: CellId, treatment: Size, born: Frame) -> List<Life> {
   // A daughter is one living cell that only her mother's division accounts for.
   claim every frame: Frame {
     surplus(result, frame) == Int(id.path.size > 0 and born <= frame)
+  }
+
+  // Each life is the cell that its path leads to, and was born when its mother divided.
+  claim every life in result {
+    depth = id.path.size
+    life.id.family == id.family
+      and life.treatment == treatment
+      and id.path.is_prefix_of(life.id.path)
+      and cell.outcome_at(life.id.path[depth..]) == life.outcome
+      and cell.birth_at(life.id.path[depth..], born) == life.born
   }
 
   var line: List<Life> = [Life { id, treatment, born, outcome: cell.outcome, note: cell.note }]
