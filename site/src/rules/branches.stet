@@ -4,7 +4,7 @@ import ./lives { Life }
 
 // Picks the unfinished cell that's most closely related to the one just recorded. After a division
 // that's daughter a, and otherwise it's at the nearest fork, so the viewer is wound back the least.
-pub fn next_branch(lives: [Life], after: CellId?) -> Life? {
+pub fn next_branch(lives: [Life], after: read CellId?) -> Life? {
   // Nothing is overlooked, and nobody is sent to a cell that's done.
   claim (result is none) == every life in lives { life.outcome is not :unfinished }
   claim if result is some(next) { next.outcome is :unfinished and lives.has(next) }
