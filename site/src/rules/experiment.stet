@@ -9,7 +9,7 @@ pub data CellId { family: Size, path: List<Side> = [] }
 
 pub fn CellId.name(self) -> Text { "{@family}{@letters()}" }
 
-// For a drawing, where a late generation's name would run off the edge.
+// For the keypad and the trees, which have no room for a late generation's whole name.
 pub fn CellId.short_name(self) -> Text {
   if @path.size <= 7 { @name() } else { "{@family}…{@letters()[@path.size - 5..]}" }
 }

@@ -1,6 +1,6 @@
-import test_tabs { BrowserTab, css }
+import test_tabs { BrowserTab, css, wait }
 import ../driving { display, notice, open_with, percent, pick, prompt, tap }
-import ../rules/fixtures { empty, trial }
+import ../rules/fixtures { empty, id, trial }
 
 with test_tabs
 
@@ -23,6 +23,7 @@ test "each line runs from its cell's birth to its end, and has the right mark" {
   expect ["1ba", "1aba", "1abb"].map(
     it => tab.attribute(css("[aria-label='Cell {it}'] .mark"), "data-fate") else ""
   ) == ["died", "left", "reached_end"]
+  expect tab.texts(css(".scale text")) == ["20", "40", "60", "80", "100"]
   expect tab.count(css("[aria-label='Cell 1bb'][aria-current=true] .open")) == 1
   expect height(tab, "1b", "fork", "y1") == height(tab, "1ba", "life", "y1")
   expect height(tab, "1b", "fork", "y2") == height(tab, "1bb", "life", "y1")
@@ -98,4 +99,19 @@ test "a family is started, moved to another treatment, removed and brought back"
   expect tab.value("Treatment") == "0"
   tab.click("Undo")
   expect tab.value("Treatment") == "1"
+}
+
+test "a large family scrolls to the cell that's being followed" {
+  var experiment = empty(), mother = id("1")
+  experiment.add_family(1, 0)
+  for frame in 2..=50 {
+    experiment.record(mother, :divided(frame))
+    experiment.record(mother.daughter(:a), :reached_end)
+    mother = mother.daughter(:b)
+  }
+
+  tab = open_with(experiment)
+  wait(1s)
+  expect tab.bounding_box(css("[aria-current=true] .open"))
+    .overlaps(tab.bounding_box(css("#tree-box")))
 }

@@ -77,7 +77,7 @@ view Status() {
   <div class="last-press">
     <p id="notice" role="status" class.refused={tracking.notice is some(:refused(_))}>
       match tracking.notice {
-        some(:recorded(id, outcome)) => "{id.name()} {words.outcome_phrase(outcome)}."
+        some(:recorded(id, outcome)) => "{id.short_name()} {words.outcome_phrase(outcome)}."
         some(:refused(reason)) => "{reason}"
         some(:undone) => "Undone."
         some(:redone) => "Redone."

@@ -9,10 +9,10 @@ pub view Prompt() {
     match tracking.current {
       some(life) if life.outcome is :unfinished => {
         <h2>"{direction(life, tracking.notice)} " <b>"frame {life.born}"</b></h2>
-        <p>"and follow " <b>{life.id.name()}</b> ", {relation(life)}."</p>
+        <p>"and follow " <b>{life.id.short_name()}</b> ", {relation(life)}."</p>
       }
       some(life) => {
-        <h2 class="correcting">"Correcting " <b>{life.id.name()}</b></h2>
+        <h2 class="correcting">"Correcting " <b>{life.id.short_name()}</b></h2>
         <p>"It {words.outcome_phrase(life.outcome)}. A tap replaces that."</p>
         <div class="row">
           <button class="link" on.click={commands.record_outcome(:unfinished)}>
@@ -47,5 +47,5 @@ fn direction(life: Life, notice: tracking.Notice?) -> Str {
 fn relation(life: Life) -> Text {
   mother = life.id.mother() else return "a starting cell"
   position = if life.id.path.last() == :a { "first" } else { "second" }
-  "the {position} daughter of {mother.name()}"
+  "the {position} daughter of {mother.short_name()}"
 }

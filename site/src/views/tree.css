@@ -1,4 +1,8 @@
-.frame { padding: 1.6rem 4.5rem 0.25rem 0.75rem; overflow-x: auto; }
+#tree-box { padding: 0 5.5rem 0.25rem 0.75rem; overflow: auto; }
+@media screen { #tree-box { max-height: max(24rem, 100dvh - 19rem); } }
+
+/* The shadow hides the names that scroll past in the box's padding. */
+.scale { position: sticky; top: 0; display: block; width: 100%; background: var(--card); box-shadow: 5.5rem 0 var(--card); }
 
 svg { overflow: visible; }
 .large, .small { display: block; width: 100%; }
@@ -18,7 +22,7 @@ svg { overflow: visible; }
 
 text { font-size: 0.8rem; fill: var(--muted-foreground); }
 .large text { stroke: var(--card); stroke-width: 3; paint-order: stroke; }
-.tick, .above { text-anchor: middle; }
+.scale text, .above { text-anchor: middle; }
 
 [role="button"] { cursor: pointer; outline: none; }
 .halo { stroke: var(--hue); stroke-width: 16; stroke-linecap: round; opacity: 0; }

@@ -1,4 +1,5 @@
 // A family tree. Its x coordinates are percentages, so it fills any width and its text stays crisp.
+import page
 import ../rules/axis { Axis }
 import ../rules/cell { Frame, Outcome }
 import ../rules/lives { Life }
@@ -9,6 +10,9 @@ import ../words
 // A name fits above a line that's at least this long, as a percentage of the width.
 const percent_per_letter = 1.7
 
+// A large tree's rows close up to keep it this high, until they're as close as their names allow.
+const usual_height = 340.0
+
 live frames: Axis = axis.exact(tracking.film.first_frame, tracking.film.last_frame)
 
 fn x_of(frame: Frame) -> F64 { @frames.percent(F64(frame)) }
@@ -16,13 +20,32 @@ fn x_of(frame: Frame) -> F64 { @frames.percent(F64(frame)) }
 // The tree that's being worked on, with names, a scale and cells that can be picked.
 pub view LargeTree(family: [Life]) {
   live layout = lay_out(family)
-  live row_height = (340.0 / F64(@layout.rows)).clamp(26.0, 56.0)
+  live row_height = (usual_height / F64(@layout.rows)).clamp(26.0, 56.0)
 
-  <div class="frame">
+  // A large family scrolls in its own box, which moves only if the current cell is out of sight.
+  task keep_current_in_sight {
+    restart on tracking.current?.id
+
+    if F64(@layout.rows) * @row_height <= usual_height + 1.0 { return }
+    branch =
+      copy (@layout.branches.first_where(it => it.life.id == tracking.current?.id) else return)
+    await next_draw()
+    box = page.rect("#tree-box") else return
+    drawing = page.rect("#tree-box .large") else return
+    y = (branch.row + 0.5) * @row_height
+    margin = 2.0 * @row_height
+    if not margin < drawing.y + y - box.y < box.height - margin {
+      Window.scroll("tree-box", 0, (y - box.height / 2.0).to_int_clamped(0, 1 << 24))
+    }
+  }
+
+  <div id="tree-box">
+    <svg class="scale" height="22" aria-hidden="true">
+      for tick in @frames.ticks() { <text x="{tick.percent}%" y="14">{tick.label}</text> }
+    </svg>
     <svg class="large tree" height={F64(@layout.rows) * @row_height} role="group" aria-label="Tree">
       for tick in @frames.ticks() {
         <line class="grid" x1="{tick.percent}%" x2="{tick.percent}%" y1="0" y2="100%"/>
-        <text class="tick" x="{tick.percent}%" y="-8">{tick.label}</text>
       }
       <Cursor/>
       for branch in @layout.branches key branch.life.id.name() {
