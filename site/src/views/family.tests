@@ -85,6 +85,18 @@ test "any waiting branch can be taken up, and the last one's family stays in sig
   expect tab.texts(css(".family h2")) == ["Family 1"] and tab.is_disabled("Divided")
 }
 
+test "the prompt says to go on, if the next branch begins after the last event" {
+  tab = open_with(trial())
+  tap(tab, 50, "Died")
+  expect prompt(tab) == "Go on to frame 80 and follow 3ba, the first daughter of 3b."
+}
+
+test "a click on a cell's name picks it" {
+  tab = open_with(trial())
+  tab.click(css("[aria-label='Cell 1aba'] text"))
+  expect prompt(tab).starts_with("Correcting 1aba It left the view at frame 70.")
+}
+
 test "a family is started, moved to another treatment, removed and brought back" {
   tab = open_with(empty())
   expect prompt(tab) == "Pick a cell in frame 1 and add it as a starting cell, below."

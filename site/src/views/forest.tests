@@ -1,5 +1,5 @@
 import test_tabs { css }
-import ../driving { display, open_with, prompt }
+import ../driving { display, open_with, percent, prompt }
 import ../rules/fixtures { trial }
 
 with test_tabs
@@ -12,6 +12,9 @@ test "every family is drawn under its treatment, and opens at its unfinished bra
   expect [1, 2, 3].map(it => tab.count(css("[aria-label='Family {it}'] .life"))) == [11, 5, 7]
   expect tab.texts(css(".caption > *"))
     == ["Family 1", "1 unfinished", "Family 2", "Family 3", "1 unfinished"]
+
+  // Family 2 has three rows of 24 pixels, and its starting cell is between the last two.
+  expect percent(tab, "[aria-label='Family 2'] .life:first-child", "y1") == "42.0"
   tab.click(css("[aria-label='Family 3']"))
   expect tab.texts(css(".family h2")) == ["Family 3"] and prompt(tab).contains("follow 3ba,")
 }

@@ -16,6 +16,7 @@ test "sisters are compared within each treatment" {
   expect rows(tab, "Sisters") == ["Control | 3 | 2.7 h | 6.8 h | 0.81", "Drug | 1 | 5.0 h | – | –"]
 
   // Both scales run from 10 to 30 hours, and the y coordinate runs downward.
+  expect tab.texts(css(".chart .across[x='25%'], .chart .up[y='25%']")) == ["15", "25"]
   dot = "[data-tip='1aa: 15.0 h, 1ab: 11.0 h']"
   expect tab.count(css(".plot circle")) == 4
   expect (percent(tab, dot, "cx"), percent(tab, dot, "cy")) == ("25.0", "95.0")
