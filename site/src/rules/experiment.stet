@@ -103,6 +103,17 @@ pub fn Experiment.record(edit self, id: CellId, outcome: Outcome) fails Refusal 
     }
   }
 
+  // Its relatives keep their outcomes, except below a cell that's now said not to have divided.
+  claim every i, family in @families {
+    every other: [Side] {
+      if other != id.path
+          and (old @families)[i].founder.at(other) is some(relative)
+          and (outcome is :divided(_) or not id.path.is_prefix_of(other)) {
+        family.founder.outcome_at(other) == relative.outcome
+      }
+    }
+  }
+
   film = @settings.film
   if not film.has_room_for(outcome) { fail Refusal.after_last_frame(film.last_frame) }
   position = @position_of(id.family)
