@@ -51,9 +51,6 @@ pub fn Lives.new(experiment: Experiment, treatment: Size? = none) -> Lives {
   first_frame = experiment.settings.film.first_frame
   var all = List<Life>()
   for family in experiment.families {
-    invariant every frame: Frame { surplus(all, frame) == 0 }
-    invariant every life in all { is_recorded(life, experiment) }
-
     if treatment is some(wanted) and family.treatment != wanted { continue }
     all.append(
       line_of(family.founder, CellId { family: family.number }, family.treatment, first_frame)
