@@ -33,7 +33,7 @@ text { font-size: 0.8rem; fill: var(--muted-foreground); }
 [aria-current="true"] .open circle { fill: var(--hue); }
 
 @media (prefers-reduced-motion: no-preference) {
-  [aria-current="true"] .open circle { animation: beat 1.4s ease-in-out infinite; }
+  [aria-current="true"] .open circle { animation: beat 1.4s ease-in-out 3; }
 }
 @keyframes beat { 50% { r: 7px; } }
 
