@@ -12,6 +12,7 @@ import ./views/prompt { Prompt }
 import ./views/results { Results }
 import ./views/starting { StartFamily }
 import ./views/top_bar { TopBar }
+import ./views/unsaved { UnsavedWarning }
 
 view Page() {
   <div class="app" on.keydown={if not library.is_loading { commands.press(event) }}>
@@ -32,6 +33,7 @@ view Page() {
         if library.is_practice { <Practice class.set-aside={results.selected != :family}/> }
         <Results/>
       </main>
+      if library.has_failed_to_save { <UnsavedWarning/> }
     }
     <dialog.ConfirmDialog/>
     <toasts.ToastList/>

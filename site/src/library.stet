@@ -11,8 +11,13 @@ const last_opened = "last-opened"
 
 pub data Listing { key id: Text, title: Text, is_open: Bool }
 
-live saved =
-  storage.records<Experiment>("experiments", on.outside_change: tracking.hear_outside_change())
+// Stet's own notice of a failed save isn't used. Once it's dismissed it stays away, however many
+// more taps go unsaved.
+live saved = storage.records<Experiment>(
+  "experiments",
+  shows_notice: false,
+  on.outside_change: tracking.hear_outside_change(),
+)
 
 // Each tab has its own, so that opening an experiment in one doesn't redirect the taps in another.
 var wanted_key: Text = Storage.get(:local, last_opened) else practice_key
@@ -25,6 +30,7 @@ pub live open: Experiment = @saved.all.get(@open_key) else @fresh_practice
 pub live is_practice = @open_key == practice_key
 pub live is_loading = @saved.is_loading
 pub live is_incomplete = @saved.is_unavailable or not @saved.unreadable.is_empty()
+pub live has_failed_to_save = @saved.has_failed
 
 // The person's own experiments by name, and then the practice one.
 pub live listings: List<Listing> = {
@@ -40,6 +46,9 @@ pub live listings: List<Listing> = {
 }
 
 pub fn save(experiment: Experiment) { @saved.set(@open_key, experiment) }
+
+// This also saves the changes to other experiments that are still waiting.
+pub fn save_again() { save(@open) }
 
 pub fn switch_to(key: Str) {
   if key == @open_key { return }
