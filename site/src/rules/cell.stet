@@ -61,6 +61,10 @@ pub spec fn Cell.birth_at(self, path: [Side], born: Frame) -> Frame {
 
 pub spec fn Cell.outcome_at(self, path: [Side]) -> Outcome? { @at(path)?.outcome }
 
+pub spec fn Cell.note_at(self, path: [Side]) -> Text? { @at(path)?.note }
+
+pub spec fn Cell.is_blank(self) -> Bool { @outcome is :unfinished and @note.is_empty() }
+
 // Whether the outcome leaves the events of the daughters that this cell has after their birth.
 pub spec fn Cell.has_room_for(self, outcome: Outcome) -> Bool {
   :divided(frame) = outcome else return true
@@ -98,6 +102,17 @@ pub fn Cell.record(edit self, path: [Side], born: Frame, outcome: Outcome) fails
     }
   }
 
+  // Each cell that's still there has its note, and the only new ones are blank daughters.
+  claim every other: [Side] {
+    if @at(other) is some(cell) {
+      if (old self).at(other) is some(before) {
+        cell.note == before.note
+      } else {
+        other.size == path.size + 1 and path.is_prefix_of(other) and cell.is_blank()
+      }
+    }
+  }
+
   side = path.first() else return @set_outcome(born, outcome)
   :divided(frame) = @outcome else fail Refusal.no_such_cell
   @daughters[Int(side)].record(path[1..], frame, outcome)
@@ -127,8 +142,14 @@ fn Cell.check_daughter(self, side: Side, division: Frame) {
 }
 
 pub fn Cell.set_note(edit self, path: [Side], note: Str) fails Refusal {
+  claim succeeds == ((old self).at(path) is not none)
+  claim if fails { identical(self, old self) } else { @note_at(path) == note }
   claim @outcome == old @outcome
   claim every last: Int { @ends_by(last) == (old self).ends_by(last) }
+  claim every other: [Side] { @outcome_at(other) == (old self).outcome_at(other) }
+  claim every other: [Side] {
+    other == path or @note_at(other) == (old self).note_at(other)
+  }
 
   if path.first() is some(side) {
     if @daughters.is_empty() { fail Refusal.no_such_cell }

@@ -63,20 +63,70 @@ pub Experiment is StandIn {
 
 pub fn Experiment.new(take settings: Settings) -> Experiment { Experiment { settings } }
 
-pub fn Experiment.next_number(self) -> Size { (@families.last()?.number else 0) + 1 }
+pub spec fn Experiment.has_family(self, number: Size) -> Bool {
+  any family in @families { family.number == number }
+}
+
+// Whether all that differs from `before` is in the tree of one family. The settings, and that
+// family's own treatment, are the same.
+pub spec fn Experiment.differs_only_in_tree(self, number: Size, before: Experiment) -> Bool {
+  identical(@settings, before.settings)
+    and @families.size == before.families.size
+    and every i, was in before.families {
+      if was.number == number {
+        @families[i].number == number and @families[i].treatment == was.treatment
+      } else {
+        identical(@families[i], was)
+      }
+    }
+}
+
+pub fn Experiment.next_number(self) -> Size {
+  claim every family in @families { family.number < result }
+
+  (@families.last()?.number else 0) + 1
+}
 
 // Starts a family, whose number has to be higher than those of the others.
 pub fn Experiment.add_family(edit self, number: Size, treatment: Size) fails Refusal {
+  claim succeeds
+    == (old @settings.has_treatment(treatment)
+      and every family in old @families { family.number < number })
+  claim if fails { identical(self, old self) }
+  claim identical(@settings, old @settings)
+
+  // The others are as they were, and after them comes one blank starting cell.
+  claim if succeeds {
+    @families.last() is some(added)
+      and identical(@families, old @families + [added])
+      and added.number == number
+      and added.treatment == treatment
+      and added.founder.is_blank()
+  }
+
   if not @settings.has_treatment(treatment) { fail Refusal.no_such_treatment }
   if @families.last() is some(last) and last.number >= number { fail Refusal.number_taken }
   @families.push(Family { number, treatment, founder: Cell() })
 }
 
 pub fn Experiment.remove_family(edit self, number: Size) fails Refusal {
+  claim succeeds == (old self).has_family(number)
+  claim identical(@settings, old @settings)
+  claim identical(@families, (old @families).filter(family => family.number != number))
+
   _ = @families.remove(@position_of(number))
 }
 
 pub fn Experiment.set_treatment(edit self, number: Size, treatment: Size) fails Refusal {
+  claim succeeds == ((old self).has_family(number) and old @settings.has_treatment(treatment))
+  claim if fails { identical(self, old self) }
+  claim identical(@settings, old @settings) and @families.size == old @families.size
+  claim if succeeds {
+    every i, was in old @families {
+      identical(@families[i], if was.number == number { Family { ..was, treatment } } else { was })
+    }
+  }
+
   if not @settings.has_treatment(treatment) { fail Refusal.no_such_treatment }
   position = @position_of(number)
   @families[position].treatment = treatment
@@ -94,13 +144,9 @@ pub fn Experiment.record(edit self, id: CellId, outcome: Outcome) fails Refusal 
     })
 
   claim if fails { identical(self, old self) }
-  claim @families.size == old @families.size
-  claim every i, family in @families {
-    if family.number != id.family {
-      identical(family, (old @families)[i])
-    } else if succeeds {
-      family.founder.outcome_at(id.path) == outcome
-    }
+  claim @differs_only_in_tree(id.family, old self)
+  claim every family in @families {
+    if succeeds and family.number == id.family { family.founder.outcome_at(id.path) == outcome }
   }
 
   // Its relatives keep their outcomes, except below a cell that's now said not to have divided.
@@ -114,6 +160,19 @@ pub fn Experiment.record(edit self, id: CellId, outcome: Outcome) fails Refusal 
     }
   }
 
+  // Each cell that's still there has its note, and the only new ones are its blank daughters.
+  claim every i, family in @families {
+    every other: [Side] {
+      if family.founder.at(other) is some(now) {
+        if (old @families)[i].founder.at(other) is some(before) {
+          now.note == before.note
+        } else {
+          other.size == id.path.size + 1 and id.path.is_prefix_of(other) and now.is_blank()
+        }
+      }
+    }
+  }
+
   film = @settings.film
   if not film.has_room_for(outcome) { fail Refusal.after_last_frame(film.last_frame) }
   position = @position_of(id.family)
@@ -121,6 +180,24 @@ pub fn Experiment.record(edit self, id: CellId, outcome: Outcome) fails Refusal 
 }
 
 pub fn Experiment.set_note(edit self, id: CellId, note: Str) fails Refusal | cell.Refusal {
+  claim succeeds == any family in old @families {
+    family.number == id.family and family.founder.at(id.path) is not none
+  }
+
+  claim if fails { identical(self, old self) }
+  claim @differs_only_in_tree(id.family, old self)
+  claim every family in @families {
+    if succeeds and family.number == id.family { family.founder.note_at(id.path) == note }
+  }
+
+  // No outcome changes, and no other cell's note.
+  claim every i, was in old @families {
+    every other: [Side] {
+      @families[i].founder.outcome_at(other) == was.founder.outcome_at(other)
+        and (other == id.path or @families[i].founder.note_at(other) == was.founder.note_at(other))
+    }
+  }
+
   position = @position_of(id.family)
   @families[position].founder.set_note(id.path, note)
 }
@@ -128,6 +205,7 @@ pub fn Experiment.set_note(edit self, id: CellId, note: Str) fails Refusal | cel
 // Settings that would strand something that's been recorded are refused.
 pub fn Experiment.change_settings(edit self, settings: Settings) fails Refusal {
   claim identical(@families, old @families)
+  claim identical(@settings, if succeeds { settings } else { old @settings })
   claim succeeds == every family in old @families {
     family.fits(settings.film) and settings.has_treatment(family.treatment)
   }
