@@ -1,5 +1,5 @@
 // The family trees as a flat list of cells, which is what the page counts, draws and exports.
-import ./cell { Cell, Frame, Outcome }
+import ./cell { Cell, Frame, Outcome, Side }
 import ./experiment { CellId, Experiment }
 
 pub data Life { id: CellId, treatment: Size, born: Frame, outcome: Outcome, note: Text }
@@ -34,12 +34,13 @@ pub spec fn surplus(lives: [Life], frame: Frame) -> Int {
 pub type Lives { pub readonly all: List<Life> }
   claim every frame: Frame { surplus(@all, frame) == 0 }
 
-// Whether a life has the treatment, the birth and the outcome that the experiment has for its cell.
+// Whether a life has the treatment, birth, outcome and note that the experiment has for its cell.
 pub spec fn is_recorded(life: Life, experiment: Experiment) -> Bool {
   any family in experiment.families {
     family.number == life.id.family
       and family.treatment == life.treatment
       and family.founder.outcome_at(life.id.path) == life.outcome
+      and family.founder.note_at(life.id.path) == life.note
       and family.founder.birth_at(life.id.path, experiment.settings.film.first_frame) == life.born
   }
 }
@@ -47,6 +48,18 @@ pub spec fn is_recorded(life: Life, experiment: Experiment) -> Bool {
 // Lists the cells of an experiment, or only those that have one treatment.
 pub fn Lives.new(experiment: Experiment, treatment: Size? = none) -> Lives {
   claim every life in result.all { is_recorded(life, experiment) }
+  claim every life in result.all { treatment is none or life.treatment == treatment }
+
+  // No cell is listed twice, and none that was asked for is left out.
+  claim result.all.all_distinct(life => life.id)
+  claim every family in experiment.families {
+    every path: [Side] {
+      if (treatment is none or family.treatment == treatment)
+          and family.founder.at(path) is not none {
+        any life in result.all { life.id.family == family.number and life.id.path == path }
+      }
+    }
+  }
 
   first_frame = experiment.settings.film.first_frame
   var all = List<Life>()
@@ -82,7 +95,16 @@ fn line_of(cell: Cell, id: CellId, treatment: Size, born: Frame) -> List<Life> {
       and life.treatment == treatment
       and id.path.is_prefix_of(life.id.path)
       and cell.outcome_at(life.id.path[depth..]) == life.outcome
+      and cell.note_at(life.id.path[depth..]) == life.note
       and cell.birth_at(life.id.path[depth..], born) == life.born
+  }
+
+  // Each descendant is there once.
+  claim result.all_distinct(life => life.id)
+  claim every path: [Side] {
+    if cell.at(path) is not none {
+      any life in result { life.id.path == id.path + path }
+    }
   }
 
   var line: List<Life> = [Life { id, treatment, born, outcome: cell.outcome, note: cell.note }]
