@@ -15,11 +15,18 @@ pub fn cycle_frames(life: Life) -> Int? {
 
 pub data Cycle { id: CellId, frames: Int }
 
+pub spec fn has_cycle(lives: [Life], id: CellId, frames: Int) -> Bool {
+  any life in lives { life.id == id and cycle_frames(life) == frames }
+}
+
 pub fn cycles(lives: [Life]) -> List<Cycle> {
   claim result.size == lives.count(it => it.id.path.size > 0 and it.outcome is :divided(_))
-  claim every cycle in result {
-    any life in lives { life.id == cycle.id and cycle_frames(life) == cycle.frames }
+  claim every cycle in result { has_cycle(lives, cycle.id, cycle.frames) }
+  claim every life in lives {
+    if cycle_frames(life) is some(frames) { result.has(Cycle { id: life.id, frames }) }
   }
+
+  claim if lives.all_distinct(life => life.id) { result.all_distinct(cycle => cycle.id) }
 
   var found = List<Cycle>()
   for life in lives {
@@ -48,8 +55,19 @@ pub data Sisters { mother: CellId, a: Int, b: Int }
 
 pub fn Sisters.gap(self) -> Int { (@a - @b).abs() }
 
+// Whether these are a mother and her own two daughters' cycle times.
+pub spec fn are_sisters(lives: [Life], pair: Sisters) -> Bool {
+  (any mother in lives { mother.id == pair.mother })
+    and has_cycle(lives, pair.mother.daughter(:a), pair.a)
+    and has_cycle(lives, pair.mother.daughter(:b), pair.b)
+}
+
 // Finds the pairs in which both sisters have a cycle time.
 pub fn sisters(lives: [Life]) -> List<Sisters> {
+  proved require lives.all_distinct(life => life.id)
+  claim every pair: Sisters { result.has(pair) == are_sisters(lives, pair) }
+  claim result.all_distinct(pair => pair.mother)
+
   frames_of = Map.of(cycles(lives), cycle => (cycle.id, cycle.frames))
   lives.filter_map(mother => Sisters {
     mother: mother.id,
