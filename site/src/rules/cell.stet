@@ -61,6 +61,13 @@ pub spec fn Cell.birth_at(self, path: [Side], born: Frame) -> Frame {
 
 pub spec fn Cell.outcome_at(self, path: [Side]) -> Outcome? { @at(path)?.outcome }
 
+// A descendant's mother is in the tree too, and the descendant was born when she divided.
+pub proof fn born_at_division(founder: Cell, first_frame: Frame, mother: [Side], side: Side) {
+  claim if founder.at(mother + [side]) is not none {
+    founder.outcome_at(mother) == :divided(founder.birth_at(mother + [side], first_frame))
+  }
+}
+
 pub spec fn Cell.note_at(self, path: [Side]) -> Text? { @at(path)?.note }
 
 pub spec fn Cell.is_blank(self) -> Bool { @outcome is :unfinished and @note.is_empty() }

@@ -1,7 +1,9 @@
 // What there is to compare for each treatment.
+import ./cell { Side, born_at_division }
 import ./cycles { Cycle, LeftOut, Sisters }
 import ./experiment { Experiment }
 import ./lives { Lives }
+import ./settings { Treatment }
 import ./statistics { Spread }
 
 pub data Group {
@@ -13,19 +15,85 @@ pub data Group {
   left_out: LeftOut,
 }
 
+// Whether a tree of this treatment shows the cell dividing this many frames after its mother did.
+// It reads the trees themselves, so it shares nothing with the flat list or with `cycle_frames`.
+spec fn shows_cycle(
+  experiment: Experiment,
+  treatment: Size,
+  number: Size,
+  path: [Side],
+  frames: Int,
+) -> Bool {
+  any family in experiment.families {
+    family.number == number
+      and family.treatment == treatment
+      and path.size > 0
+      and family.founder.outcome_at(path) is some(:divided(end))
+      and frames == end - family.founder.birth_at(path, experiment.settings.film.first_frame)
+  }
+}
+
+// Whether a group has every cycle and every pair of sisters of its treatment, once, and no others.
+spec fn Group.is_true_to(self, experiment: Experiment) -> Bool {
+  @cycles.all_distinct(cycle => cycle.id)
+    and @sisters.all_distinct(pair => pair.mother)
+    and (every cycle: Cycle {
+      @cycles.has(cycle)
+        == shows_cycle(experiment, @treatment, cycle.id.family, cycle.id.path, cycle.frames)
+    })
+    and (every pair: Sisters {
+      @sisters.has(pair)
+        == (shows_cycle(experiment, @treatment, pair.mother.family, pair.mother.path + [:a], pair.a)
+          and shows_cycle(
+            experiment,
+            @treatment,
+            pair.mother.family,
+            pair.mother.path + [:b],
+            pair.b,
+          ))
+    })
+}
+
 pub fn groups(experiment: Experiment) -> List<Group> {
-  experiment.settings.treatments.map(treatment => {
-    lives = Lives(experiment, treatment: treatment.id).all
-    complete = cycles.cycles(lives)
-    Group {
-      treatment: treatment.id,
-      name: treatment.name,
-      cycles: complete,
-      spread: statistics.spread(complete),
-      sisters: cycles.sisters(lives),
-      left_out: cycles.left_out(lives),
+  claim result.size == experiment.settings.treatments.size
+  claim every i, treatment in experiment.settings.treatments {
+    result[i].treatment == treatment.id
+      and result[i].name == treatment.name
+      and result[i].is_true_to(experiment)
+  }
+
+  experiment.settings.treatments.map(treatment => group_of(experiment, treatment))
+}
+
+fn group_of(experiment: Experiment, treatment: Treatment) -> Group {
+  claim result.treatment == treatment.id and result.name == treatment.name
+  claim result.is_true_to(experiment)
+
+  lives = Lives(experiment, treatment: treatment.id).all
+  complete = cycles.cycles(lives)
+
+  // A daughter's mother is always in the list, so no pair is missed for want of her.
+  prove every family in experiment.families {
+    every mother: [Side] {
+      if family.founder.at(mother + [:a]) is not none { family.founder.at(mother) is not none }
     }
-  })
+  } by {
+    born_at_division(family.founder, experiment.settings.film.first_frame, mother, :a)
+  }
+
+  prove every cycle: Cycle {
+    cycles.has_cycle(lives, cycle.id.family, cycle.id.path, cycle.frames)
+      == shows_cycle(experiment, treatment.id, cycle.id.family, cycle.id.path, cycle.frames)
+  }
+
+  Group {
+    treatment: treatment.id,
+    name: treatment.name,
+    cycles: complete,
+    spread: statistics.spread(complete),
+    sisters: cycles.sisters(lives),
+    left_out: cycles.left_out(lives),
+  }
 }
 
 // How many families the cycle times come from.

@@ -1,4 +1,5 @@
 // Cycle times, in frames, of single cells and of sisters.
+import ./cell { Side }
 import ./experiment { CellId }
 import ./lives { Life }
 
@@ -15,13 +16,18 @@ pub fn cycle_frames(life: Life) -> Int? {
 
 pub data Cycle { id: CellId, frames: Int }
 
-pub spec fn has_cycle(lives: [Life], id: CellId, frames: Int) -> Bool {
-  any life in lives { life.id == id and cycle_frames(life) == frames }
+pub spec fn has_cycle(lives: [Life], family: Size, path: [Side], frames: Int) -> Bool {
+  any life in lives {
+    life.id.family == family and life.id.path == path and cycle_frames(life) == frames
+  }
 }
 
 pub fn cycles(lives: [Life]) -> List<Cycle> {
   claim result.size == lives.count(it => it.id.path.size > 0 and it.outcome is :divided(_))
-  claim every cycle in result { has_cycle(lives, cycle.id, cycle.frames) }
+  claim every cycle in result {
+    has_cycle(lives, cycle.id.family, cycle.id.path, cycle.frames)
+  }
+
   claim every life in lives {
     if cycle_frames(life) is some(frames) { result.has(Cycle { id: life.id, frames }) }
   }
@@ -58,8 +64,8 @@ pub fn Sisters.gap(self) -> Int { (@a - @b).abs() }
 // Whether these are a mother and her own two daughters' cycle times.
 pub spec fn are_sisters(lives: [Life], pair: Sisters) -> Bool {
   (any mother in lives { mother.id == pair.mother })
-    and has_cycle(lives, pair.mother.daughter(:a), pair.a)
-    and has_cycle(lives, pair.mother.daughter(:b), pair.b)
+    and has_cycle(lives, pair.mother.family, pair.mother.path + [:a], pair.a)
+    and has_cycle(lives, pair.mother.family, pair.mother.path + [:b], pair.b)
 }
 
 // Finds the pairs in which both sisters have a cycle time.

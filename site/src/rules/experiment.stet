@@ -16,12 +16,7 @@ pub fn CellId.short_name(self) -> Text {
 
 pub fn CellId.letters(self) -> Text { @path.map(side => side.name).join("") }
 
-pub fn CellId.daughter(self, side: Side) -> CellId {
-  // The claims about sisters lean on this function, so it has one of its own.
-  claim result.family == @family and result.path == @path + [side]
-
-  CellId { ..self, path: @path + [side] }
-}
+pub fn CellId.daughter(self, side: Side) -> CellId { CellId { ..self, path: @path + [side] } }
 
 pub fn CellId.mother(self) -> CellId? {
   if @path.is_empty() { none } else { CellId { ..self, path: @path[..@path.size - 1] } }
