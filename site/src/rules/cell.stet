@@ -87,6 +87,15 @@ pub spec fn Cell.ends_by(self, last: Int) -> Bool {
   }
 }
 
+// How many cells this one has become by a frame, if it had been born by then.
+pub spec fn Cell.living_at(self, frame: Frame) -> Int {
+  match @outcome {
+    :divided(at) if at <= frame => @daughters[0].living_at(frame) + @daughters[1].living_at(frame)
+    :died(at) | :left(at) if at <= frame => 0
+    else => 1
+  }
+}
+
 // Records or corrects the outcome of a descendant, where `born` is when this cell was born. A
 // division that's moved keeps its descendants, and one that's replaced loses them.
 pub fn Cell.record(edit self, path: [Side], born: Frame, outcome: Outcome) fails Refusal {

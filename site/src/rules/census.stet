@@ -1,5 +1,6 @@
 // How many cells are living at a frame, and the events that account for them.
 import ./cell { Frame }
+import ./experiment { Experiment }
 import ./lives { Lives }
 
 pub data Census { starting: Size, divisions: Size, deaths: Size, departures: Size, living: Size }
@@ -8,12 +9,28 @@ pub data Census { starting: Size, divisions: Size, deaths: Size, departures: Siz
 pub fn census(lives: Lives, frame: Frame) -> Census {
   claim result.living == result.starting + result.divisions - result.deaths - result.departures
 
+  // A sum of zeros would come out too, and so would one with the deaths and departures swapped.
+  claim result.divisions == lives.all.count(it => it.outcome is :divided(at) and at <= frame)
+  claim result.deaths == lives.all.count(it => it.outcome is :died(at) and at <= frame)
+  claim result.departures == lives.all.count(it => it.outcome is :left(at) and at <= frame)
+
   Census {
     starting: lives.all.count(it => it.has_started_by(frame)),
     divisions: lives.all.count(it => it.has_divided_by(frame)),
     deaths: lives.all.count(it => it.has_died_by(frame)),
     departures: lives.all.count(it => it.has_left_by(frame)),
     living: lives.all.count(it => it.is_living_at(frame)),
+  }
+}
+
+// The other two terms are what the trees show, for the whole experiment or for one treatment.
+pub proof fn census_agrees_with_trees(experiment: Experiment, treatment: Size?, frame: Frame) {
+  require frame >= experiment.settings.film.first_frame
+
+  spec families = experiment.families.filter(it => treatment is none or it.treatment == treatment)
+  claim if Lives(experiment, treatment: treatment) returns lives {
+    census(lives, frame).starting == families.size
+      and census(lives, frame).living == families.sum(it => it.founder.living_at(frame))
   }
 }
 

@@ -61,6 +61,16 @@ pub fn Lives.new(experiment: Experiment, treatment: Size? = none) -> Lives {
     }
   }
 
+  // There's a starting cell for each family, and the living cells are those that the trees show.
+  spec families = experiment.families.filter(it => treatment is none or it.treatment == treatment)
+  claim every frame: Frame {
+    if frame >= experiment.settings.film.first_frame {
+      result.all.count(it => it.has_started_by(frame)) == families.size
+        and result.all.count(it => it.is_living_at(frame))
+          == families.sum(it => it.founder.living_at(frame))
+    }
+  }
+
   first_frame = experiment.settings.film.first_frame
   var all = List<Life>()
   for family in experiment.families {
@@ -86,6 +96,12 @@ fn line_of(cell: Cell, id: CellId, treatment: Size, born: Frame) -> List<Life> {
   // A daughter is one living cell that only her mother's division accounts for.
   claim every frame: Frame {
     surplus(result, frame) == Int(id.path.size > 0 and born <= frame)
+  }
+
+  claim every frame: Frame {
+    result.count(it => it.has_started_by(frame)) == Int(id.path.size == 0 and born <= frame)
+      and result.count(it => it.is_living_at(frame))
+        == if born <= frame { cell.living_at(frame) } else { 0 }
   }
 
   // Each life is the cell that its path leads to, and was born when its mother divided.
