@@ -1,4 +1,5 @@
 // Which unfinished branch to follow next.
+import ./cell { Side }
 import ./experiment { CellId }
 import ./lives { Life }
 
@@ -16,9 +17,27 @@ pub fn next_branch(lives: [Life], after: read CellId?) -> Life? {
     }
   }
 
+  // A branch is too: it stays below any ancestor of the last cell that has unfinished descendants.
+  claim if result is some(next) and after is some(last) {
+    every life in lives {
+      every fork: [Side] {
+        if life.outcome is :unfinished
+            and is_below(life.id, last.family, fork)
+            and is_below(last, last.family, fork) {
+          is_below(next.id, last.family, fork)
+        }
+      }
+    }
+  }
+
   unfinished = lives.filter(life => life.outcome is :unfinished)
   last = after else return unfinished.first()
   unfinished.min_by(life => -shared_ancestors(life.id, last))
+}
+
+// Whether a cell is the one that `fork` leads to in this family, or a descendant of it.
+spec fn is_below(id: CellId, family: Size, fork: [Side]) -> Bool {
+  id.family == family and fork.is_prefix_of(id.path)
 }
 
 // Here a cell counts as one of its own ancestors.
