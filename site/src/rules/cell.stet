@@ -96,6 +96,17 @@ pub spec fn Cell.living_at(self, frame: Frame) -> Int {
   }
 }
 
+// Whether this tree is `whole` as far as it has been followed, apart from the notes.
+pub spec fn Cell.is_start_of(self, whole: Cell) -> Bool {
+  match @outcome {
+    :unfinished => true
+    :divided(_) => @outcome == whole.outcome
+      and @daughters[0].is_start_of(whole.daughters[0])
+      and @daughters[1].is_start_of(whole.daughters[1])
+    else => @outcome == whole.outcome
+  }
+}
+
 // Records or corrects the outcome of a descendant, where `born` is when this cell was born. A
 // division that's moved keeps its descendants, and one that's replaced loses them.
 pub fn Cell.record(edit self, path: [Side], born: Frame, outcome: Outcome) fails Refusal {
@@ -125,6 +136,20 @@ pub fn Cell.record(edit self, path: [Side], born: Frame, outcome: Outcome) fails
         cell.note == before.note
       } else {
         other.size == path.size + 1 and path.is_prefix_of(other) and cell.is_blank()
+      }
+    }
+  }
+
+  // A tree can be recorded again a cell at a time, which is how a saved one is read.
+  claim every whole: Cell {
+    if (old self).is_start_of(whole)
+        and (old self).at(path) is not none
+        and whole.outcome_at(path) == outcome
+        and whole.outcome.is_after(born) {
+      succeeds and @is_start_of(whole) and every other: [Side] {
+        if (old self).at(other) is some(cell) and whole.outcome_at(other) == cell.outcome {
+          @outcome_at(other) == cell.outcome
+        }
       }
     }
   }
@@ -162,6 +187,7 @@ pub fn Cell.set_note(edit self, path: [Side], note: Str) fails Refusal {
   claim if fails { identical(self, old self) } else { @note_at(path) == note }
   claim @outcome == old @outcome
   claim every last: Int { @ends_by(last) == (old self).ends_by(last) }
+  claim every whole: Cell { @is_start_of(whole) == (old self).is_start_of(whole) }
   claim every other: [Side] { @outcome_at(other) == (old self).outcome_at(other) }
   claim every other: [Side] {
     other == path or @note_at(other) == (old self).note_at(other)

@@ -1,6 +1,7 @@
 // One time-lapse, with a family of cells for each cell that's followed from its first frame.
 import json { Json }
 import ./cell { Cell, Frame, Outcome, Side }
+import ./round_trip
 import ./saved
 import ./settings { Film, Settings }
 
@@ -14,7 +15,12 @@ pub fn CellId.short_name(self) -> Text {
   if @path.size <= 7 { @name() } else { "{@family}…{@letters()[@path.size - 5..]}" }
 }
 
-pub fn CellId.letters(self) -> Text { @path.map(side => side.name).join("") }
+pub fn CellId.letters(self) -> Text {
+  claim round_trip.path_of(result) == @path
+
+  proof round_trip.names_read_back(@path)
+  @path.map(side => side.name).join("")
+}
 
 pub fn CellId.daughter(self, side: Side) -> CellId { CellId { ..self, path: @path + [side] } }
 
@@ -173,6 +179,24 @@ pub fn Experiment.record(edit self, id: CellId, outcome: Outcome) fails Refusal 
     }
   }
 
+  // A family can be recorded again a cell at a time, which is how a saved one is read.
+  claim every i, was in old @families {
+    every whole: Cell {
+      if was.number == id.family
+          and was.founder.is_start_of(whole)
+          and was.founder.at(id.path) is not none
+          and whole.outcome_at(id.path) == outcome
+          and whole.outcome.is_after(old @settings.film.first_frame)
+          and (outcome.frame() else 0) <= old @settings.film.last_frame {
+        succeeds and @families[i].founder.is_start_of(whole) and every other: [Side] {
+          if was.founder.at(other) is some(cell) and whole.outcome_at(other) == cell.outcome {
+            @families[i].founder.outcome_at(other) == cell.outcome
+          }
+        }
+      }
+    }
+  }
+
   film = @settings.film
   if not film.has_room_for(outcome) { fail Refusal.after_last_frame(film.last_frame) }
   position = @position_of(id.family)
@@ -188,6 +212,12 @@ pub fn Experiment.set_note(edit self, id: CellId, note: Str) fails Refusal | cel
   claim @differs_only_in_tree(id.family, old self)
   claim every family in @families {
     if succeeds and family.number == id.family { family.founder.note_at(id.path) == note }
+  }
+
+  claim every i, was in old @families {
+    every whole: Cell {
+      @families[i].founder.is_start_of(whole) == was.founder.is_start_of(whole)
+    }
   }
 
   // No outcome changes, and no other cell's note.

@@ -45,6 +45,18 @@ pub spec fn is_recorded(life: Life, experiment: Experiment) -> Bool {
   }
 }
 
+// Whether each cell that's more than `depth` generations down comes after its mother.
+pub spec fn has_mothers_first(lives: [Life], depth: Int) -> Bool {
+  every later, life in lives {
+    if life.id.path.size > depth {
+      any earlier in 0..later {
+        lives[earlier].id.family == life.id.family
+          and lives[earlier].id.path == life.id.path[..life.id.path.size - 1]
+      }
+    }
+  }
+}
+
 // Lists the cells of an experiment, or only those that have one treatment.
 pub fn Lives.new(experiment: Experiment, treatment: Size? = none) -> Lives {
   claim every life in result.all { is_recorded(life, experiment) }
@@ -60,6 +72,8 @@ pub fn Lives.new(experiment: Experiment, treatment: Size? = none) -> Lives {
       }
     }
   }
+
+  claim has_mothers_first(result.all, 0)
 
   // There's a starting cell for each family, and the living cells are those that the trees show.
   spec families = experiment.families.filter(it => treatment is none or it.treatment == treatment)
@@ -116,6 +130,7 @@ fn line_of(cell: Cell, id: CellId, treatment: Size, born: Frame) -> List<Life> {
   }
 
   // Each descendant is there once.
+  claim result.size > 0 and result[0].id == id and has_mothers_first(result, id.path.size)
   claim result.all_distinct(life => life.id)
   claim every path: [Side] {
     if cell.at(path) is not none {

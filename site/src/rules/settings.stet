@@ -21,7 +21,12 @@ fn has_distinct_ids(treatments: [Treatment]) -> Bool {
   treatments.size > 0 and treatments.all(one => treatments.count(it => it.id == one.id) == 1)
 }
 
-pub fn Settings.has_treatment(self, id: Size) -> Bool { @treatments.any(it => it.id == id) }
+pub fn Settings.has_treatment(self, id: Size) -> Bool {
+  // An experiment's claims lean on this function, so it has one of its own.
+  claim result == any treatment in @treatments { treatment.id == id }
+
+  @treatments.any(it => it.id == id)
+}
 
 pub fn Settings.treatment_name(self, id: Size) -> Text {
   treatment = @treatments.first_where(it => it.id == id) else panic("no treatment has this id")
