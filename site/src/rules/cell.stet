@@ -68,6 +68,16 @@ pub proof fn born_at_division(founder: Cell, first_frame: Frame, mother: [Side],
   }
 }
 
+pub proof fn generations_take_frames(founder: Cell, born: Frame, path: [Side]) {
+  claim if founder.outcome.is_after(born) and founder.at(path) is not none {
+    born + path.size <= max_frame
+  }
+
+  if path.first() is some(side) and founder.outcome is :divided(frame) {
+    generations_take_frames(founder.daughters[Int(side)], frame, path[1..])
+  }
+}
+
 pub spec fn Cell.note_at(self, path: [Side]) -> Text? { @at(path)?.note }
 
 pub spec fn Cell.is_blank(self) -> Bool { @outcome is :unfinished and @note.is_empty() }

@@ -27,10 +27,13 @@ pub fn census(lives: Lives, frame: Frame) -> Census {
 pub proof fn census_agrees_with_trees(experiment: Experiment, treatment: Size?, frame: Frame) {
   require frame >= experiment.settings.film.first_frame
 
-  spec families = experiment.families.filter(it => treatment is none or it.treatment == treatment)
   claim if Lives(experiment, treatment: treatment) returns lives {
-    census(lives, frame).starting == families.size
-      and census(lives, frame).living == families.sum(it => it.founder.living_at(frame))
+    census(lives, frame).starting == experiment.families.count(it => it.is_in(treatment))
+      and census(lives, frame).living == experiment.families.sum(it => if it.is_in(treatment) {
+        it.founder.living_at(frame)
+      } else {
+        0
+      })
   }
 }
 

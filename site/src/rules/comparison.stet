@@ -1,8 +1,8 @@
 // What there is to compare for each treatment.
-import ./cell { Side, born_at_division }
-import ./cycles { Cycle, LeftOut, Sisters }
+import ./cell { Side, born_at_division, generations_take_frames, max_frame }
+import ./cycles { Cycle, LeftOut, Sisters, are_sisters, has_cycle }
 import ./experiment { Experiment }
-import ./lives { Lives }
+import ./lives { Life, Lives, has_every_cell, is_recorded }
 import ./settings { Treatment }
 import ./statistics { Spread }
 
@@ -33,6 +33,11 @@ spec fn shows_cycle(
   }
 }
 
+spec fn shows_sisters(experiment: Experiment, treatment: Size, pair: Sisters) -> Bool {
+  shows_cycle(experiment, treatment, pair.mother.family, pair.mother.path + [:a], pair.a)
+    and shows_cycle(experiment, treatment, pair.mother.family, pair.mother.path + [:b], pair.b)
+}
+
 // Whether a group has every cycle and every pair of sisters of its treatment, once, and no others.
 spec fn Group.is_true_to(self, experiment: Experiment) -> Bool {
   @cycles.all_distinct(cycle => cycle.id)
@@ -42,15 +47,7 @@ spec fn Group.is_true_to(self, experiment: Experiment) -> Bool {
         == shows_cycle(experiment, @treatment, cycle.id.family, cycle.id.path, cycle.frames)
     })
     and (every pair: Sisters {
-      @sisters.has(pair)
-        == (shows_cycle(experiment, @treatment, pair.mother.family, pair.mother.path + [:a], pair.a)
-          and shows_cycle(
-            experiment,
-            @treatment,
-            pair.mother.family,
-            pair.mother.path + [:b],
-            pair.b,
-          ))
+      @sisters.has(pair) == shows_sisters(experiment, @treatment, pair)
     })
 }
 
@@ -71,19 +68,15 @@ fn group_of(experiment: Experiment, treatment: Treatment) -> Group {
 
   lives = Lives(experiment, treatment: treatment.id).all
   complete = cycles.cycles(lives)
-
-  // A daughter's mother is always in the list, so no pair is missed for want of her.
-  prove every family in experiment.families {
-    every mother: [Side] {
-      if family.founder.at(mother + [:a]) is not none { family.founder.at(mother) is not none }
-    }
-  } by {
-    born_at_division(family.founder, experiment.settings.film.first_frame, mother, :a)
+  prove every cycle: Cycle {
+    complete.has(cycle)
+      == shows_cycle(experiment, treatment.id, cycle.id.family, cycle.id.path, cycle.frames)
   }
 
-  prove every cycle: Cycle {
-    cycles.has_cycle(lives, cycle.id.family, cycle.id.path, cycle.frames)
-      == shows_cycle(experiment, treatment.id, cycle.id.family, cycle.id.path, cycle.frames)
+  prove every pair: Sisters {
+    are_sisters(lives, pair) == shows_sisters(experiment, treatment.id, pair)
+  } by {
+    pair_is_listed(lives, experiment, treatment.id, pair)
   }
 
   Group {
@@ -102,4 +95,49 @@ pub fn Group.families(self) -> Size { Set.of(@cycles.map(cycle => cycle.id.famil
 // How much longer this group's median is than another's, as a percentage.
 pub fn Group.percent_longer_than(self, other: Group) -> F64? {
   ((try @spread).median / (try other.spread).median - 1.0) * 100.0
+}
+
+// What `Lives.new` claims of one treatment's list.
+spec fn is_list_of(lives: [Life], experiment: Experiment, treatment: Size) -> Bool {
+  has_every_cell(lives, experiment, treatment) and every life in lives {
+    life.treatment == treatment and is_recorded(life, experiment)
+  }
+}
+
+proof fn cycle_is_listed(
+  lives: [Life],
+  experiment: Experiment,
+  treatment: Size,
+  number: Size,
+  path: [Side],
+  frames: Int,
+) {
+  require is_list_of(lives, experiment, treatment)
+  claim has_cycle(lives, number, path, frames)
+    == shows_cycle(experiment, treatment, number, path, frames)
+}
+
+proof fn pair_is_listed(lives: [Life], experiment: Experiment, treatment: Size, pair: Sisters) {
+  require is_list_of(lives, experiment, treatment)
+  claim are_sisters(lives, pair) == shows_sisters(experiment, treatment, pair)
+
+  mother = pair.mother
+  if mother.path.size <= max_frame {
+    cycle_is_listed(lives, experiment, treatment, mother.family, mother.path + [:a], pair.a)
+
+    // The same goes for her sister.
+    cycle_is_listed(lives, experiment, treatment, mother.family, mother.path + [:b], pair.b)
+  } else {
+    // No tree is this deep, and a lemma can't be given a path that has no limit.
+    prove every family in experiment.families { family.founder.at(mother.path) is none } by {
+      generations_take_frames(family.founder, experiment.settings.film.first_frame, mother.path)
+    }
+  }
+
+  // A daughter's mother is always in the list, so no pair is missed for want of her.
+  prove every family in experiment.families {
+    family.founder.at(mother.path + [:a]) is none or family.founder.at(mother.path) is not none
+  } by {
+    born_at_division(family.founder, experiment.settings.film.first_frame, mother.path, :a)
+  }
 }

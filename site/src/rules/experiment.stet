@@ -48,6 +48,11 @@ pub spec fn Family.fits(self, film: Film) -> Bool {
   @founder.outcome.is_after(film.first_frame) and @founder.ends_by(film.last_frame)
 }
 
+// Every family is in the whole experiment, which is what `none` stands for.
+pub spec fn Family.is_in(self, treatment: Size?) -> Bool {
+  treatment is none or @treatment == treatment
+}
+
 pub type Experiment { pub readonly settings: Settings, pub readonly families: List<Family> = [] }
   // Every event is within the time-lapse.
   claim every family in @families { family.fits(@settings.film) }

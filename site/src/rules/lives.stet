@@ -45,6 +45,16 @@ pub spec fn is_recorded(life: Life, experiment: Experiment) -> Bool {
   }
 }
 
+pub spec fn has_every_cell(lives: [Life], experiment: Experiment, treatment: Size?) -> Bool {
+  every family in experiment.families {
+    every path: [Side] {
+      if family.is_in(treatment) and family.founder.at(path) is not none {
+        any life in lives { life.id.family == family.number and life.id.path == path }
+      }
+    }
+  }
+}
+
 // Whether each cell that's more than `depth` generations down comes after its mother.
 pub spec fn has_mothers_first(lives: [Life], depth: Int) -> Bool {
   every later, life in lives {
@@ -64,24 +74,25 @@ pub fn Lives.new(experiment: Experiment, treatment: Size? = none) -> Lives {
 
   // No cell is listed twice, and none that was asked for is left out.
   claim result.all.all_distinct(life => life.id)
-  claim every family in experiment.families {
-    every path: [Side] {
-      if (treatment is none or family.treatment == treatment)
-          and family.founder.at(path) is not none {
-        any life in result.all { life.id.family == family.number and life.id.path == path }
-      }
-    }
-  }
-
+  claim has_every_cell(result.all, experiment, treatment)
   claim has_mothers_first(result.all, 0)
 
   // There's a starting cell for each family, and the living cells are those that the trees show.
-  spec families = experiment.families.filter(it => treatment is none or it.treatment == treatment)
   claim every frame: Frame {
     if frame >= experiment.settings.film.first_frame {
-      result.all.count(it => it.has_started_by(frame)) == families.size
-        and result.all.count(it => it.is_living_at(frame))
-          == families.sum(it => it.founder.living_at(frame))
+      result.all.count(it => it.has_started_by(frame))
+        == experiment.families.count(it => it.is_in(treatment))
+    }
+  }
+
+  claim every frame: Frame {
+    if frame >= experiment.settings.film.first_frame {
+      result.all.count(it => it.is_living_at(frame))
+        == experiment.families.sum(it => if it.is_in(treatment) {
+          it.founder.living_at(frame)
+        } else {
+          0
+        })
     }
   }
 

@@ -88,7 +88,6 @@ pub proof fn ready_for_next(
 
   next = saved.cells[done]
   path = path_of(next.path)
-  prove has_cell(original, next)
   prove every i, whole in original.families {
     if whole.number == next.family {
       (next.outcome.frame() else 0) <= original.settings.film.last_frame
@@ -98,7 +97,6 @@ pub proof fn ready_for_next(
     event_is_in_time(whole.founder, path, original.settings.film.last_frame)
     if path.last() is some(side) {
       mother = path[..path.size - 1]
-      prove mother + [side] == path
       division_has_daughter(whole.founder, mother, side)
       division_has_daughter(experiment.families[i].founder, mother, side)
     }
