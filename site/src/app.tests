@@ -1,5 +1,6 @@
 import test_tabs { css, wait }
-import ./driving { display, notice, open_page, prompt, tap }
+import ./driving { choose, display, notice, open_page, open_with, prompt, stored, tap }
+import ./rules/fixtures { id, trial }
 
 with test_tabs
 
@@ -88,6 +89,32 @@ test "two tabs take turns, and neither undoes or overwrites the other's work" {
   wait(1s)
   expect one.is_disabled("Undo")
   expect prompt(one) == "Go to frame 90 and follow 1abb, the second daughter of 1ab."
+}
+
+test "two tabs that tap one straight after the other in different experiments lose nothing" {
+  one = open_with(trial())
+  two = open_page()
+  choose(two, "Experiments", "Practice time-lapse")
+  for tab in [one, two] { tab.press("e") }
+  wait(1s)
+  expect prompt(one).contains("follow 3ba,") and prompt(two).contains("follow 1b,")
+  two.reload()
+  wait(1s)
+  expect prompt(two).contains("follow 1b,")
+  choose(two, "Experiments", "Trial")
+  expect prompt(two).contains("follow 3ba,")
+}
+
+test "a frame that was typed for a cell which another tab finishes isn't recorded for any cell" {
+  (one, two) = (open_with(trial()), open_page())
+  for key in ["9", "0"] { two.press(key) }
+  one.press("e")
+  two.press("x")
+  wait(1s)
+  var expected = trial()
+  expected.record(id("1bb"), :reached_end)
+  expect stored(one) == expected
+  expect notice(two) == "3ba was born at frame 80, so enter a later frame."
 }
 
 test "no tab overflows a phone, and no figure is cut off on a small laptop" {

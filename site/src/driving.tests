@@ -19,6 +19,11 @@ pub fn open_with(experiment: Experiment) -> BrowserTab {
   tab
 }
 
+// Reads back what the browser has saved for the experiment that `open_with` opened.
+pub fn stored(tab: BrowserTab) -> Experiment? {
+  json.try_decode<Experiment>((try tab.stored_file("experiments/trial")).text())
+}
+
 // Reads the percentage in an attribute, to the nearest tenth.
 pub fn percent(tab: BrowserTab, selector: Str, name: Str) -> Text {
   text = tab.attribute(css(selector), name) else panic("{selector} has no {name}")

@@ -64,6 +64,17 @@ test "a correction that would remove descendants asks first" {
   expect prompt(tab) == "Go to frame 10 and follow 1a, the first daughter of 1."
 }
 
+test "a correction asks if a daughter has only a note, and doesn't if she has nothing" {
+  has_note = each(false, true)
+  tab = open_with(trial())
+  tap(tab, 50, "Divided")
+  if has_note { tab.type("Note on 1bba", "upper") }
+  pick(tab, "1bb")
+  tab.click("Died")
+  expect tab.is_visible("Remove the 2 descendants of 1bb?") == has_note
+  expect (notice(tab) == "1bb died at frame 50.") == not has_note
+}
+
 test "a correction can be called off" {
   tab = open_with(trial())
   pick(tab, "1ba")

@@ -1,6 +1,6 @@
 import json
 import test_tabs { BrowserTab, css, role, wait }
-import ../driving { choose, open_page, open_with, prompt, tap }
+import ../driving { choose, open_page, open_with, prompt, stored, tap }
 import ../rules/experiment { Experiment }
 import ../rules/fixtures { id, trial }
 
@@ -8,10 +8,6 @@ with test_tabs
 
 fn is_warning(tab: BrowserTab) -> Bool {
   tab.texts(role(:alert)).any(it => it.starts_with("Your work isn't being saved."))
-}
-
-fn stored(tab: BrowserTab) -> Experiment? {
-  json.try_decode<Experiment>((try tab.stored_file("experiments/trial")).text())
 }
 
 // Opens the trial, fills the browser's storage, and then records that 1bb died.
