@@ -1,0 +1,206 @@
+// The proofs stop at the rules, so this checks what the page passes to them and what it saves.
+import test_tabs { BrowserTab, css, wait }
+import ./driving { open_with, pick, stored }
+import ./rules/fixtures { trial }
+
+with test_tabs
+
+// The model has no trees. A cell is known by its family and its letters, as in (3, "ab").
+type Name = (Int, Text)
+data PlainCell { treatment: Int, outcome: Outcome = :unfinished, note: Text = "" }
+type Cells = Map<Name, PlainCell>
+
+data Model { cells: Cells, undone: List<Cells> = [], earlier: List<Cells> = [] }
+
+type Later = Int where 0 <= it <= 40
+
+type Step =
+  | divide(Later)
+  | die(Later)
+  | leave(Later)
+  | reach_end
+  | pick(u8)
+  | note
+  | start(is_drug: Bool)
+  | treat(is_drug: Bool)
+  | remove(is_sure: Bool)
+  | undo
+  | redo
+  | reload
+
+type Steps = List<Step> where it.size <= 12
+
+fn cells_of(experiment: Experiment) -> Cells {
+  Map.of(
+    Lives(experiment).all,
+    life => (
+      (Int(life.id.family), life.id.letters()),
+      PlainCell { treatment: life.treatment, outcome: life.outcome, note: life.note },
+    ),
+  )
+}
+
+fn label(name: Name) -> Text { "{name.0}{name.1}" }
+
+fn born(cells: Cells, name: Name) -> Int {
+  if name.1.is_empty() { return 1 }
+  cells[(name.0, name.1[..name.1.size - 1])].outcome.frame() else panic("a mother divided")
+}
+
+// The cells after a tap, which are the same if the brief doesn't allow it.
+fn after_tap(cells: Cells, name: Name, outcome: Outcome) -> Cells {
+  if outcome.frame() is some(frame) and not (born(cells, name) < frame <= 100) { return cells }
+  var after = copy cells
+  after[name].outcome = outcome
+  if outcome is :divided(frame) {
+    for letter in ["a", "b"] {
+      blank = PlainCell { treatment: cells[name].treatment }
+      daughter = after.get_or_insert((name.0, name.1 + letter), blank)
+      if daughter.outcome.frame() is some(own) and own <= frame { return cells }
+    }
+  } else {
+    after.retain(
+      (other, _) => other == name or other.0 != name.0 or not other.1.starts_with(name.1)
+    )
+  }
+
+  after
+}
+
+fn Model.change_to(edit self, cells: Cells) {
+  if cells == @cells { return }
+  @earlier.push(@cells)
+  @undone.clear()
+  @cells = cells
+}
+
+// The cell that the keypad names.
+fn followed(tab: BrowserTab, cells: Cells) -> Name? {
+  field = css("[aria-label^='Note on']")
+  if tab.count(field) == 0 { return none }
+  named = tab.attribute(field, "aria-label")
+  cells.keys().first_where(name => named == "Note on {label(name)}")
+}
+
+fn tap_for(tab: BrowserTab, edit model: Model, name: Name, key: Str, outcome: Outcome) {
+  // Erasing first keeps this number from being added to one that's been typed already.
+  if outcome.frame() is some(frame) {
+    for _ in 0..3 { tab.press("backspace") }
+    for digit in "{frame}".chars { tab.press("{digit}") }
+  }
+
+  tab.press(key)
+  if tab.is_visible("Remove them") { tab.click("Remove them") }
+  model.change_to(after_tap(model.cells, name, outcome))
+}
+
+// Takes a step that's about the cell being followed, or its family.
+fn take_step_at(tab: BrowserTab, edit model: Model, name: Name, step: Step, number: Int) {
+  birth = born(model.cells, name)
+  var cells = copy model.cells
+  match step {
+    :divide(later) => return tap_for(tab, edit model, name, "d", :divided(birth + later))
+    :die(later) => return tap_for(tab, edit model, name, "x", :died(birth + later))
+    :leave(later) => return tap_for(tab, edit model, name, "l", :left(birth + later))
+    :reach_end => return tap_for(tab, edit model, name, "e", :reached_end)
+    :pick(choice) => {
+      relatives = cells.keys().filter(it => it.0 == name.0)
+      picked = relatives[Int(choice) % relatives.size]
+      pick(tab, label(picked))
+      expect followed(tab, cells) == picked
+    }
+    // More typing in one note would join its earlier step, so each cell gets one.
+    :note if cells[name].note.is_empty() => {
+      tab.type("Note on {label(name)}", "note {number}")
+      tab.press("enter")
+      cells[name].note = "note {number}"
+    }
+    :treat(is_drug) => {
+      tab.type("Treatment", if is_drug { "Drug" } else { "Control" })
+      for other in cells.keys() {
+        if other.0 == name.0 { cells[other].treatment = Int(is_drug) }
+      }
+    }
+    :remove(is_sure) => {
+      tab.click("Remove this family")
+      tab.click(if is_sure { "Remove it" } else { "Cancel" })
+      if is_sure { cells.retain((other, _) => other.0 != name.0) }
+    }
+    else => {}
+  }
+
+  model.change_to(cells)
+}
+
+fn take_step(tab: BrowserTab, edit model: Model, step: Step, number: Int) {
+  tab.focus(css("#frame"))
+  match step {
+    :start(is_drug) => {
+      tab.click("Add a starting cell in {if is_drug { "Drug" } else { "Control" }}")
+      var cells = copy model.cells
+      next = (cells.keys().map(it => it.0).max() else 0) + 1
+      cells[(next, "")] = PlainCell { treatment: Int(is_drug) }
+      model.change_to(cells)
+    }
+    :undo => {
+      tab.press("ctrl+z")
+      if model.earlier.pop() is some(cells) { model.undone.push(replace(edit model.cells, cells)) }
+    }
+    :redo => {
+      tab.press("ctrl+shift+z")
+      if model.undone.pop() is some(cells) { model.earlier.push(replace(edit model.cells, cells)) }
+    }
+    :reload => {
+      tab.reload()
+      model = Model { cells: model.cells }
+    }
+    else => if followed(tab, model.cells) is some(name) {
+      take_step_at(tab, edit model, name, step, number)
+    }
+  }
+}
+
+fn play(steps: [Step]) {
+  tab = open_with(trial())
+  var model = Model { cells: cells_of(trial()) }
+  for number, step in steps {
+    take_step(tab, edit model, step, number)
+    wait(1s)
+    expect stored(tab).map(it => cells_of(it)) == model.cells
+    expect tab.is_disabled("Undo") == model.earlier.is_empty()
+    expect tab.is_disabled("Redo") == model.undone.is_empty()
+
+    // Every unfinished cell is on offer, from the frame of its birth.
+    waiting = model.cells.keys().filter(it => model.cells[it].outcome is :unfinished).sorted()
+    expect tab.texts(css(".waiting button"))
+      == waiting.map(it => "{label(it)} from frame {born(model.cells, it)}")
+    expect waiting.is_empty() or followed(tab, model.cells) is not none
+  }
+}
+
+test "what's saved after each step agrees with a plain table of cells" (steps: Steps) {
+  set_time_limit(120s)
+  play(steps)
+}
+
+test "the table agrees through one session that has every kind of step" {
+  play([
+    :note, :divide(0), :divide(10), :note, :leave(5), :divide(40), :die(17), :reach_end,
+    :pick(6), :divide(30), :divide(20), :pick(6), :note, :die(3), :undo, :undo, :redo,
+    :treat(true), :remove(false), :start(true), :divide(9), :reload, :undo, :remove(true), :undo,
+    :redo, :start(false),
+  ])
+}
+
+test "undo goes back 200 steps, and no further" {
+  set_time_limit(120s)
+  tab = open_with(trial())
+  for step in 0..201 {
+    tab.type("Treatment", if step % 2 == 0 { "Drug" } else { "Control" })
+  }
+
+  for _ in 0..199 { tab.press("ctrl+z") }
+  expect not tab.is_disabled("Undo")
+  tab.press("ctrl+z")
+  expect tab.is_disabled("Undo") and tab.value("Treatment") == "1"
+}
