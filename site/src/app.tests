@@ -1,6 +1,6 @@
 import test_tabs { css, wait }
 import ./driving { choose, display, notice, open_page, open_with, prompt, stored, tap }
-import ./rules/fixtures { id, trial }
+import ./rules/fixtures { empty, id, trial }
 
 with test_tabs
 
@@ -70,6 +70,15 @@ test "undo brings back the cell and its frame, so the right key can be tapped" {
   tab.click("Divided")
   expect notice(tab) == "1ab divided at frame 90."
   expect tab.is_disabled("Redo")
+}
+
+test "after undo, a frame that's typed replaces the wrong one" {
+  tab = open_with(empty())
+  tab.click("Add a starting cell in Control")
+  tap(tab, 8, "Divided")
+  tab.click("Undo")
+  tap(tab, 9, "Divided")
+  expect notice(tab) == "1 divided at frame 9."
 }
 
 test "the work is still there after a reload" {
