@@ -1,6 +1,6 @@
 // The proofs stop at the rules, so this checks what the page passes to them and what it saves.
 import test_tabs { BrowserTab, css, wait }
-import ./driving { open_with, pick, stored }
+import ./driving { display, open_with, pick, stored }
 import ./rules/fixtures { trial }
 
 with test_tabs
@@ -83,10 +83,10 @@ fn followed(tab: BrowserTab, cells: Cells) -> Name? {
 }
 
 fn tap_for(tab: BrowserTab, edit model: Model, name: Name, key: Str, outcome: Outcome) {
-  // Erasing first keeps this number from being added to one that's been typed already.
+  // Whatever came before, the number that's typed is the one on the display.
   if outcome.frame() is some(frame) {
-    for _ in 0..3 { tab.press("backspace") }
     for digit in "{frame}".chars { tab.press("{digit}") }
+    expect display(tab) == "{frame}"
   }
 
   tab.press(key)
