@@ -14,7 +14,8 @@ import ./words
 pub type Notice = recorded(CellId, Outcome) | refused(Text) | undone | redone
 
 // Undo brings back the cell and the frame too, so that the right key can be pressed straight away.
-data Snapshot { experiment: Experiment, cell: CellId?, entry: Entry? }
+// It's the page that puts that frame back, so the next digit replaces it.
+data Snapshot { experiment: Experiment, cell: CellId?, frame: Frame? }
 
 var history = undo.History<Snapshot>.new(max_steps: 200)
 
@@ -147,13 +148,13 @@ pub fn redo_change() {
 }
 
 fn snapshot() -> Snapshot {
-  Snapshot { experiment: library.open, cell: @current?.id, entry: @typed }
+  Snapshot { experiment: library.open, cell: @current?.id, frame: @typed?.frame }
 }
 
 fn restore(state: Snapshot, why: Notice) {
   library.save(state.experiment)
   @noting = none
-  (@chosen, @typed, @notice) = (state.cell, state.entry, why)
+  (@chosen, @typed, @notice) = (state.cell, state.frame.map(it => Entry.at(it)), why)
 }
 
 pub fn start_afresh() {
