@@ -27,3 +27,15 @@ test "typing a note presses no keys, and is undone as one step" {
   tab.press("e")
   expect notice(tab) == "1 reached the end."
 }
+
+test "a note that's typed over later comes back with undo" {
+  tab = open_with(empty())
+  tab.click("Add a starting cell in Control")
+  for note in ["well B3", "40d"] {
+    tab.type("Note on 1", note)
+    tab.press("enter")
+  }
+
+  tab.click("Undo")
+  expect tab.value("Note on 1") == "well B3"
+}
