@@ -109,8 +109,7 @@ fn take_step_at(tab: BrowserTab, edit model: Model, name: Name, step: Step, numb
       pick(tab, label(picked))
       expect followed(tab, cells) == picked
     }
-    // More typing in one note would join its earlier step, so each cell gets one.
-    :note if cells[name].note.is_empty() => {
+    :note => {
       tab.type("Note on {label(name)}", "note {number}")
       tab.press("enter")
       cells[name].note = "note {number}"
