@@ -113,12 +113,12 @@ pub fn change_settings(settings: Settings) fails experiment.Refusal {
 }
 
 pub fn set_note(id: CellId, note: Str) {
-  change(it => it.set_note(id, note), is_new_step: @noting != id) catch _ {
-    return refuse(words.cell_refusal(:no_such_cell, id))
+  change(it => it.set_note(id, note), note_on: id) catch _ {
+    refuse(words.cell_refusal(:no_such_cell, id))
   }
-
-  @noting = id
 }
+
+pub fn finish_note() { @noting = none }
 
 // The next digit starts a new number, since the one that was refused is no use.
 pub fn refuse(reason: Str) {
@@ -127,13 +127,13 @@ pub fn refuse(reason: Str) {
 }
 
 // Saves a change as one step that can be undone.
-fn change<E>(make_change: fn(edit Experiment) fails E, is_new_step: Bool = true) fails E {
+fn change<E>(make_change: fn(edit Experiment) fails E, take note_on: CellId? = none) fails E {
   before = snapshot()
   var changed = copy before.experiment
   make_change(edit changed)
   if changed == before.experiment { return }
-  if is_new_step { @history.record(before) }
-  @noting = none
+  if note_on is none or note_on != @noting { @history.record(before) }
+  @noting = note_on
   library.save(changed)
 }
 

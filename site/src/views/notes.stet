@@ -20,6 +20,7 @@ pub view Notes(life: Life) {
       placeholder={@hint}
       value={life.note}
       on.input={tracking.set_note(life.id, value)}
+      on.blur={tracking.finish_note()}
       on.keydown.enter={commands.focus_display()}
       on.keydown.escape={commands.focus_display()}
     />
