@@ -32,8 +32,12 @@ pub const all: List<Command<Action>> = Fate.all.map(fate => Command {
 
 var listener = shortcuts.Listener()
 
+// A field that's being typed in keeps all of its keys, even Escape.
 pub fn press(key: KeyEvent) {
+  if key.in_text_field { return }
+
   if digit_of(key) is some(digit) {
+    key.prevent_default()
     tracking.type_digit(digit)
 
     // An Enter after the number would otherwise press whichever button was clicked last.
@@ -47,10 +51,16 @@ pub fn press(key: KeyEvent) {
   run(action)
 }
 
+// A closed <select> would take a letter, a digit or an arrow as the choice of another option.
+pub fn press_in_select(key: KeyEvent) {
+  key.stop_propagation()
+  if key.target_is_self { press(KeyEvent { ..key, in_text_field: false }) }
+}
+
 pub fn focus_display() { Window.focus("frame") }
 
 fn digit_of(key: KeyEvent) -> Digit? {
-  if key.in_text_field or key.ctrl or key.meta or key.alt { return none }
+  if key.ctrl or key.meta or key.alt { return none }
   Digit.of(try key.key.to_int())
 }
 

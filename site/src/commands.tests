@@ -29,16 +29,25 @@ test "leaving a note by Escape doesn't call off a correction" {
   expect notice(tab) == "1ba reached the end."
 }
 
-// The names of the fields that Tab reaches, so that one which is added later is tried too.
-fn fields(tab: BrowserTab, selector: Str) -> List<Text> {
-  var names = Set<Text>()
-  for _ in 0..70 {
-    tab.press("tab")
-    if tab.count(css("{selector}:focus")) > 0 { names.add(tab.name_of(css(":focus"))) }
+// Tries the keypad's keys in the field that has the focus, and leaves the focus there.
+fn try_field(tab: BrowserTab) {
+  field = tab.name_of(css(":focus"))
+  before = (prompt(tab), display(tab))
+  if tab.count(css("select:focus")) > 0 {
+    // The frame is too late to be recorded, if these reach the keypad.
+    for key in ["right", "7", "7", "7", "d"] { tab.press_in(field, key) }
+  } else if tab.count(css("[type=range]:focus")) > 0 {
+    start = tab.value(field)
+    tab.press("left")
+    expect tab.value(field) != start and (prompt(tab), display(tab)) == before
+  } else {
+    for key in ["5", "d", "left", "right", "backspace", "backspace", "escape"] {
+      tab.press(key)
+      expect (prompt(tab), display(tab)) == before
+    }
   }
 
-  expect names.size == tab.count(css(selector))
-  names.keys()
+  tab.focus(field)
 }
 
 test "in every field, a key does the field's job or the keypad's, and changes nothing else" {
@@ -47,25 +56,20 @@ test "in every field, a key does the field's job or the keypad's, and changes no
   tab = open_with(trial())
   pick(tab, "1ba")
   tab.click(panel)
-  before = (prompt(tab), display(tab))
-  for field in fields(tab, "input:not([type=range], [type=file])") {
-    for key in ["5", "d", "right", "left", "backspace", "backspace", "escape"] {
-      tab.press_in(field, key)
-      expect (prompt(tab), display(tab)) == before
-    }
-  }
 
-  for slider in fields(tab, "input[type=range]") {
-    start = tab.value(slider)
-    tab.press_in(slider, "left")
-    expect tab.value(slider) != start and (prompt(tab), display(tab)) == before
-  }
-
-  for list in fields(tab, "main select") {
-    for key in ["right", "right", "left", "backspace", "7", "7", "d"] { tab.press_in(list, key) }
-    expect notice(tab) == "The time-lapse ends at frame 100."
+  // Tab finds the fields, from the note to the end of the page, so a new one is tried too.
+  tab.focus("Note on 1ba")
+  while tab.count(css("main :focus")) > 0 {
+    if tab.count(css(":is(input, select):focus")) > 0 { try_field(tab) }
+    tab.press("tab")
   }
 
   wait(1s)
   expect stored(tab) == trial()
+}
+
+test "the up and down keys still choose a treatment" {
+  tab = open_with(trial())
+  tab.press_in("Treatment", "down")
+  expect tab.value("Treatment") == "1"
 }

@@ -33,7 +33,12 @@ view FamilyCard(family: Family) {
         <h2 class="swatch">"Family {family.number}"</h2>
         <p>"{@cells.size.with_noun("cell", "cells")}, {@unfinished} unfinished"</p>
       </hgroup>
-      <select aria-label="Treatment" value={family.treatment} on.change={set_treatment(value)}>
+      <select
+        aria-label="Treatment"
+        value={family.treatment}
+        on.change={set_treatment(value)}
+        on.keydown={commands.press_in_select(event)}
+      >
         for treatment in library.open.settings.treatments {
           <option value="{treatment.id}">{treatment.name}</option>
         }

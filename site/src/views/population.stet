@@ -49,6 +49,7 @@ pub view PopulationPanel() {
         max={@last}
         value={Int(@frame)}
         on.input={@picked = value}
+        on.keydown={if event.key.starts_with("Arrow") { event.stop_propagation() }}
       />
       <Figures frame={@frame}/>
     </section>
