@@ -102,6 +102,13 @@ test "the prompt says to go on, if the next branch begins after the last event" 
   expect prompt(tab) == "Go on to frame 80 and follow 3ba, the first daughter of 3b."
 }
 
+test "the prompt says to stay, for a sister who was born in the last frame" {
+  tab = open_with(trial())
+  tap(tab, 100, "Divided")
+  tab.click("Reached the end")
+  expect prompt(tab) == "Stay at frame 100 and follow 1bbb, the second daughter of 1bb."
+}
+
 test "a click on a cell's name picks it" {
   tab = open_with(trial())
   tab.click(css("[aria-label='Cell 1aba'] text"))
