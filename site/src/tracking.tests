@@ -1,6 +1,6 @@
 // The proofs stop at the rules, so this checks what the page passes to them and what it saves.
 import test_tabs { BrowserTab, css, wait }
-import ./driving { display, open_with, pick, stored }
+import ./driving { display, open_with, pick, prompt, stored }
 import ./rules/fixtures { trial }
 
 with test_tabs
@@ -92,6 +92,17 @@ fn tap_for(tab: BrowserTab, edit model: Model, name: Name, key: Str, outcome: Ou
   tab.press(key)
   if tab.is_visible("Remove them") { tab.click("Remove them") }
   model.change_to(after_tap(model.cells, name, outcome))
+  if model.cells[name].outcome == outcome and followed(tab, model.cells) is some(next) {
+    expect model.cells[next].outcome is :unfinished
+    expect prompt(tab).starts_with(directions(model.cells, next, outcome.frame() else 100))
+  }
+}
+
+// What someone whose viewer is at a frame has to do, to find a cell at its birth.
+fn directions(cells: Cells, name: Name, viewer: Int) -> Text {
+  birth = born(cells, name)
+  way = if birth < viewer { "Go back to" } else if birth > viewer { "Go on to" } else { "Stay at" }
+  "{way} frame {birth} and follow {label(name)},"
 }
 
 // Takes a step that's about the cell being followed, or its family.
@@ -187,7 +198,7 @@ test "the table agrees through one session that has every kind of step" {
     :note, :divide(0), :divide(10), :note, :leave(5), :divide(40), :die(17), :reach_end,
     :pick(6), :divide(30), :divide(20), :pick(6), :note, :die(3), :undo, :undo, :redo,
     :treat(true), :remove(false), :start(true), :divide(9), :reload, :undo, :remove(true), :undo,
-    :redo, :start(false),
+    :redo, :start(false), :divide(40), :divide(40), :divide(19), :reach_end,
   ])
 }
 
