@@ -36,12 +36,10 @@ pub view Prompt() {
 // The viewer was last at the frame of whatever was just recorded.
 fn direction(life: Life, notice: tracking.Notice?) -> Str {
   some(:recorded(_, outcome)) = notice else return "Go to"
-  match outcome {
-    :unfinished => "Go to"
-    _ if outcome.frame() == life.born => "Stay at"
-    _ if outcome.is_after(life.born) => "Go back to"
-    else => "Go on to"
-  }
+  if outcome is :unfinished { return "Go to" }
+  viewer = outcome.frame() else tracking.film.last_frame
+  if life.born == viewer { return "Stay at" }
+  if life.born < viewer { "Go back to" } else { "Go on to" }
 }
 
 fn relation(life: Life) -> Text {
