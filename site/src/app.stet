@@ -23,6 +23,11 @@ view Page() {
           "Some of what's saved in this browser couldn't be read, so an experiment may be missing."
         </p>
       }
+      if library.is_in_conflict {
+        <p class="alert warning" role="alert">
+          "Two tabs changed this experiment separately, so both versions are in the menu above. Rename or delete one of them."
+        </p>
+      }
       <main>
         <section class="pad dark" aria-label="Keypad">
           <Prompt/>

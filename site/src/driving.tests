@@ -19,10 +19,18 @@ pub fn open_with(experiment: Experiment) -> BrowserTab {
   tab
 }
 
-// Reads back what the browser has saved for the experiment that `open_with` opened.
+// Reads back what the browser has on disk for the experiment that was last opened or saved.
 pub fn stored(tab: BrowserTab) -> Experiment? {
-  json.try_decode<Experiment>((try tab.stored_file("experiments/trial")).text())
+  stored_under(tab, try tab.stored(:local, "last-opened"))
 }
+
+pub fn stored_under(tab: BrowserTab, key: Str) -> Experiment? {
+  json.try_decode<Experiment>((try tab.stored_file("experiments/{key}")).text())
+}
+
+// For a test in which one save after another fails. Unlike a real browser, the simulated one
+// doesn't take back a removal that came earlier in a failed save. Asking for layout leaves it.
+pub fn use_chromium(tab: BrowserTab) { _ = tab.bounding_box(css("html")) }
 
 // Reads the percentage in an attribute, to the nearest tenth.
 pub fn percent(tab: BrowserTab, selector: Str, name: Str) -> Text {

@@ -3,13 +3,17 @@ import locale
 import page
 import storage
 import ./rules/experiment { Experiment }
+import ./rules/lives { Lives }
 import ./rules/practice
+import ./rules/versions { experiment_of }
 import ./tracking
 
-const practice_key = "practice"
+const practice_id = "practice"
 const last_opened = "last-opened"
 
-pub data Listing { key id: Text, title: Text, is_open: Bool }
+// Two tabs that change an experiment without seeing each other's work leave a version each. Those
+// are rivals until one is renamed or deleted, and their labels tell them apart.
+pub data Listing { key id: Text, title: Text, label: Text, is_open: Bool, has_rival: Bool }
 
 // Stet's own notice of a failed save isn't used. Once it's dismissed it stays away, however many
 // more taps go unsaved.
@@ -20,40 +24,68 @@ live saved = storage.records<Experiment>(
 )
 
 // Each tab has its own, so that opening an experiment in one doesn't redirect the taps in another.
-var wanted_key: Text = Storage.get(:local, last_opened) else practice_key
+var wanted_key: Text = Storage.get(:local, last_opened) else practice_id
 
 // The practice experiment isn't saved until it's been changed.
 live fresh_practice = practice.half_tracked()
 
-pub live open_key: Text = if @saved.all.has(@wanted_key) { @wanted_key } else { practice_key }
+live keys: List<Text> = @saved.all.keys()
+live practice_key: Text = versions.find(@keys, practice_id) else practice_id
+
+// The key changes with every save, and the id only when another experiment is opened.
+pub live open_key: Text = versions.find(@keys, @wanted_key) else @practice_key
+pub live open_id: Text = experiment_of(@open_key)
 pub live open: Experiment = @saved.all.get(@open_key) else @fresh_practice
-pub live is_practice = @open_key == practice_key
+pub live is_practice = @open_id == practice_id
 pub live is_loading = @saved.is_loading
 pub live is_incomplete = @saved.is_unavailable or not @saved.unreadable.is_empty()
 pub live has_failed_to_save = @saved.has_failed
+pub live is_in_conflict = @listings.any(it => it.is_open and it.has_rival)
 
 // The person's own experiments by name, and then the practice one.
 pub live listings: List<Listing> = {
-  var own = List<Listing>()
-  for id, experiment in @saved.all {
-    if id == practice_key { continue }
-    own.push(Listing { id, title: experiment.settings.title, is_open: id == @open_key })
-  }
-
-  locale.sort_by(edit own, it => it.title)
-  title = @saved.all.get(practice_key)?.settings.title else @fresh_practice.settings.title
-  own + [Listing { id: practice_key, title, is_open: @is_practice }]
+  var all = @saved.all.map((key, experiment) => listing(key, experiment))
+  if not @saved.all.has(@practice_key) { all.push(listing(practice_id, @fresh_practice)) }
+  locale.sort_by(edit all, it => it.label)
+  all.sorted_by(it => experiment_of(it.id) == practice_id)
 }
 
-pub fn save(experiment: Experiment) { @saved.set(@open_key, experiment) }
+fn listing(key: Text, experiment: Experiment) -> Listing {
+  title = experiment.settings.title
+  has_rival = @saved.all.any(
+    (other, it) => other != key
+      and experiment_of(other) == experiment_of(key)
+      and it.settings.title == title
+  )
+  label = if has_rival {
+    "{title} ({Lives(experiment).all.size.with_noun("cell", "cells")})"
+  } else {
+    title
+  }
+
+  Listing { id: key, title, label, is_open: key == @open_key, has_rival }
+}
+
+// Only the version that this one was made from is removed. The browser does both or neither.
+pub fn save(experiment: Experiment) {
+  replaced = copy @open_key
+  key = versions.next_key(replaced, Clock.now(), page.uuid())
+  @saved.set(key, experiment)
+  if @saved.all.has(replaced) { @saved.remove(replaced) }
+  remember(key)
+}
+
+fn remember(key: Str) {
+  @wanted_key = key
+  _ = Storage.set(:local, last_opened, key)
+}
 
 // This also saves the changes to other experiments that are still waiting.
 pub fn save_again() { save(@open) }
 
 pub fn switch_to(key: Str) {
   if key == @open_key { return }
-  @wanted_key = key
-  _ = Storage.set(:local, last_opened, key)
+  remember(key)
   tracking.start_afresh()
 }
 

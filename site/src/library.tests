@@ -1,7 +1,8 @@
 // What's left in the browser when several tabs have been saving.
 import json
-import test_tabs { BrowserTab, css, wait }
-import ./driving { choose, open_page, open_with, tap }
+import random
+import test_tabs { BrowserTab, css, role, wait }
+import ./driving { choose, open_page, open_with, prompt, tap, use_chromium }
 import ./rules/lives { Lives }
 import ./rules/fixtures { empty, id, trial }
 
@@ -46,6 +47,36 @@ test "a save that's tried again keeps what another tab has done meanwhile" {
   expect kept.has(died) and kept.has(divided) and kept.size == 2
 }
 
+test "each tab stays with its own version, and says so until one is renamed or deleted" {
+  is_renamed = each(false, true)
+  (one, two) = tabs_that_disagree()
+  tap(one, 90, "Died")
+  wait(1s)
+  tap(two, 60, "Died")
+  wait(1s)
+  expect prompt(one).starts_with("Every branch is finished") and prompt(two).contains("1bbb,")
+  for tab in [one, two] {
+    expect tab.has_text(role(:alert), "both versions are in the menu")
+  }
+
+  one.click("Experiments")
+  expect one.texts(css("[role=menuitemradio]"))
+    == ["Trial (23 cells)", "Trial (25 cells)", "Practice time-lapse"]
+  one.press("escape")
+  if is_renamed {
+    one.click("Settings")
+    one.type("Name", "First try")
+    one.click("Save")
+  } else {
+    choose(one, "Experiments", "Delete this experiment…")
+    one.click("Delete")
+  }
+
+  wait(1s)
+  expect one.count(css(".alert")) == 0 and two.count(css(".alert")) == 0
+  expect prompt(two).contains("1bbb,") and prompt(one).contains("1bbb,") != is_renamed
+}
+
 test "a practice experiment that can't be read isn't saved over" {
   tab = open_page()
   tab.store_file("experiments/practice", "\{".bytes)
@@ -55,35 +86,31 @@ test "a practice experiment that can't be read isn't saved over" {
   expect tab.stored_file("experiments/practice")?.text() == "\{"
 }
 
-type Step = work(is_second: Bool) | retry(is_second: Bool) | reload(is_second: Bool) | fill | free
-type Steps = List<Step> where it.size <= 8
+type Step = work | retry | reload | fill | free
 
 fn retry(tab: BrowserTab) {
   if tab.is_visible("Try saving again") { tab.click("Try saving again") }
   wait(1s)
 }
 
-// Each piece of work is a new family with a note of its own. The storage is full to begin with, if
-// `is_full`, so that a few steps are enough for the tabs to disagree.
-test "no work is lost, whichever of two tabs' saves fail" (is_full: Bool, steps: Steps) {
-  set_time_limit(120s)
+// Two tabs take steps at random, and each piece of work is a new family with a note of its own.
+// Returns the experiments that are left, once it has found all of that work in them.
+fn play(seed: Int, choices: [Step]) -> List<Experiment> {
   tabs = [open_with(empty()), open_page()]
-  tabs[0].set_storage_full(is_full)
-  var written = Set<Text>()
-  for number, step in steps {
-    match step {
-      :work(is_second) => {
-        tab = tabs[Int(is_second)]
+  use_chromium(tabs[0])
+  var rng = random.new(seed), written = Set<Text>()
+  for number in 0..20 {
+    tab = tabs[rng.below(2)]
+    match choices[rng.below(choices.size)] {
+      :work => {
         tab.click("Add a starting cell in Drug")
         tab.type(css("[aria-label^='Note on']"), "{number}")
         written.add("{number}")
       }
-      :retry(is_second) => retry(tabs[Int(is_second)])
-      :reload(is_second) => {
-        tab = tabs[Int(is_second)]
-        if not tab.is_visible("Try saving again") { tab.reload() }
-      }
-      :fill | :free => tabs[0].set_storage_full(step == :fill)
+      :retry => retry(tab)
+      :reload => if not tab.is_visible("Try saving again") { tab.reload() }
+      :fill => tab.set_storage_full(true)
+      :free => tab.set_storage_full(false)
     }
 
     wait(1s)
@@ -93,7 +120,15 @@ test "no work is lost, whichever of two tabs' saves fail" (is_full: Bool, steps:
   for tab in tabs { retry(tab) }
   kept = own_experiments()
   expect Set.of(kept.flat_map(it => Lives(it).all.map(life => life.note))) == written
+  kept
+}
 
-  // Tabs that saw all of each other's work leave just the one experiment.
-  if not is_full and not steps.has(:fill) { expect kept.size == 1 }
+test "no work is lost, whichever of two tabs' saves fail" {
+  set_time_limit(120s)
+  _ = play(each(0..8), [:work, :work, :work, :retry, :reload, :fill, :free])
+}
+
+test "two tabs whose saves all work leave just the one experiment" {
+  set_time_limit(120s)
+  expect play(each(0..2), [:work, :work, :reload]).size == 1
 }

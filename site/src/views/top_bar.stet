@@ -55,7 +55,7 @@ pub view TopBar() {
   match @overlay {
     some(:new_experiment) => <SettingsDialog is_new={true} on.close={@overlay = none}/>
     some(:settings) => <SettingsDialog
-      key={library.open_key}
+      key={library.open_id}
       is_new={false}
       on.close={@overlay = none}
     />
@@ -71,7 +71,7 @@ view ExperimentMenu() {
     }
     for listing in library.listings {
       <menus.RadioItem checked={listing.is_open} on.click={library.switch_to(listing.id)}>
-        {listing.title}
+        {listing.label}
       </menus.RadioItem>
     }
     <hr/>

@@ -1,6 +1,6 @@
 import json
 import test_tabs { BrowserTab, css, role, wait }
-import ../driving { choose, open_page, open_with, prompt, stored, tap }
+import ../driving { choose, open_page, open_with, prompt, stored, stored_under, tap, use_chromium }
 import ../rules/experiment { Experiment }
 import ../rules/fixtures { id, trial }
 
@@ -39,6 +39,7 @@ test "there's no warning while saving works" {
 
 test "a failed save is announced, and neither time nor more taps take the warning away" {
   tab = open_with_unsaved_tap()
+  use_chromium(tab)
   expect is_warning(tab) and not tab.is_visible("Dismiss")
   always(
     () => is_warning(tab),
@@ -51,7 +52,7 @@ test "a failed save is announced, and neither time nor more taps take the warnin
       wait(1s)
     },
   )
-  expect stored(tab) == trial()
+  expect stored_under(tab, "trial") == trial()
 }
 
 test "every kind of change is announced if it can't be saved" {
@@ -111,6 +112,7 @@ test "once there's room, the next save has everything, even if it's of another e
   tab.set_storage_full(false)
   tab.click(if is_tap { "Reached the end" } else { "Try saving again" })
   wait(1s)
+  choose(tab, "Experiments", "Trial")
   var expected = trial_with_tap()
   if is_tap and not is_elsewhere { expected.record(id("3ba"), :reached_end) }
   expect stored(tab) == expected and not is_warning(tab)
