@@ -2,7 +2,7 @@
 import json
 import random
 import test_tabs { BrowserTab, css, role, wait }
-import ./driving { choose, open_page, open_with, prompt, tap, use_chromium }
+import ./driving { choose, open_page, open_with, pick, prompt, tap, use_chromium }
 import ./rules/lives { Lives }
 import ./rules/fixtures { empty, id, trial }
 
@@ -84,6 +84,24 @@ test "a practice experiment that can't be read isn't saved over" {
   tab.click("Reached the end")
   wait(1s)
   expect tab.stored_file("experiments/practice")?.text() == "\{"
+}
+
+test "a tab that's reloaded stays with its own experiment" {
+  (one, two) = (open_with(trial()), open_page())
+  choose(two, "Experiments", "Practice time-lapse")
+  one.reload()
+  wait(1s)
+  expect one.texts(css(".chooser")) == ["Trial"]
+}
+
+test "a tap in another experiment doesn't call off a correction, or empty Undo" {
+  (one, two) = (open_with(trial()), open_page())
+  choose(two, "Experiments", "Practice time-lapse")
+  one.press("e")
+  pick(one, "3aa")
+  two.press("e")
+  wait(1s)
+  expect prompt(one).starts_with("Correcting 3aa") and not one.is_disabled("Undo")
 }
 
 type Step = work | retry | reload | fill | free
