@@ -104,6 +104,43 @@ test "a tap in another experiment doesn't call off a correction, or empty Undo" 
   expect prompt(one).starts_with("Correcting 3aa") and not one.is_disabled("Undo")
 }
 
+test "nothing that's done to another experiment shows in a tab, even after a reload" {
+  elsewhere = each("open", "tap", "start over", "add", "delete")
+  has_worked = each(false, true)
+  open_with(trial()).close()
+  (one, two) = (open_page(), open_page())
+  if has_worked { one.click("Add a starting cell in Drug") }
+  one.click("1bb from frame 34")
+  pick(one, "1ba")
+  one.press("7")
+  wait(1s)
+  (screen, waiting) = (one.screen(), one.texts(css(".waiting button")))
+
+  choose(two, "Experiments", "Practice time-lapse")
+  if elsewhere is "tap" | "start over" { two.press("e") }
+  if elsewhere == "start over" {
+    choose(two, "Experiments", "Start the practice over…")
+    two.click("Start over")
+  }
+
+  if elsewhere is "add" | "delete" {
+    two.add_file("Trial.json", "application/json", json.encode(empty()).bytes)
+    two.type(css("input[type=file]"), "Trial.json")
+    wait(1s)
+  }
+
+  if elsewhere == "delete" {
+    choose(two, "Experiments", "Delete this experiment…")
+    two.click("Delete")
+  }
+
+  wait(1s)
+  expect one.screen() == screen
+  one.reload()
+  wait(1s)
+  expect one.texts(css(".waiting button")) == waiting
+}
+
 type Step = work | retry | reload | fill | free
 
 fn retry(tab: BrowserTab) {
