@@ -91,11 +91,14 @@ test "the work is still there after a reload" {
 }
 
 test "two tabs take turns, and neither undoes or overwrites the other's work" {
+  is_hidden = each(false, true)
   (one, two) = (open_page(), open_page())
   tap(one, 90, "Divided")
   wait(1s)
+  if is_hidden { one.hide() }
   tap(two, 100, "Died")
   wait(1s)
+  one.show()
   expect one.is_disabled("Undo")
   expect prompt(one) == "Go to frame 90 and follow 1abb, the second daughter of 1ab."
 }

@@ -1,6 +1,6 @@
 // The steps and readings that the page tests share.
 import json
-import test_tabs { BrowserTab, css, open_tab, wait }
+import test_tabs { BrowserTab, TabStorageArea, css, open_tab, wait }
 import ./rules/experiment { Experiment }
 
 pub fn open_page() -> BrowserTab {
@@ -13,7 +13,7 @@ pub fn open_page() -> BrowserTab {
 pub fn open_with(experiment: Experiment) -> BrowserTab {
   tab = open_page()
   tab.store_file("experiments/trial", json.encode(experiment).bytes)
-  tab.store(:local, "last-opened", "trial")
+  for area in [TabStorageArea.local, :session] { tab.store(area, "last-opened", "trial") }
   tab.reload()
   wait(1s)
   tab

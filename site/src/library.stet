@@ -17,14 +17,25 @@ pub data Listing { key id: Text, title: Text, label: Text, is_open: Bool, has_ri
 
 // Stet's own notice of a failed save isn't used. Once it's dismissed it stays away, however many
 // more taps go unsaved.
-live saved = storage.records<Experiment>(
-  "experiments",
-  shows_notice: false,
-  on.outside_change: tracking.hear_outside_change(),
-)
+live saved = storage.records<Experiment>("experiments", shows_notice: false)
 
 // Each tab has its own, so that opening an experiment in one doesn't redirect the taps in another.
-var wanted_key: Text = Storage.get(:local, last_opened) else practice_id
+// A new tab begins with whichever was used last.
+var wanted_key: Text =
+  Storage.get(:session, last_opened) else Storage.get(:local, last_opened) else practice_id
+
+task remember_for_reload {
+  restart on @wanted_key
+
+  _ = Storage.set(:session, last_opened, @wanted_key)
+}
+
+// A tab wants the version that it has just saved or opened, so any other is another tab's doing.
+task watch_open_version {
+  restart on @open_key
+
+  if @open_key != @wanted_key { tracking.hear_outside_change() }
+}
 
 // The practice experiment isn't saved until it's been changed.
 live fresh_practice = practice.half_tracked()
