@@ -2,7 +2,7 @@
 import json
 import random
 import test_tabs { BrowserTab, css, role, wait }
-import ./driving { choose, open_page, open_with, pick, prompt, tap, use_chromium }
+import ./driving { choose, open_page, open_with, pick, prompt, stored, tap, use_chromium }
 import ./rules/lives { Lives }
 import ./rules/fixtures { empty, id, trial }
 
@@ -139,6 +139,33 @@ test "nothing that's done to another experiment shows in a tab, even after a rel
   one.reload()
   wait(1s)
   expect one.texts(css(".waiting button")) == waiting
+}
+
+test "a yes to removing a family isn't carried out on another experiment" {
+  (one, two) = (open_with(trial()), open_page())
+  one.click("Remove this family")
+  choose(two, "Experiments", "Delete this experiment…")
+  two.click("Delete")
+  wait(1s)
+  one.click("Remove it")
+  expect one.texts(css(".chooser, .family h2")) == ["Practice time-lapse", "Family 1"]
+}
+
+fn add_treatment(tab: BrowserTab, name: Str) {
+  tab.click("Add a treatment")
+  tab.type("Treatment 3", name)
+  tab.click("Save")
+}
+
+test "settings that were left open don't rename the treatment of another tab's family" {
+  (one, two) = (open_with(trial()), open_page())
+  for tab in [one, two] { tab.click("Settings") }
+  add_treatment(two, "Taxol")
+  two.click("Add a starting cell in Taxol")
+  wait(1s)
+  add_treatment(one, "DMSO")
+  wait(1s)
+  expect stored(two)?.settings.treatment_name(2) == "Taxol"
 }
 
 type Step = work | retry | reload | fill | free
