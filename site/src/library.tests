@@ -168,6 +168,46 @@ test "settings that were left open don't rename the treatment of another tab's f
   expect stored(two)?.settings.treatment_name(2) == "Taxol"
 }
 
+test "an answer in a dialog takes away nothing that another tab did while it was open" {
+  asked = each("family", "descendants", "experiment", "settings")
+  meanwhile = each("tap", "settings", "delete")
+  (one, two) = (open_with(trial()), open_page())
+  pick(one, "1b")
+  if asked == "experiment" { one.click("Experiments") }
+  (opener, answer) = match asked {
+    "family" => ("Remove this family", "Remove it")
+    "descendants" => ("Died", "Remove them")
+    "experiment" => ("Delete this experiment…", "Delete")
+    else => ("Settings", "Save")
+  }
+
+  one.click(opener)
+  match meanwhile {
+    "tap" => tap(two, 50, "Divided")
+    "settings" => {
+      two.click("Settings")
+      two.type("Minutes per frame", "5")
+      two.click("Save")
+    }
+    else => {
+      choose(two, "Experiments", "Delete this experiment…")
+      two.click("Delete")
+    }
+  }
+
+  wait(1s)
+  choose(two, "Download", "Backup (JSON)")
+  one.click(answer)
+  wait(1s)
+  choose(two, "Download", "Backup (JSON)")
+  expect two.downloads()[1].text() == two.downloads()[0].text()
+
+  // She's told when her answer wasn't carried out.
+  if asked != "settings" or meanwhile == "settings" {
+    expect one.has_text(css("body"), "Another tab has changed")
+  }
+}
+
 type Step = work | retry | reload | fill | free
 
 fn retry(tab: BrowserTab) {
