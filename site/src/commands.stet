@@ -1,6 +1,8 @@
 // What the keypad's keys do, whether they're tapped or pressed on a keyboard.
 import widgets/dialog
 import widgets/shortcuts { Command }
+import widgets/toasts
+import ./library
 import ./rules/cell { Frame, Outcome }
 import ./rules/entry { Digit }
 import ./tracking
@@ -90,11 +92,10 @@ pub action record_outcome(outcome: Outcome) {
   id = copy (tracking.current?.id else return)
   descendants = tracking.lives.all.filter(life => life.id.descends_from(id))
   if outcome is not :divided(_) and descendants.any(life => life.has_record()) {
-    is_sure = await dialog.confirm(
+    is_sure = await confirm_removal(
       "Remove the {descendants.size} descendants of {id.name()}?",
+      "Remove them",
       detail: "Only a cell that divided can have any.",
-      accept: "Remove them",
-      is_destructive: true,
     )
     if not is_sure { return }
   }
@@ -107,9 +108,19 @@ pub action remove_family(number: Size) {
 
   cells = tracking.lives.of_family(number).size.with_noun("cell", "cells")
   question = "Remove family {number} and its {cells}?"
-  if await dialog.confirm(question, accept: "Remove it", is_destructive: true) {
-    tracking.remove_family(number)
+  if await confirm_removal(question, "Remove it") { tracking.remove_family(number) }
+}
+
+// A yes counts only for the experiment as it was when the question was asked.
+pub fn confirm_removal(question: Str, accept: Str, detail: Str = "") -> Bool {
+  asked_about = copy library.open_key
+  if not await dialog.confirm(question, detail: detail, accept: accept, is_destructive: true) {
+    return false
   }
+
+  if library.open_key == asked_about { return true }
+  toasts.show("Another tab has changed this experiment, so nothing was removed.", kind: :error)
+  false
 }
 
 fn outcome_of(fate: Fate, frame: Frame?) -> Outcome? {

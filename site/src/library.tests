@@ -165,7 +165,11 @@ test "settings that were left open don't rename the treatment of another tab's f
   wait(1s)
   add_treatment(one, "DMSO")
   wait(1s)
-  expect stored(two)?.settings.treatment_name(2) == "Taxol"
+  expect stored(two)?.settings.treatment_name(2) == "Taxol" and one.value("Treatment 3") == "Taxol"
+  one.type("Minutes per frame", "5")
+  one.click("Save")
+  wait(1s)
+  expect stored(one)?.settings.film.minutes_per_frame == 5.0
 }
 
 test "an answer in a dialog takes away nothing that another tab did while it was open" {

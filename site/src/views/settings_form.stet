@@ -10,12 +10,20 @@ import ../words
 
 pub view SettingsDialog(is_new: Bool, on.close) {
   var draft = if is_new { SettingsDraft {} } else { SettingsDraft.of(library.open.settings) }
+  var drafted_from = library.open.settings
   var problem: Text? = none
 
   live heading = if is_new { "New experiment" } else { "Settings" }
   live in_use: List<Size> = if is_new { [] } else { library.open.families.map(it => it.treatment) }
 
   fn submit() {
+    if not is_new and library.open.settings != @drafted_from {
+      @drafted_from = library.open.settings
+      @draft = SettingsDraft.of(@drafted_from)
+      @problem = "Another tab has changed the settings to these, so make your change again."
+      return
+    }
+
     finished = @draft.finish() catch e {
       @problem = e.message
       return

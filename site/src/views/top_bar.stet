@@ -1,8 +1,8 @@
 // The bar along the top, for choosing an experiment and setting it up.
 import icons { Icon }
 import uploads
-import widgets/dialog
 import widgets/menus
+import ../commands
 import ../files
 import ../library
 import ./help { Help }
@@ -17,20 +17,14 @@ pub fn set_up_experiment() { @overlay = :new_experiment }
 pub action ask_to_delete() {
   skip if running
 
-  key = copy library.open_key
   (question, accept) = if library.is_practice {
     ("Start the practice over?", "Start over")
   } else {
     ("Delete “{library.open.settings.title}”?", "Delete")
   }
 
-  if await dialog.confirm(
-    question,
-    detail: "This can't be undone.",
-    accept: accept,
-    is_destructive: true,
-  ) {
-    library.delete(key)
+  if await commands.confirm_removal(question, accept, detail: "This can't be undone.") {
+    library.delete(library.open_key)
   }
 }
 
