@@ -4,6 +4,7 @@ import widgets/toasts
 import widgets/tooltips
 import ./commands
 import ./library
+import ./rules/experiment { Experiment }
 import ./tracking
 import ./views/keypad { Keypad }
 import ./views/notes { Notes }
@@ -13,6 +14,10 @@ import ./views/results { Results }
 import ./views/starting { StartFamily }
 import ./views/top_bar { TopBar }
 import ./views/unsaved { UnsavedWarning }
+
+// Wherever the page deletes an experiment or removes a family, the person has just said yes.
+claim before library.delete(_) { commands.confirm_removal returned true }
+claim before Experiment.remove_family(_, _) { commands.confirm_removal returned true }
 
 view Page() {
   <div class="app" on.keydown={if not library.is_loading { commands.press(event) }}>

@@ -16,7 +16,8 @@ pub table Fate | label: Str        | key: Str {
 
 pub type Action = record(Fate) | step(Int) | erase | stop_correcting | undo | redo
 
-pub const all: List<Command<Action>> = Fate.all.map(fate => Command {
+// As a constant, this list stops the proof of the claims in app.stet.
+pub live all: List<Command<Action>> = Fate.all.map(fate => Command {
   id: Action.record(fate),
   label: fate.label,
   keys: fate.key,
@@ -46,7 +47,7 @@ pub fn press(key: KeyEvent) {
     return focus_display()
   }
 
-  action = @listener.press(key, all) else return
+  action = @listener.press(key, @all) else return
 
   // A key that's held down mustn't finish one branch after another.
   if key.repeat and action is :record(_) { return }
@@ -113,6 +114,8 @@ pub action remove_family(number: Size) {
 
 // A yes counts only for the experiment as it was when the question was asked.
 pub fn confirm_removal(question: Str, accept: Str, detail: Str = "") -> Bool {
+  claim if result { dialog.confirm returned true }
+
   asked_about = copy library.open_key
   if not await dialog.confirm(question, detail: detail, accept: accept, is_destructive: true) {
     return false
