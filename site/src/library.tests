@@ -258,3 +258,15 @@ test "two tabs whose saves all work leave just the one experiment" {
   set_time_limit(120s)
   expect play(each(0..2), [:work, :work, :reload]).size == 1
 }
+
+test "an idle tab stays with the version that it has followed, when the other one is saved" {
+  (one, two) = tabs_that_disagree()
+  idle = open_page()
+  tap(two, 60, "Died")
+  wait(1s)
+  retry(one)
+  expect prompt(idle).contains("follow 1bbb,")
+  idle.reload()
+  wait(1s)
+  expect prompt(idle).contains("follow 1bbb,")
+}

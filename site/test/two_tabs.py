@@ -1,26 +1,78 @@
 #!/usr/bin/env python3
-"""An idle tab keeps showing its experiment while another saves it every few milliseconds."""
+"""A tab keeps showing its experiment until that's deleted, however fast another tab saves it."""
+import random
+
 from support.chromium import Tab, open_browser
 
-# Collects every title and warning that's ever drawn, however briefly.
+# Collects every title, warning and number of cells that's ever drawn, however briefly.
 WATCH = """
   window.shown = new Set()
-  new MutationObserver(() => texts('.chooser, .alert').forEach(it => shown.add(it)))
-    .observe(document, { subtree: true, childList: true, characterData: true })
+  window.counts = []
+  new MutationObserver(() => {
+    texts('.chooser, .alert').forEach(it => shown.add(it))
+    counts.push(all('.waiting button').length)
+  }).observe(document, { subtree: true, childList: true, characterData: true })
 """
-ADD_CELLS = """async (count, ms) => {
-  for (let added = 0; added < count; added++) {
+ADD_CELLS = """async pauses => {
+  for (const ms of pauses) {
     labeled('button', 'Add a starting cell in Control').click()
     await new Promise(resume => setTimeout(resume, ms))
   }
 }"""
 
-with open_browser() as browser:
+
+def check_keeps_up(busy, idle, pauses):
+    busy.run(f"({ADD_CELLS})({pauses})")
+    idle.wait_for(f"counts.at(-1) === {len(busy.texts('.waiting button'))}")
+    shown, counts = idle.run("[[...shown], counts]")
+    assert shown == busy.texts(".chooser"), f"The idle tab showed {shown}."
+    assert counts == sorted(counts), f"The idle tab went back to older work: {counts}."
+
+
+def own_experiment(browser):
     busy = Tab(browser)
     busy.create_experiment("Mine")
-    idle = Tab(browser, before_page=WATCH)
-    for bursts, ms in enumerate([1, 3, 5, 10], start=1):
-        busy.run(f"({ADD_CELLS})(50, {ms})")
-        idle.wait_for(f"all('.waiting button').length === {50 * bursts}")
-        shown = idle.run("[...shown]")
-        assert shown == ["Mine"], f"With saves {ms} ms apart, the idle tab showed {shown}."
+    return busy
+
+
+def changed_practice(browser):
+    busy = Tab(browser)
+    busy.click("Reached the end")
+    return busy
+
+
+def one_of_two_versions(browser):
+    other = own_experiment(browser)
+    busy = Tab(browser)
+    busy.run("window.real = IDBDatabase.prototype.transaction; IDBDatabase.prototype.transaction = null")
+    for tab, name in [(busy, "This version"), (other, "The other version")]:
+        tab.click("Settings")
+        tab.type("Name", name)
+        tab.click("Save")
+    other.wait_until_saved()
+    busy.wait_for("all('.unsaved').length")
+    busy.run("IDBDatabase.prototype.transaction = real")
+    busy.click("Try saving again")
+    return busy
+
+
+for seed, set_up in enumerate([own_experiment, changed_practice, one_of_two_versions]):
+    print(set_up.__name__)
+    draw = random.Random(seed)
+    with open_browser() as browser:
+        busy = set_up(browser)
+        busy.wait_until_saved()
+        idle = Tab(browser, before_page=WATCH)
+        check_keeps_up(busy, idle, [3] * 50)
+        for longest in [1, 5, 30]:
+            check_keeps_up(busy, idle, [draw.randint(0, longest) for _ in range(50)])
+
+# A deletion does show, even one that comes on the heels of a save.
+with open_browser() as browser:
+    for saves in [0, 1, 2, 20]:
+        busy = own_experiment(browser)
+        idle = Tab(browser)
+        busy.run(f"({ADD_CELLS})({[0] * saves})")
+        for label in ["Experiments", "Delete this experiment…", "Delete"]:
+            busy.click(label)
+        idle.wait_for("texts('.chooser')[0] === 'Practice time-lapse'")
