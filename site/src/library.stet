@@ -9,6 +9,7 @@ import ./rules/versions { experiment_of }
 import ./tracking
 
 const practice_id = "practice"
+const folder = "experiments"
 const last_opened = "last-opened"
 
 // Two tabs that change an experiment without seeing each other's work leave a version each. Those
@@ -17,7 +18,7 @@ pub data Listing { key id: Text, title: Text, label: Text, is_open: Bool, has_ri
 
 // Stet's own notice of a failed save isn't used. Once it's dismissed it stays away, however many
 // more taps go unsaved.
-live saved = storage.records<Experiment>("experiments", shows_notice: false)
+live saved = storage.records<Experiment>(folder, shows_notice: false)
 
 // Each tab has its own, so that opening an experiment in one doesn't redirect the taps in another.
 // A new tab begins with whichever was used last.
@@ -30,11 +31,37 @@ task remember_for_reload {
   _ = Storage.set(:session, last_opened, @wanted_key)
 }
 
+// A copy of the wanted version, which stays open from when another tab removes it until this one
+// knows what comes next.
+var held: Experiment? = none
+
 // A tab wants the version that it has just saved or opened, so any other is another tab's doing.
 task watch_open_version {
-  restart on @open_key
+  restart on @open_key, @saved.all.has(@open_key)
 
   if @open_key != @wanted_key { tracking.hear_outside_change() }
+  if @saved.all.has(@open_key) { hold(@open_key) }
+}
+
+// `saved` can hear that a version has gone before it hears of the next one, so only the disk can
+// tell a save from a deletion.
+task catch_up {
+  run while @is_outdated
+
+  if await keys_on_disk() is some(on_disk) {
+    await until versions.find(@keys, @wanted_key) == versions.find(on_disk, @wanted_key)
+  } else {
+    await until versions.find(@keys, @wanted_key) is not none
+  }
+
+  @held = none
+}
+
+live other_tabs = storage.watch("{folder}/", on.outside_change: catch_up.restart())
+
+fn keys_on_disk() -> List<Text>? {
+  files = try await Storage.files("{folder}/{@open_id}")
+  files.map(((path, _)) => Text(path[folder.size + 1..]))
 }
 
 // The practice experiment isn't saved until it's been changed.
@@ -44,9 +71,15 @@ live keys: List<Text> = @saved.all.keys()
 live practice_key: Text = versions.find(@keys, practice_id) else practice_id
 
 // The key changes with every save, and the id only when another experiment is opened.
-pub live open_key: Text = versions.find(@keys, @wanted_key) else @practice_key
+pub live open_key: Text = if @is_outdated {
+  @wanted_key
+} else {
+  versions.find(@keys, @wanted_key) else @practice_key
+}
+
 pub live open_id: Text = experiment_of(@open_key)
-pub live open: Experiment = @saved.all.get(@open_key) else @fresh_practice
+pub live open: Experiment = @saved.all.get(@open_key) else @held else @fresh_practice
+pub live is_outdated = @held is not none and not @saved.all.has(@wanted_key)
 pub live is_practice = @open_id == practice_id
 pub live is_loading = @saved.is_loading
 pub live is_incomplete = @saved.is_unavailable or not @saved.unreadable.is_empty()
@@ -86,8 +119,10 @@ pub fn save(experiment: Experiment) {
   remember(key)
 }
 
+fn hold(key: Str) { (@wanted_key, @held) = (key, @saved.all.get(key)) }
+
 fn remember(key: Str) {
-  @wanted_key = key
+  hold(key)
   _ = Storage.set(:local, last_opened, key)
 }
 
@@ -109,5 +144,6 @@ pub fn add(experiment: Experiment) {
 // For the practice experiment, this puts it back as it began.
 pub fn delete(key: Str) {
   @saved.remove(key)
+  @held = @saved.all.get(@wanted_key)
   tracking.start_afresh()
 }

@@ -270,3 +270,34 @@ test "an idle tab stays with the version that it has followed, when the other on
   wait(1s)
   expect prompt(idle).contains("follow 1bbb,")
 }
+
+// What's on disk has moved on to a version that the tab can't read yet.
+fn replace_trial(tab: BrowserTab) {
+  tab.store_file("experiments/trial@2", "\{".bytes)
+  tab.store_file("experiments/trial", none)
+  wait(1h)
+}
+
+test "a tab keeps its experiment until the next version can be read, or it's deleted" {
+  is_deleted = each(false, true)
+  tab = open_with(trial())
+  always(() => prompt(tab).contains("follow 1bb,"), () => replace_trial(tab))
+  next = json.encode(empty())
+  tab.store_file("experiments/trial@2", if is_deleted { none } else { next.bytes })
+  wait(1s)
+  expect tab.texts(css(".chooser")) == [if is_deleted { "Practice time-lapse" } else { "Trial" }]
+  expect prompt(tab).contains(if is_deleted { "follow 1ab," } else { "Pick a cell" })
+}
+
+test "a tab that's behind takes a tap for its own experiment, and takes no yes to a removal" {
+  tab = open_with(trial())
+  tab.click("Remove this family")
+  replace_trial(tab)
+  tab.click("Remove it")
+  expect tab.has_text(css("body"), "Another tab has changed")
+  tap(tab, 77, "Died")
+  wait(1s)
+  var expected = trial()
+  expected.record(id("1bb"), :died(77))
+  expect stored(tab) == expected and tab.stored_file("experiments/trial@2") is not none
+}
