@@ -37,6 +37,23 @@ pub fn trial() -> Experiment {
   experiment
 }
 
+// Frames 1 to 100, with every branch finished. 1a, 1ba, 1bb and 2 reached the end.
+pub fn finished() -> Experiment {
+  var experiment = Experiment(Settings {
+    title: "Finished",
+    film: Film { first_frame: 1, last_frame: 100, minutes_per_frame: 10.0 },
+    treatments: [Treatment { id: 0, name: "Control" }],
+  })
+  for number in 1..=3 { experiment.add_family(number, 0) }
+  outcomes: List<(Str, Outcome)> = [
+    ("1", :divided(40)), ("1a", :reached_end), ("1b", :divided(100)),
+    ("1ba", :reached_end), ("1bb", :reached_end), ("2", :reached_end), ("3", :died(70)),
+  ]
+  for (name, outcome) in outcomes { experiment.record(id(name), outcome) }
+  experiment.set_note(id("1a"), "upper")
+  experiment
+}
+
 // One press of the keypad, for generated tests. `cell` picks among all the cells, so that some
 // presses are corrections.
 pub data Tap { cell: u8, kind: TapKind, frames_later: Int } where 0 <= frames_later <= 30
