@@ -245,6 +245,15 @@ pub fn Experiment.change_settings(edit self, settings: Settings) fails Refusal {
     family.fits(settings.film) and settings.has_treatment(family.treatment)
   }
 
+  // No cell is said to have reached a frame that nobody watched it to.
+  claim every family in @families {
+    every path: [Side] {
+      if family.founder.outcome_at(path) == :reached_end {
+        @settings.film.last_frame <= old @settings.film.last_frame
+      }
+    }
+  }
+
   for family in @families {
     family.check_fits(settings.film)
     if not settings.has_treatment(family.treatment) {
