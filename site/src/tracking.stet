@@ -29,6 +29,7 @@ pub var notice: Notice? = none
 pub live film = library.open.settings.film
 pub live lives = Lives(library.open)
 pub live current: Life? = find_current(@lives, @chosen)
+pub live survivors = @lives.all.filter(life => life.outcome is :reached_end).map(life => life.id)
 pub live entry: Entry = @typed else Entry.at(@suggested_frame)
 pub live can_undo = @history.can_undo()
 pub live can_redo = @history.can_redo()
@@ -109,7 +110,13 @@ pub fn set_treatment(number: Size, treatment: Size) {
 }
 
 pub fn change_settings(settings: Settings) fails experiment.Refusal {
+  (followed, survivors_before) = (copy @current?.id, copy @survivors)
   change(it => it.change_settings(settings))
+  if @survivors == survivors_before { return }
+
+  // The keypad keeps its cell, even if one that's been reopened comes before it. The notice goes,
+  // since it may be about the old end.
+  if followed is none { follow(none) } else { (@chosen, @notice) = (followed, none) }
 }
 
 pub fn set_note(id: CellId, note: Str) {

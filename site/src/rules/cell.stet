@@ -211,6 +211,27 @@ pub fn Cell.set_note(edit self, path: [Side], note: Str) fails Refusal {
   }
 }
 
+// Makes every cell that reached the end unfinished.
+pub fn Cell.reopen(edit self) {
+  claim every path: [Side] {
+    was = (old self).outcome_at(path)
+    @outcome_at(path) == if was == :reached_end { some(:unfinished) } else { was }
+  }
+
+  claim every path: [Side] { @note_at(path) == (old self).note_at(path) }
+  claim @outcome.frame() == old @outcome.frame()
+  claim every last: Int { @ends_by(last) == (old self).ends_by(last) }
+
+  match @outcome {
+    :reached_end => @outcome = :unfinished
+    :divided(_) => {
+      @daughters[0].reopen()
+      @daughters[1].reopen()
+    }
+    :unfinished | :died(_) | :left(_) => {}
+  }
+}
+
 // The frame of the latest event in this tree, or 0 if it has none.
 pub fn Cell.latest_frame(self) -> Frame {
   claim every last: Frame { @ends_by(last) == (result <= last) }

@@ -237,12 +237,26 @@ pub fn Experiment.set_note(edit self, id: CellId, note: Str) fails Refusal | cel
   @families[position].founder.set_note(id.path, note)
 }
 
-// Settings that would strand something that's been recorded are refused.
+// Settings that would strand something that's been recorded are refused. A later last frame reopens
+// the cells that had reached the end.
 pub fn Experiment.change_settings(edit self, settings: Settings) fails Refusal {
-  claim identical(@families, old @families)
+  spec reopens = succeeds and settings.film.last_frame > old @settings.film.last_frame
+  claim if not reopens { identical(@families, old @families) }
   claim identical(@settings, if succeeds { settings } else { old @settings })
   claim succeeds == every family in old @families {
     family.fits(settings.film) and settings.has_treatment(family.treatment)
+  }
+
+  // The cells are the same, with the same notes, and only one that had reached the end can differ.
+  claim @families.size == old @families.size
+  claim every i, was in old @families {
+    now = @families[i]
+    now.number == was.number and now.treatment == was.treatment and every path: [Side] {
+      outcome = was.founder.outcome_at(path)
+      now.founder.note_at(path) == was.founder.note_at(path)
+        and now.founder.outcome_at(path)
+          == if reopens and outcome == :reached_end { some(:unfinished) } else { outcome }
+    }
   }
 
   // No cell is said to have reached a frame that nobody watched it to.
@@ -259,6 +273,10 @@ pub fn Experiment.change_settings(edit self, settings: Settings) fails Refusal {
     if not settings.has_treatment(family.treatment) {
       fail Refusal.treatment_in_use(@settings.treatment_name(family.treatment))
     }
+  }
+
+  if settings.film.last_frame > @settings.film.last_frame {
+    for edit family in @families { family.founder.reopen() }
   }
 
   @settings = settings

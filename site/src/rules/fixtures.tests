@@ -44,6 +44,7 @@ pub fn finished() -> Experiment {
     film: Film { first_frame: 1, last_frame: 100, minutes_per_frame: 10.0 },
     treatments: [Treatment { id: 0, name: "Control" }],
   })
+
   for number in 1..=3 { experiment.add_family(number, 0) }
   outcomes: List<(Str, Outcome)> = [
     ("1", :divided(40)), ("1a", :reached_end), ("1b", :divided(100)),

@@ -66,11 +66,11 @@ pub view SettingsDialog(is_new: Bool, on.close) {
 }
 
 view LongerFilmWarning(last_frame: Int?) {
-  live survivors = tracking.lives.all.count(life => life.outcome is :reached_end)
+  live survivors = tracking.survivors.size
 
   if last_frame is some(last) and last > tracking.film.last_frame and @survivors > 0 {
     <p class="alert warning">
-      "{@survivors.with_noun("cell", "cells")} that reached the end will count as living until frame {last}."
+      "{@survivors.with_noun("cell", "cells")} will be reopened, having reached only the old end at frame {tracking.film.last_frame}."
     </p>
   }
 }

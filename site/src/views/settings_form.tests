@@ -1,6 +1,6 @@
 import test_tabs { BrowserTab, css, role, wait }
-import ../driving { choose, display, open_with, prompt, tap }
-import ../rules/fixtures { finished }
+import ../driving { choose, display, notice, open_with, pick, prompt, stored, tap }
+import ../rules/fixtures { finished, trial }
 
 with test_tabs
 
@@ -41,7 +41,10 @@ const reopened_rows: List<Text> = [
 test "a later last frame reopens the cells that had reached the end" {
   is_reloaded = each(false, true)
   tab = open_with(finished())
-  save_last_frame(tab, 150)
+  type_last_frame(tab, 150)
+  expect tab.has_text(css(".alert"), "4 cells will be reopened")
+  tab.click("Save")
+  wait(1s)
   if is_reloaded { tab.reload() }
   wait(1s)
   expect spreadsheet(tab) == reopened_rows
@@ -51,4 +54,74 @@ test "a later last frame reopens the cells that had reached the end" {
   expect spreadsheet(tab).has("1a,1,1,Control,1,40,divided,120,80,800.000,upper")
   expect spreadsheet(tab).has("1b,1,1,Control,1,40,divided,100,60,600.000,")
   expect living_sum(tab, 119).last() == "4" and living_sum(tab, 120).last() == "5"
+}
+
+test "the new settings and the reopening are one step of Undo" {
+  tab = open_with(finished())
+  save_last_frame(tab, 150)
+  tab.click("Undo")
+  wait(1s)
+  expect stored(tab) == finished() and tab.is_disabled("Undo")
+  expect prompt(tab).starts_with("Every branch is finished")
+  tab.click("Redo")
+  wait(1s)
+  expect stored(tab)?.settings.film.last_frame == 150 and spreadsheet(tab) == reopened_rows
+}
+
+test "settings that are canceled or refused reopen nothing" {
+  tab = open_with(finished())
+  type_last_frame(tab, 150)
+  tab.click("Cancel")
+  type_last_frame(tab, 150)
+  tab.type("First frame", "40")
+  tab.click("Save")
+  expect tab.texts(role(:alert))
+    == ["Family 1 has an event at frame 40, which these frames have no room for."]
+  tab.click("Cancel")
+  wait(1s)
+  expect stored(tab) == finished() and tab.is_disabled("Undo")
+}
+
+test "no other change of settings reopens anything" {
+  (field, text) = each(
+    ("Name", "HeLa"),
+    ("Minutes per frame", "5"),
+    ("First frame", "2"),
+    ("Treatment 1", "DMSO"),
+  )
+  tab = open_with(finished())
+  tab.click("Settings")
+  tab.type(field, text)
+  expect tab.count(css(".alert")) == 0
+  tab.click("Save")
+  wait(1s)
+  expect stored(tab)?.families == finished().families and stored(tab) != finished()
+}
+
+test "the keypad keeps its cell and its frame, though an earlier cell is reopened" {
+  name = each("1bb", "1ba")
+  tab = open_with(trial())
+  if name == "1ba" { pick(tab, name) }
+  for digit in ["7", "7"] { tab.press(digit) }
+  before = prompt(tab)
+  save_last_frame(tab, 150)
+  expect before.contains(name) and prompt(tab) == before and display(tab) == "77"
+}
+
+test "a frame that was typed after the last branch isn't taken for the first reopened cell" {
+  tab = open_with(finished())
+  tab.click("Add a starting cell in Control")
+  for key in ["e", "7"] { tab.press(key) }
+  save_last_frame(tab, 150)
+  expect prompt(tab).starts_with("Go to frame 40 and follow 1a,") and display(tab) == "40"
+}
+
+test "the keypad no longer says that a reopened cell reached the end" {
+  tab = open_with(trial())
+  tap(tab, 100, "Divided")
+  tab.click("Reached the end")
+  expect notice(tab) == "1bba reached the end."
+  save_last_frame(tab, 150)
+  expect prompt(tab).starts_with("Go to frame 100 and follow 1bbb,")
+  expect notice(tab).starts_with("When something happens")
 }

@@ -39,7 +39,7 @@ test "settings can't strand what's recorded, and a canceled change is forgotten"
   tab.click("Settings")
   expect tab.value("Last frame") == "100"
   tab.type("Last frame", "150")
-  expect tab.is_visible("6 cells that reached the end will count as living until frame 150.")
+  expect tab.is_visible("6 cells will be reopened, having reached only the old end at frame 100.")
   tab.click("Save")
   tap(tab, 150, "Died")
   expect notice(tab) == "1bb died at frame 150."
