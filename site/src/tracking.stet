@@ -109,9 +109,9 @@ pub fn set_treatment(number: Size, treatment: Size) {
   }
 }
 
-pub fn change_settings(settings: Settings) fails experiment.Refusal {
+pub fn change_settings(settings: Settings, were_watched: Bool) fails experiment.Refusal {
   (followed, survivors_before) = (copy @current?.id, copy @survivors)
-  change(it => it.change_settings(settings))
+  change(it => it.change_settings(settings, were_watched: were_watched))
   if @survivors == survivors_before { return }
 
   // The keypad keeps its cell, even if one that's been reopened comes before it. The notice goes,

@@ -238,9 +238,11 @@ pub fn Experiment.set_note(edit self, id: CellId, note: Str) fails Refusal | cel
 }
 
 // Settings that would strand something that's been recorded are refused. A later last frame reopens
-// the cells that had reached the end.
-pub fn Experiment.change_settings(edit self, settings: Settings) fails Refusal {
-  spec reopens = succeeds and settings.film.last_frame > old @settings.film.last_frame
+// the cells that had reached the end, unless the person says that they were watched that far.
+pub fn Experiment.change_settings(edit self, settings: Settings, were_watched: Bool = false)
+    fails Refusal {
+  spec reopens =
+    succeeds and not were_watched and settings.film.last_frame > old @settings.film.last_frame
   claim if not reopens { identical(@families, old @families) }
   claim identical(@settings, if succeeds { settings } else { old @settings })
   claim succeeds == every family in old @families {
@@ -263,7 +265,7 @@ pub fn Experiment.change_settings(edit self, settings: Settings) fails Refusal {
   claim every family in @families {
     every path: [Side] {
       if family.founder.outcome_at(path) == :reached_end {
-        @settings.film.last_frame <= old @settings.film.last_frame
+        were_watched or @settings.film.last_frame <= old @settings.film.last_frame
       }
     }
   }
@@ -275,7 +277,7 @@ pub fn Experiment.change_settings(edit self, settings: Settings) fails Refusal {
     }
   }
 
-  if settings.film.last_frame > @settings.film.last_frame {
+  if settings.film.last_frame > @settings.film.last_frame and not were_watched {
     for edit family in @families { family.founder.reopen() }
   }
 

@@ -11,10 +11,18 @@ import ../words
 pub view SettingsDialog(is_new: Bool, on.close) {
   var draft = if is_new { SettingsDraft {} } else { SettingsDraft.of(library.open.settings) }
   var drafted_from = library.open.settings
+  var were_watched = false
   var problem: Text? = none
 
   live heading = if is_new { "New experiment" } else { "Settings" }
   live in_use: List<Size> = if is_new { [] } else { library.open.families.map(it => it.treatment) }
+
+  // A tick speaks only for the frame and the cells that it was given for.
+  task untick {
+    restart on @draft.last_frame, tracking.survivors
+
+    @were_watched = false
+  }
 
   fn submit() {
     if not is_new and library.open.settings != @drafted_from {
@@ -32,7 +40,7 @@ pub view SettingsDialog(is_new: Bool, on.close) {
     if is_new {
       library.add(Experiment(finished))
     } else {
-      tracking.change_settings(finished) catch why {
+      tracking.change_settings(finished, @were_watched) catch why {
         @problem = words.experiment_refusal(why)
         return
       }
@@ -52,7 +60,9 @@ pub view SettingsDialog(is_new: Bool, on.close) {
           "Minutes per frame" <input inputmode="decimal" value={edit @draft.minutes_per_frame}/>
         </label>
       </div>
-      if not is_new { <LongerFilmWarning last_frame={@draft.last_frame}/> }
+      if not is_new {
+        <LongerFilmWarning last_frame={@draft.last_frame} were_watched={edit @were_watched}/>
+      }
       <Treatments draft={edit @draft} in_use={@in_use}/>
       if @problem is some(message) { <p class="alert danger" role="alert">{message}</p> }
       <footer>
@@ -65,13 +75,22 @@ pub view SettingsDialog(is_new: Bool, on.close) {
   </dialog.AlertDialog>
 }
 
-view LongerFilmWarning(last_frame: Int?) {
+view LongerFilmWarning(last_frame: Int?, edit were_watched: Bool) {
   live survivors = tracking.survivors.size
 
   if last_frame is some(last) and last > tracking.film.last_frame and @survivors > 0 {
-    <p class="alert warning">
-      "{@survivors.with_noun("cell", "cells")} will be reopened, having reached only the old end at frame {tracking.film.last_frame}."
+    cells = @survivors.with_noun("cell", "cells")
+    <p class="alert warning" role="status">
+      if @were_watched {
+        "{cells} will stay finished, as having reached the end at frame {last}."
+      } else {
+        "{cells} will be reopened, having reached only the old end at frame {tracking.film.last_frame}."
+      }
     </p>
+    <label>
+      <input type="checkbox" checked={edit @were_watched}/>
+      "I already watched them to frame {last}"
+    </label>
   }
 }
 

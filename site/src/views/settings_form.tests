@@ -1,5 +1,5 @@
 import test_tabs { BrowserTab, css, role, wait }
-import ../driving { choose, display, notice, open_with, pick, prompt, stored, tap }
+import ../driving { choose, display, notice, open_page, open_with, pick, prompt, stored, tap }
 import ../rules/fixtures { finished, trial }
 
 with test_tabs
@@ -124,4 +124,55 @@ test "the keypad no longer says that a reopened cell reached the end" {
   save_last_frame(tab, 150)
   expect prompt(tab).starts_with("Go to frame 100 and follow 1bbb,")
   expect notice(tab).starts_with("When something happens")
+}
+
+fn tick_box(frame: Int) -> Text { "I already watched them to frame {frame}" }
+
+test "cells that were already watched stay finished, but only for that one change" {
+  tab = open_with(finished())
+  type_last_frame(tab, 150)
+  tab.click(tick_box(150))
+  expect tab.has_text(css(".alert"), "4 cells will stay finished")
+  tab.click("Save")
+  expect prompt(tab).starts_with("Every branch is finished")
+  expect spreadsheet(tab)
+    == reopened_rows.map(it => it.replace("unfinished,", "reached the end,150"))
+  type_last_frame(tab, 200)
+  expect not tab.is_checked(tick_box(200))
+  tab.click("Save")
+  expect spreadsheet(tab) == reopened_rows
+}
+
+test "a tick doesn't outlast its dialog, its frame or its cells" {
+  meanwhile = each("cancel", "retype", "another tab")
+  (tab, other) = (open_with(trial()), open_page())
+  type_last_frame(tab, 150)
+  tab.click(tick_box(150))
+  expect tab.is_checked(role(:checkbox))
+  match meanwhile {
+    "cancel" => {
+      tab.click("Cancel")
+      type_last_frame(tab, 150)
+    }
+    "retype" => tab.type("Last frame", "200")
+    else => other.click("Reached the end")
+  }
+
+  wait(1s)
+  expect not tab.is_checked(role(:checkbox))
+  tab.click("Save")
+  expect not spreadsheet(tab).any(row => row.contains("reached the end"))
+}
+
+test "there's no warning or tick box if no cell would be reopened" {
+  tab = open_with(finished())
+  save_last_frame(tab, 150)
+  type_last_frame(tab, 200)
+  expect tab.count(css(".alert, [type=checkbox]")) == 0
+  tab.click("Save")
+  tab.click("Reached the end")
+  type_last_frame(tab, 120)
+  expect tab.count(css(".alert, [type=checkbox]")) == 0
+  tab.click("Save")
+  expect spreadsheet(tab).has("1a,1,1,Control,1,40,reached the end,120,,,upper")
 }
