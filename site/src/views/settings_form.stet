@@ -61,6 +61,7 @@ pub view SettingsDialog(is_new: Bool, on.close) {
         </label>
       </div>
       if not is_new {
+        <EarlierStartWarning first_frame={@draft.first_frame}/>
         <LongerFilmWarning last_frame={@draft.last_frame} were_watched={edit @were_watched}/>
       }
       <Treatments draft={edit @draft} in_use={@in_use}/>
@@ -73,6 +74,16 @@ pub view SettingsDialog(is_new: Bool, on.close) {
       </footer>
     </form>
   </dialog.AlertDialog>
+}
+
+view EarlierStartWarning(first_frame: Int?) {
+  live starting = library.open.families.size
+
+  if first_frame is some(first) and first < tracking.film.first_frame and @starting > 0 {
+    <p class="alert warning" role="status">
+      "{@starting.with_noun("starting cell", "starting cells")} will count as living from frame {first}."
+    </p>
+  }
 }
 
 view LongerFilmWarning(last_frame: Int?, edit were_watched: Bool) {

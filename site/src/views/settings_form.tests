@@ -1,6 +1,6 @@
 import test_tabs { BrowserTab, css, role, wait }
 import ../driving { choose, display, notice, open_page, open_with, pick, prompt, stored, tap }
-import ../rules/fixtures { finished, trial }
+import ../rules/fixtures { empty, finished, trial }
 
 with test_tabs
 
@@ -175,4 +175,25 @@ test "there's no warning or tick box if no cell would be reopened" {
   expect tab.count(css(".alert, [type=checkbox]")) == 0
   tab.click("Save")
   expect spreadsheet(tab).has("1a,1,1,Control,1,40,reached the end,120,,,upper")
+}
+
+test "an earlier first frame is accepted, after a warning about the starting cells" {
+  tab = open_with(finished())
+  tab.click("Settings")
+  tab.type("First frame", "0")
+  expect tab.texts(css(".alert")) == ["3 starting cells will count as living from frame 0."]
+  expect tab.count(role(:checkbox)) == 0
+  tab.click("Save")
+  wait(1s)
+  expect stored(tab)?.settings.film.first_frame == 0
+  expect prompt(tab).starts_with("Every branch is finished")
+}
+
+test "an experiment with no families, or a new one, has nothing to warn of" {
+  is_new = each(false, true)
+  tab = open_with(if is_new { finished() } else { empty() })
+  if is_new { choose(tab, "Experiments", "New experiment…") } else { tab.click("Settings") }
+  tab.type("First frame", "0")
+  tab.type("Last frame", "150")
+  expect tab.count(css(".alert, [type=checkbox]")) == 0
 }
