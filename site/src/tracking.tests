@@ -10,7 +10,8 @@ type Name = (Int, Text)
 data PlainCell { treatment: Int, outcome: Outcome = :unfinished, note: Text = "" }
 type Cells = Map<Name, PlainCell>
 
-data Model { cells: Cells, undone: List<Cells> = [], earlier: List<Cells> = [] }
+data State { cells: Cells, last_frame: Int }
+data Model { now: State, undone: List<State> = [], earlier: List<State> = [] }
 
 type Later = Int where 0 <= it <= 40
 
@@ -24,6 +25,7 @@ type Step =
   | start(is_drug: Bool)
   | treat(is_drug: Bool)
   | remove(is_sure: Bool)
+  | move_end(later: Later, is_ticked: Bool)
   | undo
   | redo
   | reload
@@ -48,8 +50,12 @@ fn born(cells: Cells, name: Name) -> Int {
 }
 
 // The cells after a tap, which are the same if the brief doesn't allow it.
-fn after_tap(cells: Cells, name: Name, outcome: Outcome) -> Cells {
-  if outcome.frame() is some(frame) and not (born(cells, name) < frame <= 100) { return cells }
+fn after_tap(state: State, name: Name, outcome: Outcome) -> Cells {
+  State { cells, last_frame } = state
+  if outcome.frame() is some(frame) and not (born(cells, name) < frame <= last_frame) {
+    return cells
+  }
+
   var after = copy cells
   after[name].outcome = outcome
   if outcome is :divided(frame) {
@@ -67,11 +73,12 @@ fn after_tap(cells: Cells, name: Name, outcome: Outcome) -> Cells {
   after
 }
 
-fn Model.change_to(edit self, cells: Cells) {
-  if cells == @cells { return }
-  @earlier.push(@cells)
+fn Model.change_to(edit self, cells: Cells, last_frame: Int? = none) {
+  next = State { cells, last_frame: last_frame else @now.last_frame }
+  if next == @now { return }
+  @earlier.push(@now)
   @undone.clear()
-  @cells = cells
+  @now = next
 }
 
 // The cell that the keypad names.
@@ -91,10 +98,11 @@ fn tap_for(tab: BrowserTab, edit model: Model, name: Name, key: Str, outcome: Ou
 
   tab.press(key)
   if tab.is_visible("Remove them") { tab.click("Remove them") }
-  model.change_to(after_tap(model.cells, name, outcome))
-  if model.cells[name].outcome == outcome and followed(tab, model.cells) is some(next) {
-    expect model.cells[next].outcome is :unfinished
-    expect prompt(tab).starts_with(directions(model.cells, next, outcome.frame() else 100))
+  model.change_to(after_tap(model.now, name, outcome))
+  if model.now.cells[name].outcome == outcome and followed(tab, model.now.cells) is some(next) {
+    expect model.now.cells[next].outcome is :unfinished
+    expect prompt(tab)
+      .starts_with(directions(model.now.cells, next, outcome.frame() else model.now.last_frame))
   }
 }
 
@@ -107,8 +115,8 @@ fn directions(cells: Cells, name: Name, viewer: Int) -> Text {
 
 // Takes a step that's about the cell being followed, or its family.
 fn take_step_at(tab: BrowserTab, edit model: Model, name: Name, step: Step, number: Int) {
-  birth = born(model.cells, name)
-  var cells = copy model.cells
+  birth = born(model.now.cells, name)
+  var cells = copy model.now.cells
   match step {
     :divide(later) => return tap_for(tab, edit model, name, "d", :divided(birth + later))
     :die(later) => return tap_for(tab, edit model, name, "x", :died(birth + later))
@@ -142,29 +150,50 @@ fn take_step_at(tab: BrowserTab, edit model: Model, name: Name, step: Step, numb
   model.change_to(cells)
 }
 
+fn move_end(tab: BrowserTab, edit model: Model, last_frame: Int, is_ticked: Bool) {
+  var cells = copy model.now.cells
+  before = followed(tab, cells)
+  at_end = cells.keys().filter(it => cells[it].outcome is :reached_end).sorted()
+  is_offered = last_frame > model.now.last_frame and not at_end.is_empty()
+  tab.click("Settings")
+  tab.type("Last frame", "{last_frame}")
+  expect tab.count(css("[type=checkbox]")) == Int(is_offered)
+  if is_offered and is_ticked { tab.click(css("[type=checkbox]")) }
+  tab.click("Save")
+  if cells.values().any(it => (it.outcome.frame() else 0) > last_frame) {
+    return tab.click("Cancel")
+  }
+
+  reopened = if is_offered and not is_ticked { at_end } else { [] }
+  for name in reopened { cells[name].outcome = :unfinished }
+  expect followed(tab, cells) == (before else reopened.first())
+  model.change_to(cells, last_frame: last_frame)
+}
+
 fn take_step(tab: BrowserTab, edit model: Model, step: Step, number: Int) {
   tab.focus(css("#frame"))
   match step {
     :start(is_drug) => {
       tab.click("Add a starting cell in {if is_drug { "Drug" } else { "Control" }}")
-      var cells = copy model.cells
+      var cells = copy model.now.cells
       next = (cells.keys().map(it => it.0).max() else 0) + 1
       cells[(next, "")] = PlainCell { treatment: Int(is_drug) }
       model.change_to(cells)
     }
+    :move_end(later, is_ticked) => move_end(tab, edit model, 95 + later, is_ticked)
     :undo => {
       tab.press("ctrl+z")
-      if model.earlier.pop() is some(cells) { model.undone.push(replace(edit model.cells, cells)) }
+      if model.earlier.pop() is some(state) { model.undone.push(replace(edit model.now, state)) }
     }
     :redo => {
       tab.press("ctrl+shift+z")
-      if model.undone.pop() is some(cells) { model.earlier.push(replace(edit model.cells, cells)) }
+      if model.undone.pop() is some(state) { model.earlier.push(replace(edit model.now, state)) }
     }
     :reload => {
       tab.reload()
-      model = Model { cells: model.cells }
+      model = Model { now: model.now }
     }
-    else => if followed(tab, model.cells) is some(name) {
+    else => if followed(tab, model.now.cells) is some(name) {
       take_step_at(tab, edit model, name, step, number)
     }
   }
@@ -172,19 +201,21 @@ fn take_step(tab: BrowserTab, edit model: Model, step: Step, number: Int) {
 
 fn play(steps: [Step]) {
   tab = open_with(trial())
-  var model = Model { cells: cells_of(trial()) }
+  var model = Model { now: State { cells: cells_of(trial()), last_frame: 100 } }
   for number, step in steps {
     take_step(tab, edit model, step, number)
     wait(1s)
-    expect stored(tab).map(it => cells_of(it)) == model.cells
+    expect stored(tab).map(it => cells_of(it)) == model.now.cells
+    expect stored(tab)?.settings.film.last_frame == model.now.last_frame
     expect tab.is_disabled("Undo") == model.earlier.is_empty()
     expect tab.is_disabled("Redo") == model.undone.is_empty()
 
     // Every unfinished cell is on offer, from the frame of its birth.
-    waiting = model.cells.keys().filter(it => model.cells[it].outcome is :unfinished).sorted()
+    waiting =
+      model.now.cells.keys().filter(it => model.now.cells[it].outcome is :unfinished).sorted()
     expect tab.texts(css(".waiting button"))
-      == waiting.map(it => "{label(it)} from frame {born(model.cells, it)}")
-    expect waiting.is_empty() or followed(tab, model.cells) is not none
+      == waiting.map(it => "{label(it)} from frame {born(model.now.cells, it)}")
+    expect waiting.is_empty() or followed(tab, model.now.cells) is not none
   }
 }
 
@@ -199,6 +230,8 @@ test "the table agrees through one session that has every kind of step" {
     :pick(6), :divide(30), :divide(20), :pick(6), :note, :die(3), :undo, :undo, :redo,
     :treat(true), :remove(false), :start(true), :divide(9), :reload, :undo, :remove(true), :undo,
     :redo, :start(false), :divide(40), :divide(40), :divide(19), :reach_end,
+    :move_end(0, false), :move_end(10, true), :move_end(30, false), :reach_end, :die(15), :undo,
+    :undo, :undo, :redo, :reach_end, :move_end(20, false), :reload, :move_end(40, false),
   ])
 }
 
