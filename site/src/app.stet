@@ -3,6 +3,7 @@ import widgets/dialog
 import widgets/toasts
 import widgets/tooltips
 import ./commands
+import ./lasting { BrowserKeeper, Keeper }
 import ./library
 import ./rules/experiment { Experiment }
 import ./tracking
@@ -14,6 +15,8 @@ import ./views/results { Results }
 import ./views/starting { StartFamily }
 import ./views/top_bar { TopBar }
 import ./views/unsaved { UnsavedWarning }
+
+with Keeper = BrowserKeeper {}
 
 // Wherever the page deletes an experiment or removes a family, the person has just said yes.
 claim before library.delete(_) { commands.confirm_removal returned true }

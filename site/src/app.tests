@@ -1,8 +1,9 @@
 import test_tabs { css, wait }
-import ./driving { choose, display, notice, open_page, open_with, prompt, stored, tap }
+import ./driving { FakeKeeper, choose, display, notice, open_page, open_with, prompt, stored, tap }
+import ./lasting { Keeper }
 import ./rules/fixtures { empty, id, trial }
 
-with test_tabs
+with test_tabs, Keeper = FakeKeeper {}
 
 test "a division leads to its first daughter, and her end leads back to the second" {
   tab = open_page()

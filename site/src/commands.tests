@@ -1,9 +1,10 @@
 // The keypad's keys, while the focus is on something else.
 import test_tabs { BrowserTab, css, wait }
-import ./driving { display, notice, open_with, pick, prompt, stored }
+import ./driving { FakeKeeper, display, notice, open_with, pick, prompt, stored }
+import ./lasting { Keeper }
 import ./rules/fixtures { trial }
 
-with test_tabs
+with test_tabs, Keeper = FakeKeeper {}
 
 test "a frame and a fate that are typed on the list of treatments go to the keypad" {
   tab = open_with(trial())

@@ -1,7 +1,15 @@
 // The steps and readings that the page tests share.
 import json
 import test_tabs { BrowserTab, TabStorageArea, css, open_tab, wait }
+import ./lasting { Keeper }
 import ./rules/experiment { Experiment }
+
+// The real one would move every test that saves to Chromium. site/test/lasting_storage.py tries it.
+pub data FakeKeeper {}
+
+pub FakeKeeper is Keeper {
+  fn ask(self) -> Keeper.ask { :done }
+}
 
 pub fn open_page() -> BrowserTab {
   tab = open_tab("/")

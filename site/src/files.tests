@@ -1,8 +1,9 @@
 import test_tabs { BrowserTab, css, wait }
-import ./driving { choose, open_with, prompt, tap }
+import ./driving { FakeKeeper, choose, open_with, prompt, tap }
+import ./lasting { Keeper }
 import ./rules/fixtures { trial }
 
-with test_tabs
+with test_tabs, Keeper = FakeKeeper {}
 
 fn upload(tab: BrowserTab, name: Str, contents: [u8]) {
   tab.add_file(name, "application/json", contents)

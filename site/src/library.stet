@@ -2,6 +2,7 @@
 import locale
 import page
 import storage
+import ./lasting
 import ./rules/experiment { Experiment }
 import ./rules/lives { Lives }
 import ./rules/practice
@@ -110,8 +111,13 @@ fn listing(key: Text, experiment: Experiment) -> Listing {
   Listing { id: key, title, label, is_open: key == @open_key, has_rival }
 }
 
-// Only the version that this one was made from is removed. The browser does both or neither.
 pub fn save(experiment: Experiment) {
+  add_version(experiment)
+  if not @is_practice { lasting.ask_to_keep_storage() }
+}
+
+// Only the version that this one was made from is removed. The browser does both or neither.
+fn add_version(experiment: Experiment) {
   replaced = copy @open_key
   key = versions.next_key(replaced, Clock.now(), page.uuid())
   @saved.set(key, experiment)
@@ -127,7 +133,7 @@ fn remember(key: Str) {
 }
 
 // This also saves the changes to other experiments that are still waiting.
-pub fn save_again() { save(@open) }
+pub fn save_again() { add_version(@open) }
 
 pub fn switch_to(key: Str) {
   if key == @open_key { return }
@@ -139,6 +145,7 @@ pub fn add(experiment: Experiment) {
   key = page.uuid()
   @saved.set(key, experiment)
   switch_to(key)
+  lasting.ask_to_keep_storage()
 }
 
 // For the practice experiment, this puts it back as it began.

@@ -2,11 +2,14 @@
 import json
 import random
 import test_tabs { BrowserTab, css, role, wait }
-import ./driving { choose, open_page, open_with, pick, prompt, stored, tap, use_chromium }
+import ./driving {
+  FakeKeeper, choose, open_page, open_with, pick, prompt, stored, tap, use_chromium,
+}
+import ./lasting { Keeper }
 import ./rules/lives { Lives }
 import ./rules/fixtures { empty, id, trial }
 
-with test_tabs
+with test_tabs, Keeper = FakeKeeper {}
 
 // All that a new tab offers, apart from the practice experiment.
 fn own_experiments() -> List<Experiment> {

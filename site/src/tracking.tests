@@ -1,9 +1,10 @@
 // The proofs stop at the rules, so this checks what the page passes to them and what it saves.
 import test_tabs { BrowserTab, css, wait }
-import ./driving { display, open_with, pick, prompt, stored }
+import ./driving { FakeKeeper, display, open_with, pick, prompt, stored }
+import ./lasting { Keeper }
 import ./rules/fixtures { trial }
 
-with test_tabs
+with test_tabs, Keeper = FakeKeeper {}
 
 // The model has no trees. A cell is known by its family and its letters, as in (3, "ab").
 type Name = (Int, Text)

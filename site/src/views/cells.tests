@@ -1,8 +1,9 @@
 import test_tabs { css }
-import ../driving { open_with, prompt, rows }
+import ../driving { FakeKeeper, open_with, prompt, rows }
+import ../lasting { Keeper }
 import ../rules/fixtures { trial }
 
-with test_tabs
+with test_tabs, Keeper = FakeKeeper {}
 
 test "every cell has a row, which leads to the cell" {
   tab = open_with(trial())

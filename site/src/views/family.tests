@@ -1,8 +1,9 @@
 import test_tabs { BrowserTab, css, wait }
-import ../driving { display, notice, open_with, percent, pick, prompt, tap }
+import ../driving { FakeKeeper, display, notice, open_with, percent, pick, prompt, tap }
+import ../lasting { Keeper }
 import ../rules/fixtures { empty, id, trial }
 
-with test_tabs
+with test_tabs, Keeper = FakeKeeper {}
 
 // The trial has frames 1 to 100, so frame n is (n - 1) / 99 of the way across.
 fn span(tab: BrowserTab, name: Str) -> Text {

@@ -1,8 +1,9 @@
 import test_tabs { css }
-import ../driving { display, notice, open_with, tap }
+import ../driving { FakeKeeper, display, notice, open_with, tap }
+import ../lasting { Keeper }
 import ../rules/fixtures { empty }
 
-with test_tabs
+with test_tabs, Keeper = FakeKeeper {}
 
 test "notes on its relatives are shown on the way back to a cell" {
   tab = open_with(empty())

@@ -1,8 +1,9 @@
 import test_tabs { css }
-import ../driving { open_with, percent, rows, tap }
+import ../driving { FakeKeeper, open_with, percent, rows, tap }
+import ../lasting { Keeper }
 import ../rules/fixtures { empty, trial }
 
-with test_tabs
+with test_tabs, Keeper = FakeKeeper {}
 
 test "the sum and the table follow the slider" {
   tab = open_with(trial())

@@ -1,8 +1,11 @@
 import test_tabs { BrowserTab, css, role, wait }
-import ../driving { choose, display, notice, open_page, open_with, pick, prompt, stored, tap }
+import ../driving {
+  FakeKeeper, choose, display, notice, open_page, open_with, pick, prompt, stored, tap,
+}
+import ../lasting { Keeper }
 import ../rules/fixtures { empty, finished, trial }
 
-with test_tabs
+with test_tabs, Keeper = FakeKeeper {}
 
 fn type_last_frame(tab: BrowserTab, frame: Int) {
   tab.click("Settings")

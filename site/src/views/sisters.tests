@@ -1,8 +1,9 @@
 import test_tabs { css }
-import ../driving { open_with, percent, rows, tap }
+import ../driving { FakeKeeper, open_with, percent, rows, tap }
+import ../lasting { Keeper }
 import ../rules/fixtures { empty, id, trial }
 
-with test_tabs
+with test_tabs, Keeper = FakeKeeper {}
 
 test "sisters are compared within each treatment" {
   var experiment = trial()

@@ -1,8 +1,9 @@
 import test_tabs { BrowserTab, css, role, wait }
-import ../driving { choose, notice, open_page, open_with, prompt, tap }
+import ../driving { FakeKeeper, choose, notice, open_page, open_with, prompt, tap }
+import ../lasting { Keeper }
 import ../rules/fixtures { trial }
 
-with test_tabs
+with test_tabs, Keeper = FakeKeeper {}
 
 fn title(tab: BrowserTab) -> Text { tab.texts(css(".chooser")).join("") }
 

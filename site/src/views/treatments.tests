@@ -1,8 +1,9 @@
 import test_tabs { css }
-import ../driving { open_with, percent, rows, tap }
+import ../driving { FakeKeeper, open_with, percent, rows, tap }
+import ../lasting { Keeper }
 import ../rules/fixtures { empty, trial }
 
-with test_tabs
+with test_tabs, Keeper = FakeKeeper {}
 
 // The controls took 10, 11, 12, 15 and 20 hours, and the cells with the drug 25 and 30.
 test "the figures are those of the complete cycles" {

@@ -1,10 +1,13 @@
 import json
 import test_tabs { BrowserTab, css, role, wait }
-import ../driving { choose, open_page, open_with, prompt, stored, stored_under, tap, use_chromium }
+import ../driving {
+  FakeKeeper, choose, open_page, open_with, prompt, stored, stored_under, tap, use_chromium,
+}
+import ../lasting { Keeper }
 import ../rules/experiment { Experiment }
 import ../rules/fixtures { id, trial }
 
-with test_tabs
+with test_tabs, Keeper = FakeKeeper {}
 
 fn is_warning(tab: BrowserTab) -> Bool {
   tab.texts(role(:alert)).any(it => it.starts_with("Your work isn't being saved."))
