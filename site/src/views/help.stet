@@ -28,6 +28,9 @@ pub view Steps() {
       </li>
       <li>"When a branch ends, go to the frame and the cell that the keypad names."</li>
     </ol>
+    <p>
+      "A cell that wanders into view can't be recorded, since the living count has no term for it. Don't add it as a starting cell."
+    </p>
     <p class="muted">
       "Your work is kept in this browser only, so download a backup of anything that matters."
     </p>

@@ -88,3 +88,15 @@ test "a saved experiment that can't be read is mentioned, and left alone" {
   wait(1s)
   expect tab.count(css(".alert")) == 1 and tab.stored_file("experiments/damaged")?.text() == "\{"
 }
+
+test "the help rules out cells that wander in, and advises backups" {
+  tab = open_page()
+  tab.click("Help")
+  for advice in [
+    "wanders into view can't be recorded",
+    "Don't add it as a starting cell",
+    "download a backup",
+  ] {
+    expect tab.has_text(role(:dialog), advice)
+  }
+}
