@@ -7,6 +7,15 @@ LEGEND = """all('.legend :is(line, path, circle)').map(shape => {
   return [shape.closest('li').textContent, shape.tagName, stroke, fill, strokeWidth, strokeDasharray]
 })"""
 
+# The style rules that paint some element with a treatment's or a fate's color, where it has none.
+UNPAINTED = """{
+  const flatten = parent => [...parent.cssRules ?? []].flatMap(rule => [rule, ...flatten(rule)])
+  const rules = [...document.styleSheets].flatMap(flatten).filter(rule => rule.selectorText)
+  const lacks = (rule, color) => rule.style.cssText.includes(`var(${color})`)
+    && all(rule.selectorText).some(it => !getComputedStyle(it).getPropertyValue(color))
+  rules.filter(rule => lacks(rule, '--hue') || lacks(rule, '--fate')).map(rule => rule.selectorText)
+}"""
+
 with open_browser() as browser:
     tab = Tab(browser)
     for treatment in ["Control", "EGF"]:
@@ -17,3 +26,7 @@ with open_browser() as browser:
         assert expected
         for shape, model in zip(tab.run(LEGEND), expected, strict=True):
             assert shape == model, f"All trees has {shape}, and This family has {model}."
+
+    for panel in tab.texts("[role=tab]"):
+        tab.click(panel)
+        assert not tab.run(UNPAINTED), f"Under {panel}, there's no color for {tab.run(UNPAINTED)}."
