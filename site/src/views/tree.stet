@@ -3,6 +3,7 @@ import page
 import ../rules/axis { Axis }
 import ../rules/cell { Frame, Outcome }
 import ../rules/lives { Life }
+import ../rules/settings
 import ../rules/tree_layout { Branch, lay_out }
 import ../tracking
 import ../words
@@ -139,6 +140,7 @@ view Mark(outcome: Outcome) {
   }
 }
 
+// It has the color of the family that's being followed, wherever it's drawn.
 pub view Legend() {
   live entries: List<(Outcome, Text)> = [
     (:divided(0), "Divided"),
@@ -148,7 +150,7 @@ pub view Legend() {
     (:unfinished, "Unfinished"),
   ]
 
-  <ul class="legend" aria-hidden="true">
+  <ul class="legend" data-hue={settings.hue(tracking.family?.treatment else 0)} aria-hidden="true">
     for (outcome, label) in @entries key label {
       <li>
         <svg class="tree" width="30" height="14">
