@@ -1,5 +1,5 @@
-import test_tabs { css }
-import ../driving { display, notice, open_page, open_with }
+import test_tabs { css, wait }
+import ../driving { display, notice, open_page, open_with, pick }
 import ../rules/fixtures { trial }
 
 with test_tabs
@@ -17,4 +17,14 @@ test "the ringed cell can be followed to its division, and then the ring is on i
 test "only the practice experiment has a viewer" {
   expect open_page().is_visible("Try it on these made-up cells")
   expect not open_with(trial()).is_visible("Try it on these made-up cells")
+}
+
+test "a newborn cell's name is beside its ring, and clear of its sister" {
+  tab = open_page()
+  pick(tab, each("1b", "1a"))
+  tab.type("Practice frame", "8")
+  wait(1s)
+  name = tab.bounding_box(css(".specimen .name"))
+  sisters = tab.bounding_boxes(css(".specimen .rounded"))
+  expect sisters.size == 2 and not sisters.any(cell => cell.overlaps(name))
 }
