@@ -18,6 +18,14 @@ pub type Look = flat | round | dividing | dead
 
 pub data Sprite { id: CellId, center: Point, radius: F64, degrees: F64, look: Look }
 
+pub fn Sprite.ring_radius(self) -> F64 {
+  match @look {
+    :round => 13.0
+    :dividing => 19.0
+    else => @radius * 1.45 + 1.0
+  }
+}
+
 pub fn sprites(family: [Life], frame: Frame) -> List<Sprite> {
   family.filter_map(life => Sprite {
     id: life.id,

@@ -2,6 +2,7 @@
 import ../rules/cell { Frame }
 import ../rules/lives { Lives }
 import ../rules/microscope { Sprite, height, sprites, width }
+import ../rules/name_tag
 import ../rules/practice
 import ../tracking
 import ./top_bar
@@ -39,6 +40,7 @@ pub view Practice(...section) {
 
 view Field(frame: Frame) {
   live family = @truth.of_family(tracking.family?.number else 0)
+  live all = sprites(@family, frame)
 
   <svg viewBox="0 0 {width} {height}" role="img" aria-label="The practice cells at frame {frame}">
     <radialGradient id="cytoplasm">
@@ -46,7 +48,7 @@ view Field(frame: Frame) {
       <stop offset="0.85" stop-color="#22a97c" stop-opacity="0.3"/>
       <stop offset="1" stop-color="#22a97c" stop-opacity="0.05"/>
     </radialGradient>
-    for sprite in sprites(@family, frame) key sprite.id.name() { <Specimen sprite={sprite}/> }
+    for sprite in @all key sprite.id.name() { <Specimen sprite={sprite} all={@all}/> }
     if @family.is_empty() {
       <text x="50%" y="50%" text-anchor="middle">"Only families 1 to 9 were filmed."</text>
     }
@@ -54,7 +56,7 @@ view Field(frame: Frame) {
   </svg>
 }
 
-view Specimen(sprite: Sprite) {
+view Specimen(sprite: Sprite, all: [Sprite]) {
   <g
     class="specimen"
     data-look={sprite.look.name}
@@ -76,27 +78,21 @@ view Specimen(sprite: Sprite) {
       }
     </g>
     if tracking.current?.id == sprite.id and sprite.look != :dead {
-      <Ring sprite={sprite}/>
+      <Ring sprite={sprite} all={all}/>
     }
   </g>
 }
 
-// The name goes on the side that has more room.
-view Ring(sprite: Sprite) {
-  live radius = match sprite.look {
-    :round => 13.0
-    :dividing => 19.0
-    else => sprite.radius * 1.45 + 1.0
-  }
+view Ring(sprite: Sprite, all: [Sprite]) {
+  live name_at = name_tag.place(sprite, all)
 
-  live side = if sprite.center.x < width / 2.0 { 1.0 } else { -1.0 }
-
-  <circle class="ring" r={@radius}/>
+  <circle class="ring" r={sprite.ring_radius()}/>
   <text
     class="name"
-    x={@side * (@radius + 5.0)}
-    y="4"
-    text-anchor={if @side > 0.0 { "start" } else { "end" }}
+    x={@name_at.x - sprite.center.x}
+    y={@name_at.y - sprite.center.y}
+    dy="4"
+    text-anchor="middle"
   >
     {sprite.id.name()}
   </text>
