@@ -3,11 +3,11 @@ import ./microscope
 import ./practice
 
 // Points along the top, the middle and the bottom of a name, as the style sheet sets it.
-fn points_of(name: Str, middle: Point) -> List<Point> {
+fn points_of(name: Str, tag: Tag) -> List<Point> {
   var points = List<Point>()
   for step in 0..=2 * name.size {
-    x = middle.x + (F64(step) - F64(name.size)) * 3.3
-    for down in [-5.0, 0.0, 5.0] { points.push(Point { x, y: middle.y + down }) }
+    x = tag.middle.x + (F64(step) - F64(name.size)) * 3.3 * tag.scale
+    for down in [-5.0, 0.0, 5.0] { points.push(Point { x, y: tag.middle.y + down * tag.scale }) }
   }
 
   points
@@ -19,7 +19,7 @@ fn distance(points: [Point], cell: Sprite) -> F64 {
   (distances.min() else panic("a name has points")) - cell.ring_radius()
 }
 
-test "in every frame, each cell's name is in view, at its ring, and further from any other cell" {
+test "in every frame, each cell's name is in view, and in its ring or nearest to that" {
   family = Lives(practice.truth()).of_family(each(1..=9))
   var misplaced = List<Text>()
   for frame in 1..=120 {
@@ -31,7 +31,9 @@ test "in every frame, each cell's name is in view, at its ring, and further from
         points.all(it => 0.0 <= it.x <= microscope.width and 0.0 <= it.y <= microscope.height)
       is_on_caption = points.any(it => it.x < 70.0 and it.y < 20.0)
       is_nearest = all.all(it => it.id == ringed.id or distance(points, it) > 2.0 * own)
-      if not (is_in_view and not is_on_caption and 0.0 < own < 6.0 and is_nearest) {
+      is_beside = 0.0 < own < 6.0 and is_nearest
+      is_inside = points.all(it => distance([it], ringed) < 0.0)
+      if not is_in_view or is_on_caption or not (is_beside or is_inside) {
         misplaced.push("{ringed.id.name()} at {frame}")
       }
     }

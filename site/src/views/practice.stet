@@ -84,14 +84,14 @@ view Specimen(sprite: Sprite, all: [Sprite]) {
 }
 
 view Ring(sprite: Sprite, all: [Sprite]) {
-  live name_at = name_tag.place(sprite, all)
+  live tag = name_tag.place(sprite, all)
+  live (x, y) = (@tag.middle.x - sprite.center.x, @tag.middle.y - sprite.center.y)
 
   <circle class="ring" r={sprite.ring_radius()}/>
   <text
     class="name"
-    x={@name_at.x - sprite.center.x}
-    y={@name_at.y - sprite.center.y}
-    dy="4"
+    transform="translate({@x} {@y}) scale({@tag.scale})"
+    y="4"
     text-anchor="middle"
   >
     {sprite.id.name()}
