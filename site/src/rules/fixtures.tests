@@ -55,6 +55,26 @@ pub fn finished() -> Experiment {
   experiment
 }
 
+// Daughters with every kind of outcome, several of them at the same age. Families 1 and 2 are
+// controls, 3 to 5 have the drug, and Spare has none. Only 4b is unfinished.
+pub fn mixed_fates() -> Experiment {
+  var settings = empty().settings
+  settings.treatments.push(Treatment { id: 2, name: "Spare" })
+  var experiment = Experiment(settings)
+  for treatment in [0, 0, 1, 1, 1] { experiment.add_family(experiment.next_number(), treatment) }
+  outcomes: List<(Str, Outcome)> = [
+    ("1", :divided(10)), ("1a", :divided(40)), ("1b", :divided(50)),
+    ("1aa", :died(70)), ("1ab", :left(70)), ("1ba", :divided(100)),
+    ("1bb", :reached_end), ("1baa", :reached_end), ("1bab", :reached_end),
+    ("2", :divided(70)), ("2a", :reached_end), ("2b", :left(71)),
+    ("3", :divided(20)), ("3a", :divided(80)), ("3b", :reached_end),
+    ("3aa", :reached_end), ("3ab", :died(90)),
+    ("4", :divided(30)), ("4a", :reached_end), ("5", :died(15)),
+  ]
+  for (name, outcome) in outcomes { experiment.record(id(name), outcome) }
+  experiment
+}
+
 // One press of the keypad, for generated tests. `cell` picks among all the cells, so that some
 // presses are corrections.
 pub data Tap { cell: u8, kind: TapKind, frames_later: Int } where 0 <= frames_later <= 30
