@@ -135,9 +135,14 @@ fn remember(key: Str) {
 // This also saves the changes to other experiments that are still waiting.
 pub fn save_again() { add_version(@open) }
 
+// How often this tab has opened an experiment. A rival version, or the practice started over, has
+// the same id as the one before it.
+pub var openings = 0
+
 pub fn switch_to(key: Str) {
   if key == @open_key { return }
   remember(key)
+  @openings += 1
   tracking.start_afresh()
 }
 
@@ -152,5 +157,6 @@ pub fn add(experiment: Experiment) {
 pub fn delete(key: Str) {
   @saved.remove(key)
   @held = @saved.all.get(@wanted_key)
+  @openings += 1
   tracking.start_afresh()
 }

@@ -1,4 +1,5 @@
 // The sentences that the page makes from what's been recorded.
+import ./rules/births
 import ./rules/cell { Outcome }
 import ./rules/experiment { CellId }
 
@@ -34,4 +35,17 @@ pub fn experiment_refusal(refusal: experiment.Refusal) -> Text {
       "Family {family} has an event at frame {frame}, which these frames have no room for."
     :treatment_in_use(name) => "“{name}” can't be removed while a family has it."
   }
+}
+
+pub table births_problem(problem: births.Problem) -> Str {
+  :bad_from  => "“Born from frame” has to be a whole number from 0 up, or blank."
+  :bad_up_to => "“Born up to frame” has to be a whole number from 0 up, or blank."
+  :reversed  => "The frames are reversed: “Born from frame” can't be later than “Born up to frame”."
+}
+
+// As in "+20%", or a dash if there's nothing to compare.
+pub fn percent_change(change: F64?) -> Text {
+  percent = (change else return "–").round()
+  sign = if percent > 0.0 { "+" } else if percent < 0.0 { "−" } else { "" }
+  "{sign}{percent.abs().to_fixed(0)}%"
 }

@@ -6,6 +6,7 @@ import ../rules/experiment { CellId }
 import ../tracking
 import ./cells { CellsPanel }
 import ./family { FamilyPanel }
+import ./fates { FatesPanel }
 import ./forest { Forest }
 import ./population { PopulationPanel }
 import ./sisters { SistersPanel }
@@ -15,6 +16,7 @@ pub table Tab | label: Str {
   family      | "This family"
   forest      | "All trees"
   treatments  | "Treatments"
+  fates       | "Fates"
   sisters     | "Sisters"
   population  | "Living count"
   cells       | "Cells"
@@ -39,6 +41,7 @@ pub view Results() {
       :family => <FamilyPanel/>
       :forest => <Forest on.pick={show(value)}/>
       :treatments => <TreatmentsPanel groups={@groups} film={tracking.film}/>
+      :fates => <FatesPanel/>
       :sisters => <SistersPanel groups={@groups} film={tracking.film}/>
       :population => <PopulationPanel/>
       :cells => <CellsPanel on.pick={show(value)}/>

@@ -6,6 +6,7 @@ import ../rules/comparison { Group }
 import ../rules/settings { Film }
 import ../rules/swarm { swarm }
 import ../rules/units { in_unit, time }
+import ../words
 import ./columns { figure, heading }
 
 pub view TreatmentsPanel(groups: [Group], film: Film) {
@@ -112,9 +113,7 @@ view Figures(groups: [Group], film: Film) {
 
 fn change(group: Group, reference: Group) -> Text {
   if group.treatment == reference.treatment { return "–" }
-  percent = (group.percent_longer_than(reference) else return "–").round()
-  sign = if percent > 0.0 { "+" } else if percent < 0.0 { "−" } else { "" }
-  "{sign}{percent.abs().to_fixed(0)}%"
+  words.percent_change(group.percent_longer_than(reference))
 }
 
 data LeftOutRow {

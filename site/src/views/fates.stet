@@ -1,0 +1,118 @@
+// The shares divided and died by each age, counting the cells that didn't divide.
+import fields
+import extra/data_table
+import ../library
+import ../rules/births { Births }
+import ../rules/fates { Fates }
+import ../rules/units { time }
+import ../tracking
+import ../words
+import ./columns { figure, heading }
+
+// These are outside the view, so that they're kept while another of the results is shown.
+var born_from = ""
+var born_up_to = ""
+
+task reset_fields {
+  restart on library.open_id, library.openings
+
+  (@born_from, @born_up_to) = ("", "")
+}
+
+type Choice = valid(Births) | invalid(births.Problem)
+
+live choice: Choice = Choice.valid(Births.read(@born_from, @born_up_to)) catch problem {
+  Choice.invalid(problem)
+}
+
+pub view FatesPanel() {
+  <section class="sheet">
+    <hgroup>
+      <h2>"Fates by age"</h2>
+      <p>
+        "Every daughter with an outcome counts for as long as she was watched, even if she didn't divide."
+      </p>
+    </hgroup>
+    <div class="fields">
+      <BirthField label="Born from frame" text={edit @born_from}/>
+      <BirthField label="Born up to frame" text={edit @born_up_to}/>
+    </div>
+    match @choice {
+      :valid(chosen) => <Findings chosen={chosen}/>
+      :invalid(problem) => <p class="alert danger" role="alert">{words.births_problem(problem)}</p>
+    }
+  </section>
+}
+
+view BirthField(label: Str, edit text: Text) {
+  <label>
+    {label}
+    <input inputmode="numeric" autocomplete="off" placeholder="No limit" value={edit @text}/>
+  </label>
+}
+
+view Findings(chosen: Births) {
+  live all = fates.by_treatment(library.open, chosen)
+  live unfinished = @all.sum(it => it.unfinished)
+
+  if @unfinished > 0 {
+    <p class="alert warning" role="status">
+      "{@unfinished.with_noun("daughter is", "daughters are")} unfinished and left out, so these figures are provisional."
+    </p>
+  }
+  if @all.all(it => it.counted.is_empty()) {
+    <p class="empty">
+      if chosen == Births {} {
+        "No cell counts yet. Follow a daughter from her birth, and tap what became of her."
+      } else {
+        "No cell born in these frames counts yet. Choose other frames, or tap what became of a daughter born in them."
+      }
+    </p>
+  } else {
+    <Summary all={@all}/>
+  }
+}
+
+data SummaryRow {
+  name: Text,
+  cells: Size,
+  families: Size,
+  unfinished: Size,
+  half: Text,
+  change: Text,
+}
+
+SummaryRow is fields.Fields
+
+view Summary(all: [Fates]) {
+  live rows = all.map(it => SummaryRow {
+    name: it.name,
+    cells: it.counted.size,
+    families: it.families(),
+    unfinished: it.unfinished,
+    half: half_time(it),
+    change: change(it, all[0]),
+  })
+
+  live columns = [
+    heading("name", "Treatment"),
+    figure("cells", "Cells"),
+    figure("families", "Families"),
+    figure("unfinished", "Unfinished"),
+    figure("half", "Half divided by"),
+    figure("change", "vs {all[0].name}"),
+  ]
+  live table = data_table.table(@rows, row => row.name, @columns, is_paged: false)
+
+  <data_table.Table class="in-pane" table={@table} label="Fates by treatment"/>
+}
+
+fn half_time(own: Fates) -> Text {
+  if own.counted.is_empty() { return "–" }
+  time(F64(own.half_divided_by() else return "not reached"), tracking.film)
+}
+
+fn change(own: Fates, reference: Fates) -> Text {
+  if own.treatment == reference.treatment { return "–" }
+  words.percent_change(own.percent_longer_than(reference))
+}

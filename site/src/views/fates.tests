@@ -1,0 +1,175 @@
+import test_tabs { BrowserTab, css, role, wait }
+import ../driving { FakeKeeper, choose, display, open_page, open_with, pick, rows, stored, tap }
+import ../lasting { Keeper }
+import ../rules/experiment { CellId, Experiment }
+import ../rules/fixtures { empty, mixed_fates }
+import ../rules/settings { Settings }
+
+with test_tabs, Keeper = FakeKeeper {}
+
+fn open_fates(experiment: Experiment) -> BrowserTab {
+  tab = open_with(experiment)
+  tab.click("Fates")
+  tab
+}
+
+fn choose_births(tab: BrowserTab, from: Str, up_to: Str) {
+  tab.type("Born from frame", from)
+  tab.type("Born up to frame", up_to)
+}
+
+fn chosen_births(tab: BrowserTab) -> List<Text> {
+  [tab.value("Born from frame"), tab.value("Born up to frame")]
+}
+
+fn summary(tab: BrowserTab) -> List<Text> { rows(tab, "Fates by treatment") }
+
+fn warning(tab: BrowserTab) -> Text { tab.texts(css(".panel .warning")).join("") }
+
+const whole_summary: List<Text> = [
+  "Control | 10 | 2 | 0 | 25.0 h | –",
+  "Drug | 5 | 2 | 1 | not reached | –",
+  "Spare | 0 | 0 | 0 | – | –",
+]
+
+fn expect_usual_cycles(tab: BrowserTab) {
+  tab.click("Treatments")
+  cycles = rows(tab, "Cycle times")
+  expect cycles[0].starts_with("Control | 3 | 1 | 20.0 h |")
+  expect cycles[1].starts_with("Drug | 1 | 1 | 30.0 h |")
+}
+
+test "every daughter with an outcome counts, and the cycle times are as they were" {
+  tab = open_fates(mixed_fates())
+  expect tab.texts(role(:tab))[2..4] == ["Treatments", "Fates"]
+  expect summary(tab) == whole_summary
+  expect warning(tab) == "1 daughter is unfinished and left out, so these figures are provisional."
+  expect_usual_cycles(tab)
+}
+
+test "the frames of birth narrow this tab, and change nothing else" {
+  tab = open_fates(mixed_fates())
+  choose_births(tab, "10", "20")
+  expect summary(tab)[..2]
+    == ["Control | 2 | 1 | 0 | 15.0 h | –", "Drug | 2 | 1 | 0 | 30.0 h | +100%"]
+  expect warning(tab) == ""
+  wait(1s)
+  expect display(tab) == "30" and tab.is_disabled("Undo") and stored(tab) == mixed_fates()
+  expect_usual_cycles(tab)
+  tab.click("Fates")
+  expect chosen_births(tab) == ["10", "20"]
+}
+
+test "reversed frames replace the results, until another experiment opens" {
+  tab = open_fates(mixed_fates())
+  choose_births(tab, "40", "")
+  expect summary(tab)[0] == "Control | 8 | 2 | 0 | not reached | –"
+  tab.type("Born up to frame", "39")
+  expect tab.has_text(role(:alert), "The frames are reversed")
+  expect tab.count(css(".panel :is(svg, table, button)")) == 0
+  choose(tab, "Experiments", "Practice time-lapse")
+  choose(tab, "Experiments", "Trial")
+  expect chosen_births(tab) == ["", ""] and summary(tab) == whole_summary
+}
+
+test "a frame that isn't a whole number from 0 up replaces the results" {
+  (field, text) =
+    each(("Born from frame", "-1"), ("Born up to frame", "2.5"), ("Born from frame", "d"))
+  tab = open_fates(mixed_fates())
+  tab.type(field, text)
+  expect tab.texts(css(".panel .alert"))
+    == ["“{field}” has to be a whole number from 0 up, or blank."]
+  expect tab.count(css(".panel :is(svg, table, button)")) == 0
+}
+
+test "the fields outlast a tap and its Undo, but not a reload or a fresh start of the practice" {
+  tab = open_page()
+  tab.click("Fates")
+  choose_births(tab, "10", "50")
+  tab.click("Reached the end")
+  tab.click("Undo")
+  wait(1s)
+  expect chosen_births(tab) == ["10", "50"]
+  tab.click("Treatments")
+  choose(tab, "Experiments", "Start the practice over…")
+  tab.click("Start over")
+  tab.click("Fates")
+  expect chosen_births(tab) == ["", ""]
+  choose_births(tab, "10", "50")
+  tab.reload()
+  wait(1s)
+  tab.click("Fates")
+  expect chosen_births(tab) == ["", ""]
+}
+
+test "the fields outlast another tab's tap, but not its deleting the experiment" {
+  (one, two) = (open_fates(mixed_fates()), open_page())
+  choose_births(one, "30", "30")
+  tap(two, 75, "Divided")
+  wait(1s)
+  expect summary(one)[1] == "Drug | 2 | 1 | 0 | 22.5 h | –"
+  choose(two, "Experiments", "Delete this experiment…")
+  two.click("Delete")
+  wait(1s)
+  expect chosen_births(one) == ["", ""]
+}
+
+test "the figures follow a tap, a correction and Undo" {
+  tab = open_fates(mixed_fates())
+  tap(tab, 75, "Divided")
+  expect summary(tab)[1] == "Drug | 6 | 2 | 2 | not reached | –"
+  tab.click("This family")
+  pick(tab, "4a")
+  tab.click("Fates")
+  tap(tab, 90, "Divided")
+  expect summary(tab)[1] == "Drug | 6 | 2 | 4 | 30.0 h | +20%"
+  for _ in 0..2 { tab.click("Undo") }
+  expect summary(tab) == whole_summary
+}
+
+test "a later last frame leaves out the reopened cells, or with the tick watches them longer" {
+  tab = open_fates(mixed_fates())
+  tab.click("Settings")
+  tab.type("Last frame", "150")
+  tab.click("Save")
+  expect summary(tab)[..2]
+    == ["Control | 6 | 2 | 4 | 20.0 h | –", "Drug | 2 | 1 | 4 | 30.0 h | +50%"]
+  expect warning(tab).starts_with("8 daughters are unfinished")
+  tab.click("Undo")
+  tab.click("Settings")
+  tab.type("Last frame", "150")
+  tab.click("I already watched them to frame 150")
+  tab.click("Save")
+  expect summary(tab)[0] == "Control | 10 | 2 | 0 | not reached | –"
+}
+
+test "nothing counts until a daughter has an outcome, and then exactly half is enough" {
+  set_time_limit(120s)
+  var experiment =
+    Experiment(Settings { ..empty().settings, treatments: empty().settings.treatments[..1] })
+  for family in 1..=14 {
+    experiment.add_family(family, 0)
+    experiment.record(CellId { family }, :divided(10))
+  }
+
+  tab = open_fates(experiment)
+  expect tab.texts(css(".panel .empty"))
+    == ["No cell counts yet. Follow a daughter from her birth, and tap what became of her."]
+  expect warning(tab).starts_with("28 daughters are unfinished")
+  for i in 0..28 {
+    experiment.record(
+      CellId { family: 1 + i / 2, path: [if i % 2 == 0 { :a } else { :b }] },
+      :divided(11 + i),
+    )
+  }
+
+  later = open_fates(experiment)
+  expect summary(later) == ["Control | 28 | 14 | 56 | 7.0 h | –"]
+}
+
+test "frames in which no counted cell was born say what to do" {
+  tab = open_fates(mixed_fates())
+  choose_births(tab, "101", "")
+  expect tab.has_text(css(".panel .empty"), "Choose other frames")
+  expect tab.count(css(".panel table")) == 0
+}
