@@ -53,7 +53,8 @@ fn try_field(tab: BrowserTab) {
 
 test "in every field, a key does the field's job or the keypad's, and changes nothing else" {
   set_time_limit(120s)
-  panel = each("This family", "All trees", "Treatments", "Fates", "Sisters", "Living count", "Cells")
+  panel =
+    each("This family", "All trees", "Treatments", "Fates", "Sisters", "Living count", "Cells")
   tab = open_with(trial())
   pick(tab, "1ba")
   tab.click(panel)

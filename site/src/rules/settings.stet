@@ -9,6 +9,9 @@ pub data Film { first_frame: Frame, last_frame: Frame, minutes_per_frame: Minute
 
 pub fn Film.has_room_for(self, outcome: Outcome) -> Bool { (outcome.frame() else 0) <= @last_frame }
 
+// The frames from the first to the last, which no cell's age can be more than.
+pub fn Film.length(self) -> Frame { @last_frame - @first_frame }
+
 pub data Treatment { key id: Size, name: Text }
 
 // Which of the style sheet's six colors a treatment has.

@@ -9,7 +9,7 @@ pub table Unit | symbol: Str | in_minutes: F64 {
 
 // The whole experiment has one unit, which suits its length, so that times are easy to compare.
 pub fn unit(film: Film) -> Unit {
-  length = F64(film.last_frame - film.first_frame) * film.minutes_per_frame
+  length = F64(film.length()) * film.minutes_per_frame
   if length > 12.0 * 60.0 { :hours } else if length > 10.0 { :minutes } else { :seconds }
 }
 

@@ -1,8 +1,10 @@
 // The shares divided and died by each age, counting the cells that didn't divide.
 import fields
+import unicode
 import extra/data_table
 import ../library
 import ../rules/births { Births }
+import ../rules/cell { Frame }
 import ../rules/fates { Fates }
 import ../rules/units { time }
 import ../tracking
@@ -12,11 +14,19 @@ import ./columns { figure, heading }
 // These are outside the view, so that they're kept while another of the results is shown.
 var born_from = ""
 var born_up_to = ""
+var typed_age: Text? = none
 
 task reset_fields {
   restart on library.open_id, library.openings
 
-  (@born_from, @born_up_to) = ("", "")
+  (@born_from, @born_up_to, @typed_age) = ("", "", none)
+}
+
+live age_text: Text = @typed_age else "{tracking.film.length() / 2}"
+
+live picked_age: Frame? = match unicode.trim(@age_text).to_int() {
+  some(frames) if 0 <= frames <= tracking.film.length() => frames
+  else => none
 }
 
 type Choice = valid(Births) | invalid(births.Problem)
@@ -70,6 +80,14 @@ view Findings(chosen: Births) {
     </p>
   } else {
     <Summary all={@all}/>
+    <AgeField/>
+    if @picked_age is some(age) {
+      <SharesAt all={@all} age={age}/>
+    } else {
+      <p class="alert danger" role="alert">
+        "The age has to be a whole number of frames from 0 to {tracking.film.length()}."
+      </p>
+    }
   }
 }
 
@@ -115,4 +133,49 @@ fn half_time(own: Fates) -> Text {
 fn change(own: Fates, reference: Fates) -> Text {
   if own.treatment == reference.treatment { return "–" }
   words.percent_change(own.percent_longer_than(reference))
+}
+
+view AgeField() {
+  <div class="fields">
+    <label>
+      "Age in frames"
+      <input
+        type="number"
+        min="0"
+        max={tracking.film.length()}
+        value={@age_text}
+        on.input={@typed_age = value}
+      />
+    </label>
+    if @picked_age is some(age) {
+      <p class="age">"{time(F64(age), tracking.film)} after birth"</p>
+    }
+  </div>
+}
+
+data SharesRow { name: Text, watched: Size, divided: Text, died: Text, waiting: Text }
+SharesRow is fields.Fields
+
+view SharesAt(all: [Fates], age: Frame) {
+  live rows = all.map(it => {
+    shares = it.shares_at(age)
+    SharesRow {
+      name: it.name,
+      watched: it.watched_at(age),
+      divided: shares?.divided.as_percentage() else "–",
+      died: shares?.died.as_percentage() else "–",
+      waiting: shares?.waiting.as_percentage() else "–",
+    }
+  })
+
+  live columns = [
+    heading("name", "Treatment"),
+    figure("watched", "Watched"),
+    figure("divided", "Divided"),
+    figure("died", "Died"),
+    figure("waiting", "Waiting"),
+  ]
+  live table = data_table.table(@rows, row => row.name, @columns, is_paged: false)
+
+  <data_table.Table class="in-pane" table={@table} label="Fates at this age"/>
 }

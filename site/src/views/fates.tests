@@ -24,6 +24,11 @@ fn chosen_births(tab: BrowserTab) -> List<Text> {
 
 fn summary(tab: BrowserTab) -> List<Text> { rows(tab, "Fates by treatment") }
 
+fn at_age(tab: BrowserTab, age: Int) -> List<Text> {
+  tab.type("Age in frames", "{age}")
+  rows(tab, "Fates at this age")
+}
+
 fn warning(tab: BrowserTab) -> Text { tab.texts(css(".panel .warning")).join("") }
 
 const whole_summary: List<Text> = [
@@ -47,12 +52,44 @@ test "every daughter with an outcome counts, and the cycle times are as they wer
   expect_usual_cycles(tab)
 }
 
+test "the second table has the shares at the age that's picked" {
+  tab = open_fates(mixed_fates())
+  cases: List<(Int, Str, Str)> = [
+    (0, "10 | 0.0% | 0.0% | 100.0%", "5 | 0.0% | 0.0% | 100.0%"),
+    (29, "7 | 0.0% | 0.0% | 100.0%", "3 | 0.0% | 20.0% | 80.0%"),
+    (30, "6 | 16.7% | 16.7% | 66.7%", "3 | 0.0% | 20.0% | 80.0%"),
+    (50, "2 | 61.1% | 16.7% | 22.2%", "3 | 0.0% | 20.0% | 80.0%"),
+    (60, "0 | – | – | –", "3 | 26.7% | 20.0% | 53.3%"),
+    (81, "0 | – | – | –", "0 | – | – | –"),
+  ]
+  for (age, control, drug) in cases {
+    expect at_age(tab, age) == ["Control | {control}", "Drug | {drug}", "Spare | 0 | – | – | –"]
+  }
+
+  expect tab.is_visible("40.5 h after birth")
+}
+
+test "the age begins halfway, and has to be within the time-lapse's length" {
+  tab = open_fates(mixed_fates())
+  expect tab.value("Age in frames") == "49" and at_age(tab, 99).size == 3
+  for text in ["100", "-1", "2.5", ""] {
+    tab.type("Age in frames", text)
+    expect tab.texts(role(:alert)) == ["The age has to be a whole number of frames from 0 to 99."]
+    expect tab.count(css(".panel table")) == 1 and summary(tab) == whole_summary
+  }
+
+  choose(tab, "Experiments", "Practice time-lapse")
+  expect tab.value("Age in frames") == "59"
+}
+
 test "the frames of birth narrow this tab, and change nothing else" {
   tab = open_fates(mixed_fates())
   choose_births(tab, "10", "20")
   expect summary(tab)[..2]
     == ["Control | 2 | 1 | 0 | 15.0 h | –", "Drug | 2 | 1 | 0 | 30.0 h | +100%"]
   expect warning(tab) == ""
+  expect at_age(tab, 60)[..2]
+    == ["Control | 0 | 100.0% | 0.0% | 0.0%", "Drug | 2 | 50.0% | 0.0% | 50.0%"]
   wait(1s)
   expect display(tab) == "30" and tab.is_disabled("Undo") and stored(tab) == mixed_fates()
   expect_usual_cycles(tab)
@@ -64,6 +101,7 @@ test "reversed frames replace the results, until another experiment opens" {
   tab = open_fates(mixed_fates())
   choose_births(tab, "40", "")
   expect summary(tab)[0] == "Control | 8 | 2 | 0 | not reached | –"
+  expect at_age(tab, 50)[0] == "Control | 2 | 37.5% | 25.0% | 37.5%"
   tab.type("Born up to frame", "39")
   expect tab.has_text(role(:alert), "The frames are reversed")
   expect tab.count(css(".panel :is(svg, table, button)")) == 0
@@ -123,6 +161,7 @@ test "the figures follow a tap, a correction and Undo" {
   tab.click("Fates")
   tap(tab, 90, "Divided")
   expect summary(tab)[1] == "Drug | 6 | 2 | 4 | 30.0 h | +20%"
+  expect at_age(tab, 60)[1] == "Drug | 3 | 62.5% | 16.7% | 20.8%"
   for _ in 0..2 { tab.click("Undo") }
   expect summary(tab) == whole_summary
 }
@@ -141,6 +180,8 @@ test "a later last frame leaves out the reopened cells, or with the tick watches
   tab.click("I already watched them to frame 150")
   tab.click("Save")
   expect summary(tab)[0] == "Control | 10 | 2 | 0 | not reached | –"
+  expect at_age(tab, 50)[0] == "Control | 5 | 37.5% | 12.5% | 50.0%"
+  expect at_age(tab, 149)[0] == "Control | 0 | – | – | –"
 }
 
 test "nothing counts until a daughter has an outcome, and then exactly half is enough" {
@@ -165,6 +206,7 @@ test "nothing counts until a daughter has an outcome, and then exactly half is e
 
   later = open_fates(experiment)
   expect summary(later) == ["Control | 28 | 14 | 56 | 7.0 h | –"]
+  expect at_age(later, 14) == ["Control | 15 | 50.0% | 0.0% | 50.0%"]
 }
 
 test "frames in which no counted cell was born say what to do" {
