@@ -11,6 +11,9 @@ pub fn exact(low: Int, high: Int) -> Axis {
   Axis { low: F64(low), high: F64(high), step: max(1.0, round_step(F64(high - low))) }
 }
 
+// An axis from 0 to exactly `high`, whose ticks needn't be whole.
+pub fn from_zero(high: F64) -> Axis { Axis { low: 0.0, high, step: round_step(high) } }
+
 // An axis that holds all the values, and ends at a tick on each side.
 pub fn around(values: [F64]) -> Axis {
   var low = values.min() else 0.0, high = values.max() else 0.0

@@ -10,6 +10,7 @@ import ../rules/units { time }
 import ../tracking
 import ../words
 import ./columns { figure, heading }
+import ./fate_charts { FateCharts }
 
 // These are outside the view, so that they're kept while another of the results is shown.
 var born_from = ""
@@ -80,6 +81,7 @@ view Findings(chosen: Births) {
     </p>
   } else {
     <Summary all={@all}/>
+    <FateCharts all={@all} film={tracking.film} age={@picked_age}/>
     <AgeField/>
     if @picked_age is some(age) {
       <SharesAt all={@all} age={age}/>

@@ -1,5 +1,7 @@
 import test_tabs { BrowserTab, css, role, wait }
-import ../driving { FakeKeeper, choose, display, open_page, open_with, pick, rows, stored, tap }
+import ../driving {
+  FakeKeeper, choose, display, open_page, open_with, percent, pick, rows, stored, tap,
+}
 import ../lasting { Keeper }
 import ../rules/experiment { CellId, Experiment }
 import ../rules/fixtures { empty, mixed_fates }
@@ -214,4 +216,53 @@ test "frames in which no counted cell was born say what to do" {
   choose_births(tab, "101", "")
   expect tab.has_text(css(".panel .empty"), "Choose other frames")
   expect tab.count(css(".panel table")) == 0
+}
+
+// The solid part of a treatment's curve, and then the dashed part.
+fn curve(tab: BrowserTab, fate: Str, hue: Int) -> List<Text> {
+  ["solid", "dashed"].map(part => {
+    path = css("[aria-label='Share {fate} by age'] [data-hue='{hue}'] .{part}")
+    if tab.count(path) == 0 { "" } else { tab.attribute(path, "d") else "" }
+  })
+}
+
+// Age 99 is at 100 across, and 100% is at 0 down.
+test "a curve is solid while five cells are watched, and stops where the shares are unknown" {
+  tab = open_fates(mixed_fates())
+  expect curve(tab, "divided", 0)
+    == ["M0 100H30.3V83.34H30.3", "M30.3 83.34H40.4V61.12H50.51V38.89H50.51"]
+  expect curve(tab, "died", 0)
+    == ["M0 100H30.3V83.34H30.3", "M30.3 83.34H40.4V83.34H50.51V83.34H50.51"]
+  expect curve(tab, "divided", 1) == ["M0 100H10.1V100H10.1", "M10.1 100H60.61V73.34H80.81"]
+  expect curve(tab, "died", 1) == ["M0 100H10.1V80H10.1", "M10.1 80H60.61V80H80.81"]
+  expect curve(tab, "divided", 2) == ["", ""] and curve(tab, "died", 2) == ["", ""]
+  expect tab.has_text(css(".key"), "Dashed where fewer than 5 cells are watched")
+}
+
+test "a curve with none left waiting goes on to the end, and one of few cells is all dashed" {
+  tab = open_fates(mixed_fates())
+  choose_births(tab, "10", "20")
+  expect curve(tab, "divided", 0) == ["", "M0 100H30.3V50H40.4V0H100"]
+}
+
+test "the charts are in the experiment's unit, and mark 50% and the age" {
+  tab = open_fates(mixed_fates())
+  tab.type("Age in frames", "60")
+  for (fate, drug_at) in [("divided", "73.3"), ("died", "80.0")] {
+    chart = "[aria-label='Share {fate} by age']"
+    expect tab.texts(css("{chart} .across")) == ["0", "10", "20", "30", "40"]
+    expect tab.texts(css("{chart} .up")) == ["0", "25", "50", "75", "100"]
+    expect percent(tab, "{chart} .half", "y1") == "50.0"
+    expect percent(tab, "{chart} .cursor", "x1") == "60.6"
+    expect tab.count(css("{chart} circle")) == 1
+    expect percent(tab, "{chart} [data-hue='1'] circle", "cy") == drug_at
+  }
+
+  tab.click("Settings")
+  tab.type("Minutes per frame", "1")
+  tab.click("Save")
+  expect tab.count(css("text", text: "Age in minutes")) == 2
+  expect tab.is_visible("60.0 min after birth") and summary(tab)[0].contains("| 50.0 min |")
+  tab.type("Age in frames", "")
+  expect tab.count(css(".chart :is(.cursor, circle)")) == 0
 }

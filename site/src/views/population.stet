@@ -8,7 +8,7 @@ import ../rules/census { Census, Step, census, growth, settled_until }
 import ../rules/lives { Lives }
 import ../rules/settings { Treatment }
 import ../tracking
-import ./chart { Chart }
+import ./chart { Chart, hundredths }
 import ./columns { figure, heading }
 
 data Series { treatment: Treatment, lives: Lives, steps: List<Step> }
@@ -119,8 +119,6 @@ fn staircase(steps: [Step], from: Frame, to: Frame) -> Text {
 fn x_of(frame: Frame) -> F64 { hundredths(@across.percent(F64(frame))) }
 
 fn y_of(living: Int) -> F64 { hundredths(100.0 - @up.percent(F64(living))) }
-
-fn hundredths(percent: F64) -> F64 { (percent * 100.0).round() / 100.0 }
 
 data Row { name: Text, treatment: Size, count: Census }
 Row is fields.Fields
