@@ -3,19 +3,24 @@ import json
 import widgets/toasts
 import ./library
 import ./rules/experiment { Experiment }
+import ./rules/fates { Fates }
 import ./rules/report
 import ./rules/settings { Settings }
 
 pub fn download_spreadsheet() {
-  download("csv", "text/csv", report.spreadsheet(library.open))
+  download(".csv", "text/csv", report.spreadsheet(library.open))
+}
+
+pub fn download_fates(all: [Fates]) {
+  download(" fates.csv", "text/csv", report.fates_spreadsheet(all, library.open.settings.film))
 }
 
 pub fn download_backup() {
-  download("json", "application/json", json.encode(library.open))
+  download(".json", "application/json", json.encode(library.open))
 }
 
-fn download(extension: Str, content_type: Str, text: Str) {
-  name = "{library.open.settings.title}.{extension}"
+fn download(ending: Str, content_type: Str, text: Str) {
+  name = "{library.open.settings.title}{ending}"
   Files.download(Files.from_bytes(name, content_type, text.bytes))
 }
 

@@ -1,11 +1,12 @@
-// A row for each cell, for the page's table and for a spreadsheet.
+// A row for each cell, for the page's table and for a spreadsheet, and a spreadsheet of the fates.
 import csv
 import fields
 import ./cell { Frame, Outcome }
 import ./cycles { cycle_frames }
 import ./experiment { CellId, Experiment }
+import ./fates { Fates }
 import ./lives { Life, Lives }
-import ./settings { Settings }
+import ./settings { Film, Settings }
 
 pub data CellRow {
   id: CellId,
@@ -53,7 +54,6 @@ table label(outcome: Outcome) -> Str {
 }
 
 pub fn spreadsheet(experiment: Experiment) -> Text {
-  minutes_per_frame = experiment.settings.film.minutes_per_frame
   var writer = csv.Writer.for_people(',')
   writer.write_row([
     "cell", "family", "mother", "treatment", "generation", "birth_frame", "outcome", "end_frame",
@@ -70,13 +70,41 @@ pub fn spreadsheet(experiment: Experiment) -> Text {
       row.outcome,
       number(row.ended),
       number(row.cycle),
-      row.cycle.map(frames => (F64(frames) * minutes_per_frame).to_fixed(3)) else "",
+      row.cycle.map(frames => minutes(frames, experiment.settings.film)) else "",
       row.note,
     ])
   }
 
-  // Excel needs the byte-order mark to read a name such as "5 µM".
-  "\u{feff}{writer.take_text()}"
+  for_excel(writer.take_text())
 }
+
+pub fn fates_spreadsheet(all: [Fates], film: Film) -> Text {
+  var writer = csv.Writer.for_people(',')
+  writer.write_row([
+    "treatment", "age_frames", "age_minutes", "watched", "divided", "died", "share_divided",
+    "share_died",
+  ])
+  for own in all {
+    for step in own.steps {
+      writer.write_row([
+        own.name,
+        "{step.tally.age}",
+        minutes(step.tally.age, film),
+        "{step.tally.watched}",
+        "{step.tally.divided}",
+        "{step.tally.died}",
+        step.shares.divided.as_decimal(),
+        step.shares.died.as_decimal(),
+      ])
+    }
+  }
+
+  for_excel(writer.take_text())
+}
+
+// Excel needs the byte-order mark to read a name such as "5 µM".
+fn for_excel(text: Str) -> Text { "\u{feff}{text}" }
+
+fn minutes(frames: Int, film: Film) -> Text { (F64(frames) * film.minutes_per_frame).to_fixed(3) }
 
 fn number(value: Int?) -> Text { value.map(it => "{it}") else "" }

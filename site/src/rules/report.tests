@@ -1,4 +1,6 @@
-import ./fixtures { id, trial }
+import ./births { Births }
+import ./fixtures { id, mixed_fates, trial }
+import ./settings { Treatment }
 
 test "the spreadsheet has a line for each cell, and leaves blank what wasn't seen" {
   var experiment = trial()
@@ -15,5 +17,16 @@ test "the spreadsheet has a line for each cell, and leaves blank what wasn't see
     "3b,3,3,Drug,1,20,divided,80,60,1800.000,",
     "3ba,3,3b,Drug,2,80,unfinished,,,,",
     "3bb,3,3b,Drug,2,80,reached the end,100,,,",
+  ]
+}
+
+test "the fates are in the treatments' order, and their names are written as for the cells" {
+  var experiment = mixed_fates()
+  treatments = [Treatment { id: 1, name: "5 µM, late" }, Treatment { id: 0, name: "+EGF" }]
+  experiment.change_settings(Settings { ..experiment.settings, treatments })
+  all = fates.by_treatment(experiment, Births { from: 20, up_to: 40 })
+  expect fates_spreadsheet(all, experiment.settings.film).lines()[1..] == [
+    `"5 µM, late",60,1800.000,3,1,0,0.3333,0.0000`,
+    `"'+EGF","30","900.000","1","0","1","0.0000","1.0000"`,
   ]
 }

@@ -1,7 +1,9 @@
 // The shares divided and died by each age, counting the cells that didn't divide.
 import fields
+import icons { Icon }
 import unicode
 import extra/data_table
+import ../files
 import ../library
 import ../rules/births { Births }
 import ../rules/cell { Frame }
@@ -90,6 +92,11 @@ view Findings(chosen: Births) {
         "The age has to be a whole number of frames from 0 to {tracking.film.length()}."
       </p>
     }
+    <footer>
+      <button on.click={files.download_fates(@all)}>
+        <Icon name={icons.download}/>"Download these curves (CSV)"
+      </button>
+    </footer>
   }
 }
 

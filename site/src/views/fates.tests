@@ -266,3 +266,26 @@ test "the charts are in the experiment's unit, and mark 50% and the age" {
   tab.type("Age in frames", "")
   expect tab.count(css(".chart :is(.cursor, circle)")) == 0
 }
+
+test "the download has a row for each age with a division or a death, in the chosen frames" {
+  tab = open_fates(mixed_fates())
+  tab.click("Download these curves (CSV)")
+  choose_births(tab, "10", "20")
+  tab.click("Download these curves (CSV)")
+  [whole, narrowed] = tab.downloads() else panic("there should be two downloads")
+  lines = [
+    "treatment,age_frames,age_minutes,watched,divided,died,share_divided,share_died",
+    "Control,30,900.000,6,1,1,0.1667,0.1667",
+    "Control,40,1200.000,3,1,0,0.3889,0.1667",
+    "Control,50,1500.000,2,1,0,0.6111,0.1667",
+    "Drug,10,300.000,5,0,1,0.0000,0.2000",
+    "Drug,60,1800.000,3,1,0,0.2667,0.2000",
+  ]
+  expect whole.name == "Trial fates.csv"
+  expect whole.body == "\u{feff}{lines.join("\r\n")}\r\n".bytes
+  expect narrowed.text().lines()[1..] == [
+    "Control,30,900.000,2,1,0,0.5000,0.0000",
+    "Control,40,1200.000,1,1,0,1.0000,0.0000",
+    "Drug,60,1800.000,2,1,0,0.5000,0.0000",
+  ]
+}
