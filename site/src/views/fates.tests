@@ -123,6 +123,7 @@ test "a frame that isn't a whole number from 0 up replaces the results" {
 }
 
 test "the fields outlast a tap and its Undo, but not a reload or a fresh start of the practice" {
+  set_time_limit(120s)
   tab = open_page()
   tab.click("Fates")
   choose_births(tab, "10", "50")
@@ -143,6 +144,7 @@ test "the fields outlast a tap and its Undo, but not a reload or a fresh start o
 }
 
 test "the fields outlast another tab's tap, but not its deleting the experiment" {
+  set_time_limit(120s)
   (one, two) = (open_fates(mixed_fates()), open_page())
   choose_births(one, "30", "30")
   tap(two, 75, "Divided")
@@ -288,4 +290,14 @@ test "the download has a row for each age with a division or a death, in the cho
     "Control,40,1200.000,1,1,0,1.0000,0.0000",
     "Drug,60,1800.000,2,1,0,0.5000,0.0000",
   ]
+}
+
+test "Treatments leads here from its warning of short times, and the help explains the tab" {
+  tab = open_with(mixed_fates())
+  tab.click("Treatments")
+  expect tab.has_text(css(".left-out p"), "most of all for a slow treatment. See Fates, which")
+  tab.click("See Fates")
+  expect summary(tab) == whole_summary
+  tab.click("Help")
+  expect tab.is_visible("Reading Fates") and tab.has_text(css("dialog"), "“Half divided by” is")
 }

@@ -5,3 +5,6 @@ h2 { margin: 0; }
 
 ol { display: grid; gap: 0.75rem; max-width: 40rem; margin-block: 0.5rem 1rem; padding-inline-start: 1.4rem; }
 li::marker { color: var(--primary-text); font-weight: 700; }
+
+section { --gap: 0.75rem; margin-block-start: 1.25rem; }
+section p { margin: 0; }

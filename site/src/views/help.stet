@@ -13,7 +13,29 @@ pub view Help(on.close) {
       <Steps/>
       <shortcuts.Sheet commands={commands.all}/>
     </div>
+    <AboutFates/>
   </dialog.Dialog>
+}
+
+view AboutFates() {
+  <section class="stack">
+    <h2>"Reading Fates"</h2>
+    <p>
+      "Treatments compares only the cells that divided, so it misses the slow ones and those that stopped. Fates shows what share of the daughters had divided or died by each age, which is the time since a cell's birth."
+    </p>
+    <p>
+      "Each daughter with an outcome counts for as long as you watched her: to her division or death, the last frame, or the frame before she left. Starting cells and unfinished cells never count."
+    </p>
+    <p>
+      "All begin as waiting. If one of the ten cells watched at an age divides then, a tenth of the waiting share moves to divided, and likewise for a death. This is the Aalen–Johansen estimate. It assumes that the cells you lost sight of went on like those you still watched."
+    </p>
+    <p>
+      "“Half divided by” is the first age at which at least half had divided, and “not reached” means that no watched age got there. A dashed curve rests on fewer than five cells. Past the oldest watched age the shares are unknown, unless none was left waiting."
+    </p>
+    <p>
+      "If a drug went in midway, enter its frame in “Born from frame” to count only the daughters born from then on."
+    </p>
+  </section>
 }
 
 pub view Steps() {

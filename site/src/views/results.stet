@@ -40,7 +40,7 @@ pub view Results() {
     match @selected {
       :family => <FamilyPanel/>
       :forest => <Forest on.pick={show(value)}/>
-      :treatments => <TreatmentsPanel groups={@groups} film={tracking.film}/>
+      :treatments => <TreatmentsPanel groups={@groups} film={tracking.film} on.show_fates={@selected = :fates}/>
       :fates => <FatesPanel/>
       :sisters => <SistersPanel groups={@groups} film={tracking.film}/>
       :population => <PopulationPanel/>

@@ -9,7 +9,7 @@ import ../rules/units { in_unit, time }
 import ../words
 import ./columns { figure, heading }
 
-pub view TreatmentsPanel(groups: [Group], film: Film) {
+pub view TreatmentsPanel(groups: [Group], film: Film, on.show_fates) {
   live times = groups.flat_map(group => group.cycles.map(it => in_unit(F64(it.frames), film)))
   live scale = axis.around(@times)
 
@@ -34,7 +34,7 @@ pub view TreatmentsPanel(groups: [Group], film: Film) {
       </div>
       <Figures groups={groups} film={film}/>
     </section>
-    <LeftOut groups={groups}/>
+    <LeftOut groups={groups} on.show_fates={on.show_fates()}/>
   }
 }
 
@@ -127,7 +127,7 @@ data LeftOutRow {
 
 LeftOutRow is fields.Fields
 
-view LeftOut(groups: [Group]) {
+view LeftOut(groups: [Group], on.show_fates) {
   live rows = groups.map(group => LeftOutRow {
     name: group.name,
     starting: group.left_out.starting,
@@ -151,7 +151,9 @@ view LeftOut(groups: [Group]) {
     <hgroup>
       <h2>"Cells with no cycle time"</h2>
       <p>
-        "Slow cells are the likeliest to run out of frames, so the times above tend to be short, and most of all for a slow treatment."
+        "Slow cells are the likeliest to run out of frames, so the times above tend to be short, and most of all for a slow treatment. "
+        <button class="link" on.click={on.show_fates()}>"See Fates"</button>
+        ", which also counts the daughters that didn't divide."
       </p>
     </hgroup>
     <data_table.Table class="in-pane" table={@table} label="Cells with no cycle time"/>
