@@ -16,6 +16,12 @@ UNPAINTED = """{
   rules.filter(rule => lacks(rule, '--hue') || lacks(rule, '--fate')).map(rule => rule.selectorText)
 }"""
 
+# A box has an outline as strong as its median's, and lets the pointer through to the dots under it.
+BOX = """{
+  const [box, median] = ['rect', '.median'].map(it => getComputedStyle(all(`.strips ${it}`)[0]));
+  [box.stroke === median.stroke, box.opacity, box.strokeOpacity, box.pointerEvents]
+}"""
+
 with open_browser() as browser:
     tab = Tab(browser)
     for treatment in ["Control", "EGF"]:
@@ -30,3 +36,6 @@ with open_browser() as browser:
     for panel in tab.texts("[role=tab]"):
         tab.click(panel)
         assert not tab.run(UNPAINTED), f"Under {panel}, there's no color for {tab.run(UNPAINTED)}."
+
+    tab.click("Treatments")
+    assert tab.run(BOX) == [True, "1", "1", "none"], f"The box has {tab.run(BOX)}."

@@ -5,6 +5,6 @@ svg { display: block; width: 100%; overflow: visible; }
 
 text { font-size: 0.8rem; fill: var(--muted-foreground); text-anchor: middle; }
 .grid { stroke: var(--border); }
-rect { fill: var(--hue); opacity: 0.14; }
+rect { fill: var(--hue); fill-opacity: 0.14; stroke: var(--foreground); stroke-width: 1.5; pointer-events: none; }
 .median { stroke: var(--foreground); stroke-width: 2; stroke-linecap: round; pointer-events: none; }
 circle { fill: var(--hue); stroke: var(--card); }

@@ -52,11 +52,6 @@ view Strip(group: Group, scale: Axis, film: Film) {
     for tick in scale.ticks() {
       <line class="grid" x1="{tick.percent}%" x2="{tick.percent}%" y1="0" y2="100%"/>
     }
-    if group.spread is some(spread) {
-      low = place(spread.lower_quartile, scale, film)
-      high = place(spread.upper_quartile, scale, film)
-      <rect x="{low}%" width="{high - low}%" y="14" height="56" rx="4"/>
-    }
     for i, cycle in group.cycles key i {
       <circle
         cx="{@places[i]}%"
@@ -65,7 +60,11 @@ view Strip(group: Group, scale: Axis, film: Film) {
         data-tip="{cycle.id.name()}: {time(F64(cycle.frames), film)}"
       />
     }
+    // The box comes after the dots, so that no number of them can hide its outline.
     if group.spread is some(spread) {
+      low = place(spread.lower_quartile, scale, film)
+      high = place(spread.upper_quartile, scale, film)
+      <rect x="{low}%" width="{high - low}%" y="14" height="56" rx="4"/>
       median = place(spread.median, scale, film)
       <line class="median" x1="{median}%" x2="{median}%" y1="9" y2="75"/>
     }

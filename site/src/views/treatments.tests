@@ -38,3 +38,11 @@ test "the first cycle time comes with the second division" {
   expect rows(tab, "Cycle times")
     == ["Control | 0 | 0 | – | – | – | –", "Drug | 1 | 1 | 17.5 h | – | 17.5 h | –"]
 }
+
+// colors.py checks that the box has an outline.
+test "the box is drawn over every dot" {
+  tab = open_with(trial())
+  tab.click("Treatments")
+  expect tab.count(css(".strips circle ~ rect")) == 2
+    and tab.count(css(".strips rect ~ circle")) == 0
+}
