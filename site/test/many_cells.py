@@ -1,0 +1,98 @@
+#!/usr/bin/env python3
+"""With 10,000 cells, Fates opens within a second, and its CSV agrees with Python's fractions."""
+import bisect
+import collections
+import json
+import random
+from fractions import Fraction
+
+from support.chromium import Tab, open_browser
+
+CELLS = 10_000
+
+OPEN_BACKUP = """text => {
+  const files = new DataTransfer(), field = all('input[type=file]')[0]
+  files.items.add(new File([text], 'many.json'))
+  field.files = files.files
+  field.dispatchEvent(new Event('change', { bubbles: true }))
+}"""
+SECONDS_TO_OPEN = """(async () => {
+  const painted = () => new Promise(resume => requestAnimationFrame(() => setTimeout(resume)))
+  labeled('button', 'This family').click()
+  await painted()
+  const start = performance.now()
+  labeled('button', 'Fates').click()
+  do { await painted() } while (all('.panel table').length < 2)
+  return (performance.now() - start) / 1000
+})()"""
+KEEP_DOWNLOAD = """{
+  const create = URL.createObjectURL
+  URL.createObjectURL = file => create(window.downloaded = file)
+}"""
+
+
+def grow(last_frame, rng):
+    """Returns an experiment's backup, and the last age and the outcome of each of its daughters."""
+    families, cells, daughters = [], [], []
+
+    def follow(path, born):
+        frame = born + max(1, round(rng.gauss(0.2, 0.05) * last_frame))
+        fate = rng.choices(["divided", "died", "left"], [8, 1, 1])[0]
+        if frame > last_frame:
+            fate = "reached_end"
+        outcome = fate if fate == "reached_end" else {fate: frame}
+        cells.append({"family": len(families), "path": path, "outcome": outcome, "note": ""})
+        if path:
+            last_seen = {"reached_end": last_frame, "left": frame - 1}.get(fate, frame)
+            daughters.append((last_seen - born, fate))
+        if fate == "divided":
+            follow(path + "a", frame)
+            follow(path + "b", frame)
+
+    while len(cells) < CELLS:
+        families.append({"number": len(families) + 1, "treatment": 0})
+        follow("", 0)
+
+    film = {"first_frame": 0, "last_frame": last_frame, "minutes_per_frame": 1}
+    settings = {"title": "Many", "film": film, "treatments": [{"id": 0, "name": "Control"}]}
+    return json.dumps({"settings": settings, "families": families, "cells": cells}), daughters
+
+
+def four_decimals(share):
+    return f"{int(share * 10_000 + Fraction(1, 2)) / 10_000:.4f}"
+
+
+def expected_rows(daughters):
+    ages, endings = sorted(age for age, _ in daughters), collections.Counter(daughters)
+    divided, died, waiting = Fraction(0), Fraction(0), Fraction(1)
+    for age in sorted({age for age, fate in daughters if fate in ("divided", "died")}):
+        n, d, x = len(ages) - bisect.bisect_left(ages, age), endings[age, "divided"], endings[age, "died"]
+        divided, died = divided + waiting * d / n, died + waiting * x / n
+        waiting *= Fraction(n - d - x, n)
+        yield f"Control,{age},{age}.000,{n},{d},{x},{four_decimals(divided)},{four_decimals(died)}"
+
+
+def open_many(browser, last_frame):
+    backup, daughters = grow(last_frame, random.Random(14))
+    tab = Tab(browser, before_page=KEEP_DOWNLOAD)
+    tab.run(f"({OPEN_BACKUP})({json.dumps(backup)})")
+    tab.wait_for("texts('.chooser')[0] === 'Many'")
+    tab.wait_until_saved()
+    return tab, daughters
+
+
+# In the longest time-lapse nearly every cell has an age of her own, so the fractions are longest.
+for last_frame in [600, 999_999]:
+    with open_browser() as browser:
+        tab, daughters = open_many(browser, last_frame)
+
+        # The best of three leaves out a moment when the machine was busy with something else.
+        seconds = [tab.run(SECONDS_TO_OPEN) for _ in range(3)]
+        print(f"With {last_frame} frames, Fates opened in", *(f"{it:.2f} s" for it in seconds))
+        assert min(seconds) < 1
+
+        tab.click("Download these curves (CSV)")
+        tab.wait_for("window.downloaded")
+        rows = tab.run("downloaded.text()").splitlines()[1:]
+        for row, expected in zip(rows, expected_rows(daughters), strict=True):
+            assert row == expected, f"The CSV has {row}, and should have {expected}."
