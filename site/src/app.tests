@@ -133,7 +133,9 @@ test "a frame that was typed for a cell which another tab finishes isn't recorde
 test "no tab overflows a phone, and no figure is cut off on a small laptop" {
   set_time_limit(120s)
   tab = open_page()
-  for name in ["This family", "All trees", "Treatments", "Fates", "Sisters", "Living count", "Cells"] {
+  for name in [
+    "This family", "All trees", "Treatments", "Fates", "Sisters", "Living count", "Cells",
+  ] {
     tab.resize(1024, 700)
     tab.click(name)
     wait(1s)

@@ -2,10 +2,10 @@
 import ./births { Births }
 import ./cell { Frame }
 import ./experiment { Experiment }
-import ./lives { Lives }
-import ./settings { Treatment }
+import ./lives { Life, Lives }
+import ./settings { Film, Treatment }
 import ./shares { Shares, Step, all_waiting, estimate }
-import ./watching { Watch, tallies, watches }
+import ./watching { Watch, dies_at, divides_at, is_watched, tallies, watches }
 
 // A curve rests on too few cells where fewer than this many are watched.
 pub const enough_watched = 5
@@ -19,11 +19,53 @@ pub data Fates {
   steps: List<Step>,
 }
 
+// Whether each of these cells that counts is counted once, at just the ages when she was watched,
+// and each age with a division or a death has its step.
+spec fn Fates.is_true_to(self, lives: [Life], births: Births, film: Film) -> Bool {
+  @counted.size == lives.count(it => is_watched(it, births, film, 0))
+    and (every age: Frame {
+      @watched_at(age) == lives.count(it => is_watched(it, births, film, age))
+    })
+    and (every step in @steps {
+      step.tally.watched == lives.count(it => is_watched(it, births, film, step.tally.age))
+        and step.tally.divided == lives.count(it => divides_at(it, births, step.tally.age))
+        and step.tally.died == lives.count(it => dies_at(it, births, step.tally.age))
+    })
+    and (every age: Frame {
+      if lives.count(it => divides_at(it, births, age))
+            + lives.count(it => dies_at(it, births, age))
+          > 0 {
+        any step in @steps { step.tally.age == age }
+      }
+    })
+    and every later in 0..@steps.size {
+      every earlier in 0..later { @steps[earlier].tally.age < @steps[later].tally.age }
+    }
+}
+
 pub fn by_treatment(experiment: Experiment, births: Births) -> List<Fates> {
+  claim result.size == experiment.settings.treatments.size
+  claim every i, treatment in experiment.settings.treatments {
+    result[i].treatment == treatment.id
+      and result[i].name == treatment.name
+      and result[i].is_true_to(
+        Lives(experiment, treatment: treatment.id).all,
+        births,
+        experiment.settings.film,
+      )
+  }
+
   experiment.settings.treatments.map(treatment => fates_of(experiment, treatment, births))
 }
 
 fn fates_of(experiment: Experiment, treatment: Treatment, births: Births) -> Fates {
+  claim result.treatment == treatment.id and result.name == treatment.name
+  claim result.is_true_to(
+    Lives(experiment, treatment: treatment.id).all,
+    births,
+    experiment.settings.film,
+  )
+
   lives = Lives(experiment, treatment: treatment.id).all
   counted = watches(lives, births, experiment.settings.film)
   Fates {

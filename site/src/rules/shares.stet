@@ -8,7 +8,14 @@ const parts_in_all = 20_000
 // which four decimals round up, so what's shown is just what the exact share would give.
 pub type Share { parts: Int }
 
-pub fn Share.is_half_or_more(self) -> Bool { 2 * @parts >= parts_in_all }
+pub fn Share.is_half_or_more(self) -> Bool {
+  // Rounding down has changed nothing here.
+  claim every above: Int, below: Int {
+    if below > 0 and @is_floor_of(above, below) { result == (2 * above >= below) }
+  }
+
+  2 * @parts >= parts_in_all
+}
 
 pub fn Share.percent(self) -> F64 { F64(@parts) / 200.0 }
 
@@ -35,10 +42,67 @@ pub const all_waiting = Shares {
 // The shares from a tally's age until the next one's.
 pub data Step { tally: Tally, shares: Shares }
 
+// Three shares, each of which is so many out of `whole`.
+spec data Fractions { divided: Int, died: Int, waiting: Int, whole: Int }
+
+// The estimate as it's defined, with nothing reduced or rounded. The code never calls this.
+spec fn defined(tallies: [Tally]) -> Fractions {
+  // The shares are never negative, and add up to 100%.
+  claim result.divided >= 0 and result.died >= 0 and result.waiting >= 0
+  claim result.divided + result.died + result.waiting == result.whole and result.whole > 0
+
+  last = tallies.last() else return Fractions { divided: 0, died: 0, waiting: 1, whole: 1 }
+  defined(tallies[..tallies.size - 1]).after(last)
+}
+
+spec fn Fractions.after(self, tally: Tally) -> Fractions {
+  Fractions {
+    divided: @divided * tally.watched + @waiting * tally.divided,
+    died: @died * tally.watched + @waiting * tally.died,
+    waiting: @waiting * (tally.watched - tally.divided - tally.died),
+    whole: @whole * tally.watched,
+  }
+}
+
+spec fn Shares.follow(self, earlier: Shares) -> Bool {
+  @divided.parts >= earlier.divided.parts and @died.parts >= earlier.died.parts
+}
+
+spec fn Share.is_floor_of(self, above: Int, below: Int) -> Bool {
+  @parts * below <= parts_in_all * above < (@parts + 1) * below
+}
+
+spec fn Shares.are_floors_of(self, exact: Fractions) -> Bool {
+  @divided.is_floor_of(exact.divided, exact.whole)
+    and @died.is_floor_of(exact.died, exact.whole)
+    and @waiting.is_floor_of(exact.waiting, exact.whole)
+}
+
 pub fn estimate(tallies: [Tally]) -> List<Step> {
+  claim result.size == tallies.size
+  claim every i, step in result {
+    step.tally == tallies[i] and step.shares.are_floors_of(defined(tallies[..i + 1]))
+  }
+
+  // Divided and died never fall with age.
+  claim every later in 0..result.size {
+    every earlier in 0..later { result[later].shares.follow(result[earlier].shares) }
+  }
+
   var exact = Exact(), steps = List<Step>()
-  for tally in tallies {
+  for done, tally in tallies {
+    invariant exact.equals(defined(tallies[..done]))
+    invariant steps.size == done and every i, step in steps {
+      step.tally == tallies[i] and step.shares.are_floors_of(defined(tallies[..i + 1]))
+    }
+
+    invariant every step in steps { exact.is_at_least(step.shares) }
+
+    spec before = exact
     exact.advance(tally)
+    prove defined(tallies[..done + 1]) == defined(tallies[..done]).after(tally)
+    prove exact.equals(defined(tallies[..done + 1]))
+    prove every step in steps { exact.is_at_least(step.shares) }
     steps.push(Step { tally, shares: exact.rounded_down() })
   }
 
@@ -53,6 +117,18 @@ type Exact { part: Integer, divided: Integer, died: Integer, waiting: Integer }
   claim @divided.value() + @died.value() + @waiting.value() == parts_in_all * @part.value()
   claim @part.value() > 0
 
+spec fn Exact.equals(self, other: Fractions) -> Bool {
+  whole = parts_in_all * @part.value()
+  @divided.value() * other.whole == other.divided * whole
+    and @died.value() * other.whole == other.died * whole
+    and @waiting.value() * other.whole == other.waiting * whole
+}
+
+spec fn Exact.is_at_least(self, shown: Shares) -> Bool {
+  @divided.value() >= shown.divided.parts * @part.value()
+    and @died.value() >= shown.died.parts * @part.value()
+}
+
 fn Exact.new() -> Exact {
   Exact {
     part: Integer.from_int(1),
@@ -64,6 +140,18 @@ fn Exact.new() -> Exact {
 
 // Splits the waiting share evenly among the watched cells, and each takes hers where she goes.
 fn Exact.advance(edit self, tally: Tally) {
+  claim every before: Fractions {
+    if (old self).equals(before) { @equals(before.after(tally)) }
+  }
+
+  claim every shown: Shares {
+    if (old self).is_at_least(shown) { @is_at_least(shown) }
+  }
+
+  // Divided and died never fall.
+  claim @divided.value() * old @part.value() >= old @divided.value() * @part.value()
+  claim @died.value() * old @part.value() >= old @died.value() * @part.value()
+
   (per_cell, scale) = lowest_terms(@waiting, tally.watched)
   @part = @part.mul_int(scale)
   @divided = @divided.mul_int(scale).add(per_cell.mul_int(tally.divided))
@@ -73,16 +161,54 @@ fn Exact.advance(edit self, tally: Tally) {
 
 // Without this, the numbers for 10,000 cells would grow too long to work with in a second.
 fn lowest_terms(above: Integer, below: Size) -> (Integer, Int) {
-  common = Int(below).gcd(small(divide(above, Integer.from_int(below)).remainder))
-  (divide(above, Integer.from_int(common)).quotient, below / common)
+  require below > 0
+  claim result.1 > 0 and result.0.value() * below == above.value() * result.1
+
+  division = divide(above, Integer.from_int(below))
+  remainder = small(division.remainder)
+  common = Int(below).gcd(remainder)
+  prove below == below / common * common and remainder == remainder / common * common
+  (division.quotient.mul_int(below / common).add_int(remainder / common), below / common)
 }
 
 fn Exact.rounded_down(self) -> Shares {
-  Shares { divided: @share(@divided), died: @share(@died), waiting: @share(@waiting) }
+  claim every same: Fractions {
+    if same.whole > 0 and @equals(same) { result.are_floors_of(same) }
+  }
+
+  claim @is_at_least(result)
+  claim every shown: Shares {
+    if @is_at_least(shown) { result.follow(shown) }
+  }
+
+  rounded = Shares { divided: @share(@divided), died: @share(@died), waiting: @share(@waiting) }
+  prove every same: Fractions {
+    if same.whole > 0 and @equals(same) { rounded.are_floors_of(same) }
+  } by {
+    same_floor(rounded.divided, @divided.value(), @part.value(), same.divided, same.whole)
+    same_floor(rounded.died, @died.value(), @part.value(), same.died, same.whole)
+    same_floor(rounded.waiting, @waiting.value(), @part.value(), same.waiting, same.whole)
+  }
+
+  rounded
 }
 
 fn Exact.share(self, units: Integer) -> Share {
+  claim result.parts * @part.value() <= units.value() < (result.parts + 1) * @part.value()
+
   Share { parts: small(divide(units, @part).quotient) }
+}
+
+// Equal fractions round down to the same share.
+proof fn same_floor(share: Share, units: Int, part: Int, above: Int, below: Int) {
+  require part > 0 and below > 0 and units * below == above * parts_in_all * part
+  require share.parts * part <= units < (share.parts + 1) * part
+  claim share.is_floor_of(above, below)
+
+  prove share.parts * part * below <= units * below
+  prove units * below < (share.parts + 1) * part * below
+  prove share.parts * below * part <= parts_in_all * above * part
+  prove parts_in_all * above * part < (share.parts + 1) * below * part
 }
 
 fn divide(number: Integer, divisor: Integer) -> big.Division {

@@ -71,28 +71,45 @@ pub spec fn ending_at(all: [Watch], age: Int, ending: Ending) -> Int {
 pub data Tally { age: Frame, watched: Size, divided: Size, died: Size }
   where 0 < divided + died <= watched
 
+pub spec fn Tally.is_true_to(self, all: [Watch]) -> Bool {
+  @watched == watched_at(all, @age)
+    and @divided == ending_at(all, @age, :divided)
+    and @died == ending_at(all, @age, :died)
+}
+
 // A tally for each age with a division or a death, youngest first.
 pub fn tallies(all: [Watch]) -> List<Tally> {
   claim every later in 0..result.size {
     every earlier in 0..later { result[earlier].age < result[later].age }
   }
 
-  claim every tally in result {
-    tally.watched == watched_at(all, tally.age)
-      and tally.divided == ending_at(all, tally.age, :divided)
-      and tally.died == ending_at(all, tally.age, :died)
-  }
-
-  claim every watch in all {
-    watch.ending == :waiting or any tally in result { tally.age == watch.last_age }
+  claim every tally in result { tally.is_true_to(all) }
+  claim every age: Frame {
+    if ending_at(all, age, :divided) + ending_at(all, age, :died) > 0 {
+      any tally in result { tally.age == age }
+    }
   }
 
   by_age = all.sorted_by(it => it.last_age)
   var found = List<Tally>(), start = 0
   while start < by_age.size {
+    invariant 0 <= start <= by_age.size
+    invariant if 0 < start < by_age.size { by_age[start - 1].last_age < by_age[start].last_age }
+    invariant every tally in found { start == by_age.size or tally.age < by_age[start].last_age }
+    invariant every tally in found { tally.is_true_to(by_age) }
+    invariant every i in 0..start {
+      by_age[i].ending == :waiting or any tally in found { tally.age == by_age[i].last_age }
+    }
+
     age = by_age[start].last_age
     var end = start + 1
-    while end < by_age.size and by_age[end].last_age == age { end += 1 }
+    while end < by_age.size and by_age[end].last_age == age {
+      invariant start < end <= by_age.size and every i in start..end { by_age[i].last_age == age }
+
+      end += 1
+    }
+
+    proof counts_of_run(by_age, start, end, age)
     divided = by_age[start..end].count(it => it.ending == :divided)
     died = by_age[start..end].count(it => it.ending == :died)
     if divided + died > 0 {
@@ -103,4 +120,19 @@ pub fn tallies(all: [Watch]) -> List<Tally> {
   }
 
   found
+}
+
+// The cells of one last age stand together, with the younger before them and the older after.
+proof fn counts_of_run(by_age: [Watch], start: Int, end: Int, age: Frame) {
+  require 0 <= start < end <= by_age.size
+  require every i, watch in by_age {
+    (watch.last_age < age) == (i < start) and (watch.last_age > age) == (i >= end)
+  }
+
+  claim watched_at(by_age, age) == by_age.size - start
+  claim every ending: Ending {
+    ending_at(by_age, age, ending) == by_age[start..end].count(it => it.ending == ending)
+  }
+
+  prove by_age == by_age[..start] + by_age[start..end] + by_age[end..]
 }

@@ -14,7 +14,9 @@ table Plotted | title: Str {
 
 pub view FateCharts(all: [Fates], film: Film, age: Frame?) {
   <div class="pair">
-    for fate in Plotted.all { <FateChart fate={fate} all={all} film={film} age={age}/> }
+    for fate in Plotted.all {
+      <FateChart fate={fate} all={all} film={film} age={age}/>
+    }
   </div>
   <ul class="key">
     for own in all {
@@ -49,6 +51,7 @@ view Curve(fate: Plotted, own: Fates, film: Film, age: Frame?) {
   live known_until: Frame? = if own.is_settled() { film.length() } else { own.oldest_age(1) }
 
   end = @known_until else return
+
   <g data-hue={settings.hue(own.treatment)}>
     <svg viewBox="0 0 100 100" preserveAspectRatio="none">
       if @solid_until is some(last) {

@@ -40,7 +40,11 @@ pub view Results() {
     match @selected {
       :family => <FamilyPanel/>
       :forest => <Forest on.pick={show(value)}/>
-      :treatments => <TreatmentsPanel groups={@groups} film={tracking.film} on.show_fates={@selected = :fates}/>
+      :treatments => <TreatmentsPanel
+        groups={@groups}
+        film={tracking.film}
+        on.show_fates={@selected = :fates}
+      />
       :fates => <FatesPanel/>
       :sisters => <SistersPanel groups={@groups} film={tracking.film}/>
       :population => <PopulationPanel/>
