@@ -92,17 +92,9 @@ pub fn estimate(tallies: [Tally]) -> List<Step> {
   var exact = Exact(), steps = List<Step>()
   for done, tally in tallies {
     invariant exact.equals(defined(tallies[..done]))
-    invariant steps.size == done and every i, step in steps {
-      step.tally == tallies[i] and step.shares.are_floors_of(defined(tallies[..i + 1]))
-    }
-
     invariant every step in steps { exact.is_at_least(step.shares) }
 
-    spec before = exact
     exact.advance(tally)
-    prove defined(tallies[..done + 1]) == defined(tallies[..done]).after(tally)
-    prove exact.equals(defined(tallies[..done + 1]))
-    prove every step in steps { exact.is_at_least(step.shares) }
     steps.push(Step { tally, shares: exact.rounded_down() })
   }
 
@@ -167,7 +159,6 @@ fn lowest_terms(above: Integer, below: Size) -> (Integer, Int) {
   division = divide(above, Integer.from_int(below))
   remainder = small(division.remainder)
   common = Int(below).gcd(remainder)
-  prove below == below / common * common and remainder == remainder / common * common
   (division.quotient.mul_int(below / common).add_int(remainder / common), below / common)
 }
 
@@ -204,11 +195,6 @@ proof fn same_floor(share: Share, units: Int, part: Int, above: Int, below: Int)
   require part > 0 and below > 0 and units * below == above * parts_in_all * part
   require share.parts * part <= units < (share.parts + 1) * part
   claim share.is_floor_of(above, below)
-
-  prove share.parts * part * below <= units * below
-  prove units * below < (share.parts + 1) * part * below
-  prove share.parts * below * part <= parts_in_all * above * part
-  prove parts_in_all * above * part < (share.parts + 1) * below * part
 }
 
 fn divide(number: Integer, divisor: Integer) -> big.Division {

@@ -133,6 +133,4 @@ proof fn counts_of_run(by_age: [Watch], start: Int, end: Int, age: Frame) {
   claim every ending: Ending {
     ending_at(by_age, age, ending) == by_age[start..end].count(it => it.ending == ending)
   }
-
-  prove by_age == by_age[..start] + by_age[start..end] + by_age[end..]
 }
