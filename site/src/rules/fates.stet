@@ -4,7 +4,7 @@ import ./cell { Frame }
 import ./experiment { Experiment }
 import ./lives { Life, Lives }
 import ./settings { Film, Treatment }
-import ./shares { Shares, Step, all_waiting, estimate }
+import ./shares { Shares, Step, all_waiting, estimate, is_estimate }
 import ./watching { Watch, dies_at, divides_at, is_watched, tallies, watches }
 
 // A curve rests on too few cells where fewer than this many are watched.
@@ -48,6 +48,7 @@ pub fn by_treatment(experiment: Experiment, births: Births) -> List<Fates> {
   claim every i, treatment in experiment.settings.treatments {
     result[i].treatment == treatment.id
       and result[i].name == treatment.name
+      and is_estimate(result[i].steps, tallies(result[i].counted))
       and result[i].is_true_to(
         Lives(experiment, treatment: treatment.id).all,
         births,
@@ -60,6 +61,7 @@ pub fn by_treatment(experiment: Experiment, births: Births) -> List<Fates> {
 
 fn fates_of(experiment: Experiment, treatment: Treatment, births: Births) -> Fates {
   claim result.treatment == treatment.id and result.name == treatment.name
+  claim is_estimate(result.steps, tallies(result.counted))
   claim result.is_true_to(
     Lives(experiment, treatment: treatment.id).all,
     births,

@@ -78,11 +78,15 @@ spec fn Shares.are_floors_of(self, exact: Fractions) -> Bool {
     and @waiting.is_floor_of(exact.waiting, exact.whole)
 }
 
-pub fn estimate(tallies: [Tally]) -> List<Step> {
-  claim result.size == tallies.size
-  claim every i, step in result {
+// Whether there's a step for each tally, with the estimate from that tally and those before it.
+pub spec fn is_estimate(steps: [Step], tallies: [Tally]) -> Bool {
+  steps.size == tallies.size and every i, step in steps {
     step.tally == tallies[i] and step.shares.are_floors_of(defined(tallies[..i + 1]))
   }
+}
+
+pub fn estimate(tallies: [Tally]) -> List<Step> {
+  claim is_estimate(result, tallies)
 
   // Divided and died never fall with age.
   claim every later in 0..result.size {
