@@ -211,6 +211,22 @@ pub fn Cell.set_note(edit self, path: [Side], note: Str) fails Refusal {
   }
 }
 
+// Returns a descendant and when she was born, given when this cell was.
+pub fn Cell.find(self, path: [Side], born: Frame) -> (Cell, Frame)? {
+  side = path.first() else return (self, born)
+  :divided(frame) = @outcome else return none
+  @daughters[Int(side)].find(path[1..], frame)
+}
+
+// Gives a descendant the outcome and the daughters of `donor`. She keeps her own note.
+pub fn Cell.graft(edit self, path: [Side], donor: Cell) {
+  if path.first() is some(side) {
+    @daughters[Int(side)].graft(path[1..], donor)
+  } else {
+    self = Cell { ..donor, note: @note }
+  }
+}
+
 // Makes every cell that reached the end unfinished.
 pub fn Cell.reopen(edit self) {
   claim every path: [Side] {

@@ -43,6 +43,12 @@ pub type Refusal =
   | event_outside_film(family: Size, frame: Frame)
   | treatment_in_use(name: Text)
 
+pub type SwapRefusal =
+  | no_such_cell(CellId)
+  | same_cell(CellId)
+  | same_line(ancestor: CellId, descendant: CellId)
+  | not_after_birth(giver: CellId, outcome: Outcome, taker: CellId, born: Frame)
+
 // A starting cell is already there in the first frame, so even its own event comes after that.
 pub spec fn Family.fits(self, film: Film) -> Bool {
   @founder.outcome.is_after(film.first_frame) and @founder.ends_by(film.last_frame)
@@ -235,6 +241,35 @@ pub fn Experiment.set_note(edit self, id: CellId, note: Str) fails Refusal | cel
 
   position = @position_of(id.family)
   @families[position].founder.set_note(id.path, note)
+}
+
+// Two cells trade their outcomes and their descendants, and each keeps her own note.
+pub fn Experiment.swap(edit self, one: CellId, other: CellId) fails SwapRefusal {
+  (first, second) = (@locate(one), @locate(other))
+  if one == other { fail SwapRefusal.same_cell(one) }
+  if other.descends_from(one) { fail SwapRefusal.same_line(one, other) }
+  if one.descends_from(other) { fail SwapRefusal.same_line(other, one) }
+  first.check_gift_to(second)
+  second.check_gift_to(first)
+
+  @families[first.position].founder.graft(one.path, second.cell)
+  @families[second.position].founder.graft(other.path, first.cell)
+}
+
+// A copy of a cell, with her family's position in the list.
+data Located { id: CellId, position: Size, cell: Cell, born: Frame }
+
+fn Experiment.locate(self, id: CellId) -> Located fails SwapRefusal {
+  position = @position_of(id.family) catch _ { fail SwapRefusal.no_such_cell(id) }
+  (cell, born) = @families[position].founder.find(id.path, @settings.film.first_frame)
+    else fail SwapRefusal.no_such_cell(id)
+  Located { id, position, cell, born }
+}
+
+fn Located.check_gift_to(self, taker: Located) fails SwapRefusal {
+  if not @cell.outcome.is_after(taker.born) {
+    fail SwapRefusal.not_after_birth(@id, @cell.outcome, taker.id, taker.born)
+  }
 }
 
 // Settings that would strand something that's been recorded are refused. A later last frame reopens
