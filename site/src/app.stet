@@ -13,6 +13,7 @@ import ./views/practice { Practice }
 import ./views/prompt { Prompt }
 import ./views/results { Results }
 import ./views/starting { StartFamily }
+import ./views/swap { SwapButton, SwapDialog }
 import ./views/top_bar { TopBar }
 import ./views/unsaved { UnsavedWarning }
 
@@ -40,12 +41,16 @@ view Page() {
         <section class="pad dark" aria-label="Keypad">
           <Prompt/>
           <Keypad/>
-          if tracking.current is some(life) { <Notes life={life}/> }
+          if tracking.current is some(life) {
+            <Notes life={life}/>
+            <SwapButton id={life.id}/>
+          }
           <StartFamily/>
         </section>
         if library.is_practice { <Practice class.set-aside={results.selected != :family}/> }
         <Results/>
       </main>
+      <SwapDialog/>
       if library.has_failed_to_save { <UnsavedWarning/> }
     }
     <dialog.ConfirmDialog/>

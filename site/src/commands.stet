@@ -121,7 +121,7 @@ pub fn confirm_removal(question: Str, accept: Str, detail: Str = "") -> Bool {
     return false
   }
 
-  if library.open_key == asked_about and not library.is_outdated { return true }
+  if library.is_still_at(asked_about) { return true }
   toasts.show("Another tab has changed this experiment, so nothing was removed.", kind: :error)
   false
 }

@@ -67,6 +67,13 @@ pub fn tap(tab: BrowserTab, frame: Int, fate: Str) {
   tab.click(fate)
 }
 
+// Swaps the keypad's cell with another, or leaves the dialog open if that's refused.
+pub fn swap_with(tab: BrowserTab, name: Str) {
+  tab.click("Swap with…")
+  tab.type("The other cell's full name", name)
+  tab.click("Swap")
+}
+
 pub fn prompt(tab: BrowserTab) -> Text { tab.texts(css(".prompt h2, .prompt p")).join(" ") }
 
 pub fn display(tab: BrowserTab) -> Text { tab.texts(css("#frame strong")).join("") }

@@ -111,6 +111,9 @@ fn listing(key: Text, experiment: Experiment) -> Listing {
   Listing { id: key, title, label, is_open: key == @open_key, has_rival }
 }
 
+// Whether the version that a question was asked about is still open, and still the latest.
+pub fn is_still_at(key: Str) -> Bool { @open_key == key and not @is_outdated }
+
 pub fn save(experiment: Experiment) {
   add_version(experiment)
   if not @is_practice { lasting.ask_to_keep_storage() }

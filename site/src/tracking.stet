@@ -11,7 +11,12 @@ import ./rules/settings { Settings }
 import ./words
 
 // What the last press of the keypad came to.
-pub type Notice = recorded(CellId, Outcome) | refused(Text) | undone | redone
+pub type Notice =
+  | recorded(CellId, Outcome)
+  | swapped(CellId, CellId)
+  | refused(Text)
+  | undone
+  | redone
 
 // Undo brings back the cell and the frame too, so that the right key can be pressed straight away.
 // It's the page that puts that frame back, so the next digit replaces it.
@@ -36,7 +41,11 @@ pub live can_redo = @history.can_redo()
 
 // When the last branch is finished, its family stays in sight.
 pub live family: Family? = {
-  id = if @notice is some(:recorded(last, _)) { @current?.id else last } else { @current?.id }
+  id = match @notice {
+    some(:recorded(last, _) | :swapped(last, _)) => some(@current?.id else last)
+    else => @current?.id
+  }
+
   families = library.open.families
   families.first_where(it => it.number == id?.family) else families.last()
 }
@@ -89,6 +98,15 @@ pub fn record(id: CellId, outcome: Outcome) {
   @notice = :recorded(id, outcome)
 }
 
+// Swapping two like outcomes is a step too, or an Undo meant for it would take back an earlier tap.
+pub fn swap(id: CellId, other: CellId) fails experiment.SwapRefusal {
+  var changed = copy library.open
+  changed.swap(id, other)
+  save_step(changed)
+  follow(next_branch(@lives.all, id)?.id)
+  @notice = :swapped(id, other)
+}
+
 pub fn start_family(treatment: Size) {
   number = library.open.next_number()
   change(it => it.add_family(number, treatment)) catch why {
@@ -133,13 +151,15 @@ pub fn refuse(reason: Str) {
   @notice = :refused(reason)
 }
 
-// Saves a change as one step that can be undone.
 fn change<E>(make_change: fn(edit Experiment) fails E, take note_on: CellId? = none) fails E {
-  before = snapshot()
-  var changed = copy before.experiment
+  var changed = copy library.open
   make_change(edit changed)
-  if changed == before.experiment { return }
-  if note_on is none or note_on != @noting { @history.record(before) }
+  if changed != library.open { save_step(changed, note_on: note_on) }
+}
+
+// Saves a change as one step that can be undone.
+fn save_step(changed: Experiment, take note_on: CellId? = none) {
+  if note_on is none or note_on != @noting { @history.record(snapshot()) }
   @noting = note_on
   library.save(changed)
 }

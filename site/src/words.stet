@@ -37,6 +37,16 @@ pub fn experiment_refusal(refusal: experiment.Refusal) -> Text {
   }
 }
 
+pub fn swap_refusal(refusal: experiment.SwapRefusal) -> Text {
+  match refusal {
+    :no_such_cell(id) => cell_refusal(:no_such_cell, id)
+    :same_cell(id) => "{id.name()} can't swap with itself, so enter another cell's name."
+    :same_line(ancestor, descendant) =>
+      "{descendant.name()} descends from {ancestor.name()}, so they can't be swapped."
+    :not_after_birth(giver, outcome, taker, born) => "{giver.name()} {outcome_phrase(outcome)} and {taker.name()} wasn't born until frame {born}, so they can't be swapped."
+  }
+}
+
 pub table births_problem(problem: births.Problem) -> Str {
   :bad_from  => "“Born from frame” has to be a whole number from 0 up, or blank."
   :bad_up_to => "“Born up to frame” has to be a whole number from 0 up, or blank."

@@ -223,7 +223,7 @@ pub fn Cell.graft(edit self, path: [Side], donor: Cell) {
   if path.first() is some(side) {
     @daughters[Int(side)].graft(path[1..], donor)
   } else {
-    self = Cell { ..donor, note: @note }
+    (@outcome, @daughters) = (donor.outcome, copy donor.daughters)
   }
 }
 

@@ -1,4 +1,5 @@
 // The family trees as a flat list of cells, which is what the page counts, draws and exports.
+import unicode
 import ./cell { Cell, Frame, Outcome, Side }
 import ./experiment { CellId, Experiment }
 
@@ -109,6 +110,12 @@ pub fn Lives.new(experiment: Experiment, treatment: Size? = none) -> Lives {
 }
 
 pub fn Lives.find(self, id: CellId) -> Life? { @all.first_where(life => life.id == id) }
+
+// Finds a cell by her full name as someone typed it, whatever its capitals and surrounding spaces.
+pub fn Lives.named(self, typed: Str) -> Life? {
+  name = unicode.name_key(typed)
+  @all.first_where(life => life.id.name() == name)
+}
 
 pub fn Lives.of_family(self, number: Size) -> List<Life> {
   @all.filter(life => life.id.family == number)

@@ -13,3 +13,9 @@ test "a cell is found by its id" {
   expect lives.find(id("2b"))?.outcome == :left(52)
   expect lives.find(id("2ba")) is none
 }
+
+test "a cell is found by her whole name, whatever its capitals and surrounding spaces" {
+  lives = Lives(trial())
+  expect lives.named(each("1ab", " 1AB ", "\u{a0}1aB\t"))?.id == id("1ab")
+  expect lives.named(each("", "ab", "1 ab", "11ab", "1abc", "2ba")) is none
+}

@@ -78,6 +78,7 @@ view Status() {
     <p id="notice" role="status" class.refused={tracking.notice is some(:refused(_))}>
       match tracking.notice {
         some(:recorded(id, outcome)) => "{id.short_name()} {words.outcome_phrase(outcome)}."
+        some(:swapped(id, other)) => "{id.short_name()} and {other.short_name()} swapped."
         some(:refused(reason)) => "{reason}"
         some(:undone) => "Undone."
         some(:redone) => "Redone."

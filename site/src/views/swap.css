@@ -1,0 +1,2 @@
+.opener { justify-self: start; }
+h2, p { margin: 0; overflow-wrap: anywhere; }
