@@ -1,6 +1,6 @@
 // The proofs stop at the rules, so this checks what the page passes to them and what it saves.
 import test_tabs { BrowserTab, css, wait }
-import ./driving { FakeKeeper, display, open_with, pick, prompt, stored }
+import ./driving { FakeKeeper, display, notice, open_with, pick, prompt, stored, swap_with }
 import ./lasting { Keeper }
 import ./rules/fixtures { trial }
 
@@ -23,6 +23,7 @@ type Step =
   | reach_end
   | pick(u8)
   | note
+  | swap(u8)
   | start(is_drug: Bool)
   | treat(is_drug: Bool)
   | remove(is_sure: Bool)
@@ -74,9 +75,37 @@ fn after_tap(state: State, name: Name, outcome: Outcome) -> Cells {
   after
 }
 
+// The cells after a swap, or none if it would leave an event no later than its cell's birth.
+fn after_swap(cells: Cells, one: Name, other: Name) -> Cells? {
+  if one == other { return none }
+  var after = copy cells
+  after.retain((name, _) => not is_below(name, one) and not is_below(name, other))
+  for (from, to) in [(one, other), (other, one)] {
+    if cells[from].outcome.frame() is some(frame) and frame <= born(cells, to) { return none }
+    after[to] = PlainCell { ..cells[to], outcome: cells[from].outcome }
+    for name, cell in cells {
+      if is_below(name, from) {
+        after[(to.0, to.1 + name.1[from.1.size..])] = PlainCell {
+          ..cell,
+          treatment: cells[to].treatment,
+        }
+      }
+    }
+  }
+
+  after
+}
+
+fn is_below(name: Name, ancestor: Name) -> Bool {
+  name != ancestor and name.0 == ancestor.0 and name.1.starts_with(ancestor.1)
+}
+
 fn Model.change_to(edit self, cells: Cells, last_frame: Int? = none) {
   next = State { cells, last_frame: last_frame else @now.last_frame }
-  if next == @now { return }
+  if next != @now { @step_to(next) }
+}
+
+fn Model.step_to(edit self, next: State) {
   @earlier.push(@now)
   @undone.clear()
   @now = next
@@ -114,6 +143,22 @@ fn directions(cells: Cells, name: Name, viewer: Int) -> Text {
   "{way} frame {birth} and follow {label(name)},"
 }
 
+fn swap_for(tab: BrowserTab, edit model: Model, name: Name, other: Name) {
+  swap_with(tab, label(other))
+  cells = after_swap(model.now.cells, name, other) else {
+    expect tab.count(css("dialog .alert")) == 1
+    tab.click("Cancel")
+    expect followed(tab, model.now.cells) == name
+    return
+  }
+
+  model.step_to(State { ..model.now, cells })
+  expect notice(tab) == "{label(name)} and {label(other)} swapped."
+  if followed(tab, cells) is some(next) {
+    expect prompt(tab).starts_with("Go to frame {born(cells, next)} and follow {label(next)},")
+  }
+}
+
 // Takes a step that's about the cell being followed, or its family.
 fn take_step_at(tab: BrowserTab, edit model: Model, name: Name, step: Step, number: Int) {
   birth = born(model.now.cells, name)
@@ -123,6 +168,8 @@ fn take_step_at(tab: BrowserTab, edit model: Model, name: Name, step: Step, numb
     :die(later) => return tap_for(tab, edit model, name, "x", :died(birth + later))
     :leave(later) => return tap_for(tab, edit model, name, "l", :left(birth + later))
     :reach_end => return tap_for(tab, edit model, name, "e", :reached_end)
+    :swap(choice) =>
+      return swap_for(tab, edit model, name, cells.keys().sorted()[Int(choice) % cells.size])
     :pick(choice) => {
       relatives = cells.keys().filter(it => it.0 == name.0)
       picked = relatives[Int(choice) % relatives.size]
@@ -233,6 +280,13 @@ test "the table agrees through one session that has every kind of step" {
     :redo, :start(false), :divide(40), :divide(40), :divide(19), :reach_end,
     :move_end(0, false), :move_end(10, true), :move_end(30, false), :reach_end, :die(15), :undo,
     :undo, :undo, :redo, :reach_end, :move_end(20, false), :reload, :move_end(40, false),
+  ])
+}
+
+test "the table agrees through swaps, among taps, notes and undoing" {
+  play([
+    :note, :swap(12), :divide(9), :note, :swap(0), :swap(4), :undo, :swap(20), :redo, :pick(1),
+    :swap(19), :treat(true), :swap(3), :undo, :undo, :redo, :reload, :start(false), :swap(0), :undo,
   ])
 }
 
