@@ -51,6 +51,9 @@ pub view Steps() {
       <li>"When a branch ends, go to the frame and the cell that the keypad names."</li>
     </ol>
     <p>
+      "If you mixed up two cells where they crossed, pick one, press “Swap with…” and enter the other's name. They trade their outcomes and descendants, and each keeps her own name, birth, note and treatment."
+    </p>
+    <p>
       "A cell that wanders into view can't be recorded, since the living count has no term for it. Don't add it as a starting cell."
     </p>
     <p class="muted">

@@ -254,3 +254,9 @@ test "the dialog fits a phone, even with a long name in its sentence" {
   expect box.x >= 0.0 and box.x + box.width <= 360.0 and box.y + box.height <= 740.0
   expect not tab.overflows_horizontally(css("dialog"))
 }
+
+test "the help explains swapping" {
+  tab = open_page()
+  tab.click("Help")
+  expect tab.has_text(role(:dialog), "press “Swap with…” and enter the other's name")
+}
