@@ -100,10 +100,10 @@ view Figures(groups: [Group], film: Film) {
     heading("name", "Treatment"),
     figure("cycles", "Cycles"),
     figure("families", "Families"),
-    figure("median", "Median"),
+    figure("median", "Median", whole: @rows.map(row => row.median)),
     figure("change", "vs {groups[0].name}"),
-    figure("mean", "Mean"),
-    figure("deviation", "SD"),
+    figure("mean", "Mean", whole: @rows.map(row => row.mean)),
+    figure("deviation", "SD", whole: @rows.map(row => row.deviation)),
   ]
   live table = data_table.table(@rows, row => row.name, @columns, is_paged: false)
 

@@ -1,7 +1,7 @@
-import test_tabs { css }
+import test_tabs { BrowserTab, css, wait }
 import ../driving { FakeKeeper, open_with, percent, rows, tap }
 import ../lasting { Keeper }
-import ../rules/fixtures { empty, trial }
+import ../rules/fixtures { empty, mixed_fates, trial }
 
 with test_tabs, Keeper = FakeKeeper {}
 
@@ -45,4 +45,42 @@ test "the box is drawn over every dot" {
   tab.click("Treatments")
   expect tab.count(css(".strips circle ~ rect")) == 2
     and tab.count(css(".strips rect ~ circle")) == 0
+}
+
+fn open_at_pace(minutes_per_frame: Str) -> BrowserTab {
+  tab = open_with(mixed_fates())
+  tab.click("Settings")
+  tab.type("Minutes per frame", minutes_per_frame)
+  tab.click("Save")
+  tab.click("Treatments")
+  tab
+}
+
+fn expect_whole_figures(tab: BrowserTab) {
+  for width in [1280, 1024, 390] {
+    tab.resize(width, 800)
+    wait(1s)
+    expect not tab.overflows_horizontally(css("html"))
+    for row in 2..=3 {
+      for column in 2..=7 {
+        cell = "table[aria-label='Cycle times'] [aria-rowindex='{row}'] > :nth-child({column})"
+        expect not tab.overflows_horizontally(css(cell))
+      }
+    }
+  }
+}
+
+test "times in minutes are shown whole" {
+  tab = open_at_pace("5")
+  expect rows(tab, "Cycle times")[..2] == [
+    "Control | 3 | 1 | 200.0 min | – | 200.0 min | 50.0 min",
+    "Drug | 1 | 1 | 300.0 min | +50% | 300.0 min | –",
+  ]
+  expect_whole_figures(tab)
+}
+
+test "so are times of many thousands of hours" {
+  tab = open_at_pace("100000")
+  expect rows(tab, "Cycle times")[1] == "Drug | 1 | 1 | 100000.0 h | +50% | 100000.0 h | –"
+  expect_whole_figures(tab)
 }
