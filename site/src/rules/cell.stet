@@ -82,6 +82,11 @@ pub spec fn Cell.note_at(self, path: [Side]) -> Text? { @at(path)?.note }
 
 pub spec fn Cell.is_blank(self) -> Bool { @outcome is :unfinished and @note.is_empty() }
 
+// Whether this cell has the other's outcome, and just her descendants, down to their notes.
+pub spec fn Cell.has_fate_of(self, other: Cell) -> Bool {
+  @outcome == other.outcome and identical(@daughters, other.daughters)
+}
+
 // Whether the outcome leaves the events of the daughters that this cell has after their birth.
 pub spec fn Cell.has_room_for(self, outcome: Outcome) -> Bool {
   :divided(frame) = outcome else return true
@@ -213,15 +218,50 @@ pub fn Cell.set_note(edit self, path: [Side], note: Str) fails Refusal {
 
 // Returns a descendant and when she was born, given when this cell was.
 pub fn Cell.find(self, path: [Side], born: Frame) -> (Cell, Frame)? {
+  claim (result is none) == (@at(path) is none)
+  claim if result is some((cell, birth)) {
+    identical(@at(path), some(cell))
+      and birth == @birth_at(path, born)
+      and (cell.outcome.is_after(birth) or not @outcome.is_after(born))
+      and every last: Int { cell.ends_by(last) or not @ends_by(last) }
+  }
+
   side = path.first() else return (self, born)
   :divided(frame) = @outcome else return none
   @daughters[Int(side)].find(path[1..], frame)
 }
 
 // Gives a descendant the outcome and the daughters of `donor`. She keeps her own note.
-pub fn Cell.graft(edit self, path: [Side], donor: Cell) {
-  if path.first() is some(side) {
-    @daughters[Int(side)].graft(path[1..], donor)
+pub fn Cell.graft(edit self, path: [Side], born: Frame, donor: Cell) {
+  proved require @at(path) is not none and donor.outcome.is_after(@birth_at(path, born))
+
+  claim @outcome == if path.is_empty() { donor.outcome } else { old @outcome }
+  claim every last: Int {
+    if (old self).ends_by(last) and donor.ends_by(last) { @ends_by(last) }
+  }
+
+  claim @at(path) is some(cell) and cell.has_fate_of(donor)
+
+  // Only her outcome and her descendants differ.
+  claim every other: [Side] {
+    path.is_prefix_of(other)
+      or other.is_prefix_of(path)
+      or identical(@at(other), (old self).at(other))
+  }
+
+  claim every other: [Side] {
+    path.is_prefix_of(other) or @outcome_at(other) == (old self).outcome_at(other)
+  }
+
+  claim every other: [Side] {
+    if other == path or not path.is_prefix_of(other) {
+      @note_at(other) == (old self).note_at(other)
+        and @birth_at(other, born) == (old self).birth_at(other, born)
+    }
+  }
+
+  if path.first() is some(side) and @outcome is :divided(frame) {
+    @daughters[Int(side)].graft(path[1..], frame, donor)
   } else {
     (@outcome, @daughters) = (donor.outcome, copy donor.daughters)
   }

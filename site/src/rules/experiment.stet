@@ -4,6 +4,7 @@ import ./cell { Cell, Frame, Outcome, Side }
 import ./round_trip
 import ./saved
 import ./settings { Film, Settings }
+import ./swapping { can_swap, is_swapped }
 
 // A cell is known by its family's number and its path, and is named as in "3", "3a" and "3ab".
 pub data CellId { family: Size, path: List<Side> = [] }
@@ -245,15 +246,26 @@ pub fn Experiment.set_note(edit self, id: CellId, note: Str) fails Refusal | cel
 
 // Two cells trade their outcomes and their descendants, and each keeps her own note.
 pub fn Experiment.swap(edit self, one: CellId, other: CellId) fails SwapRefusal {
+  claim succeeds == can_swap(old self, one, other)
+  claim if fails { identical(self, old self) } else { is_swapped(self, old self, one, other) }
+  claim if succeeds { can_swap(self, one, other) }
+
+  start = @settings.film.first_frame
   (first, second) = (@locate(one), @locate(other))
+  proof swapping.ancestor_ends_first(@families[first.position].founder, start, one.path, other.path)
+  proof swapping.ancestor_ends_first(@families[first.position].founder, start, other.path, one.path)
   if one == other { fail SwapRefusal.same_cell(one) }
   if other.descends_from(one) { fail SwapRefusal.same_line(one, other) }
   if one.descends_from(other) { fail SwapRefusal.same_line(other, one) }
   first.check_gift_to(second)
   second.check_gift_to(first)
 
-  @families[first.position].founder.graft(one.path, second.cell)
-  @families[second.position].founder.graft(other.path, first.cell)
+  @families[first.position].founder.graft(one.path, start, second.cell)
+  @families[second.position].founder.graft(other.path, start, first.cell)
+  prove @families[first.position].founder.at(one.path) is some(cell)
+    and cell.has_fate_of(second.cell)
+  prove @families[first.position].founder.birth_at(one.path, start) == first.born
+  prove @families[second.position].founder.birth_at(other.path, start) == second.born
 }
 
 // A copy of a cell, with her family's position in the list.
