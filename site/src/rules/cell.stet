@@ -111,6 +111,20 @@ pub spec fn Cell.living_at(self, frame: Frame) -> Int {
   }
 }
 
+// How many cells in this tree have the outcome.
+pub spec fn Cell.count_outcome(self, outcome: Outcome) -> Int {
+  own = Int(@outcome == outcome)
+  if @outcome is not :divided(_) { return own }
+  own + @daughters[0].count_outcome(outcome) + @daughters[1].count_outcome(outcome)
+}
+
+// How many cells in this tree have the note.
+pub spec fn Cell.count_note(self, note: Text) -> Int {
+  own = Int(@note == note)
+  if @outcome is not :divided(_) { return own }
+  own + @daughters[0].count_note(note) + @daughters[1].count_note(note)
+}
+
 // Whether this tree is `whole` as far as it has been followed, apart from the notes.
 pub spec fn Cell.is_start_of(self, whole: Cell) -> Bool {
   match @outcome {
@@ -258,6 +272,18 @@ pub fn Cell.graft(edit self, path: [Side], born: Frame, donor: Cell) {
       @note_at(other) == (old self).note_at(other)
         and @birth_at(other, born) == (old self).birth_at(other, born)
     }
+  }
+
+  // The tree loses what was hers, and gains what's the donor's.
+  claim (old self).at(path) is some(was) and every outcome: Outcome {
+    @count_outcome(outcome) - (old self).count_outcome(outcome)
+      == donor.count_outcome(outcome) - was.count_outcome(outcome)
+  }
+
+  claim (old self).at(path) is some(was) and every note: Text {
+    @count_note(note) - (old self).count_note(note)
+      == (donor.count_note(note) - Int(donor.note == note))
+        - (was.count_note(note) - Int(was.note == note))
   }
 
   if path.first() is some(side) and @outcome is :divided(frame) {

@@ -250,6 +250,17 @@ pub fn Experiment.swap(edit self, one: CellId, other: CellId) fails SwapRefusal 
   claim if fails { identical(self, old self) } else { is_swapped(self, old self, one, other) }
   claim if succeeds { can_swap(self, one, other) }
 
+  // No event or note is lost, and none is invented.
+  claim every outcome: Outcome {
+    @families.sum(it => it.founder.count_outcome(outcome))
+      == (old @families).sum(it => it.founder.count_outcome(outcome))
+  }
+
+  claim every note: Text {
+    @families.sum(it => it.founder.count_note(note))
+      == (old @families).sum(it => it.founder.count_note(note))
+  }
+
   start = @settings.film.first_frame
   (first, second) = (@locate(one), @locate(other))
   proof swapping.ancestor_ends_first(@families[first.position].founder, start, one.path, other.path)

@@ -135,14 +135,14 @@ proof fn division_has_daughter(founder: Cell, mother: [Side], side: Side) {
     == (founder.outcome_at(mother) is some(:divided(_)))
 }
 
-spec fn agree_at(one: Cell, other: Cell, path: [Side]) -> Bool {
+pub spec fn agree_at(one: Cell, other: Cell, path: [Side]) -> Bool {
   cell = other.at(path) else return true
   one.outcome_at(path) == cell.outcome and one.note_at(path) == cell.note
 }
 
 // There's nothing to a tree but its cells' outcomes and notes. Each generation takes a frame, which
 // limits the paths to look at.
-proof fn same_cells_same_tree(one: Cell, other: Cell, born: Frame) {
+pub proof fn same_cells_same_tree(one: Cell, other: Cell, born: Frame) {
   require other.outcome.is_after(born)
   require every path: [Side] { path.size > max_frame - born or agree_at(one, other, path) }
   claim identical(one, other)

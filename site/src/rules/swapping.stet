@@ -1,6 +1,7 @@
 // What swapping two cells has to do, and the proof that it can be taken back. None of this is run.
 import ./cell { Cell, Frame, Side }
 import ./experiment { CellId, Experiment, Family }
+import ./round_trip { agree_at, same_cells_same_tree }
 
 // Two different cells can swap if each one's event, if she has one, is after the other's birth.
 pub spec fn can_swap(experiment: Experiment, one: CellId, other: CellId) -> Bool {
@@ -78,5 +79,38 @@ pub proof fn ancestor_ends_first(founder: Cell, born: Frame, ancestor: [Side], p
       if ancestor.is_empty() { [] } else { ancestor[1..] },
       path[1..],
     )
+  }
+}
+
+// Swapping the same two again, from either of them, gives back the experiment as it was.
+pub proof fn swaps_back(
+  original: Experiment,
+  once: Experiment,
+  twice: Experiment,
+  one: CellId,
+  other: CellId,
+) {
+  require can_swap(original, one, other), is_swapped(once, original, one, other)
+  require is_swapped(twice, once, one, other) or is_swapped(twice, once, other, one)
+  claim identical(twice, original)
+
+  prove every i, was in original.families { identical(twice.families[i].founder, was.founder) } by {
+    now = twice.families[i].founder
+    prove every path: [Side] { agree_at(now, was.founder, path) } by {
+      same_fate_same_line(now, was.founder, one.path, path)
+      same_fate_same_line(now, was.founder, other.path, path)
+    }
+
+    same_cells_same_tree(now, was.founder, original.settings.film.first_frame)
+  }
+}
+
+proof fn same_fate_same_line(one: Cell, other: Cell, top: [Side], path: [Side]) {
+  claim if one.at(top) is some(now)
+      and other.at(top) is some(was)
+      and now.has_fate_of(was)
+      and top.is_prefix_of(path) {
+    one.outcome_at(path) == other.outcome_at(path)
+      and (path == top or one.note_at(path) == other.note_at(path))
   }
 }
