@@ -1,9 +1,11 @@
 #!/usr/bin/env python3
-"""With 10,000 cells, Fates opens within a second, and its CSV agrees with Python's fractions."""
+"""With 10,000 cells, Fates opens within a second, and its CSV agrees with Python's fractions. A
+swap among them moves just the two lines."""
 import bisect
 import collections
 import json
 import random
+import time
 from fractions import Fraction
 
 from support.chromium import Tab, open_browser
@@ -96,3 +98,31 @@ for last_frame in [600, 999_999]:
         rows = tab.run("downloaded.text()").splitlines()[1:]
         for row, expected in zip(rows, expected_rows(daughters), strict=True):
             assert row == expected, f"The CSV has {row}, and should have {expected}."
+
+
+def download_cells(tab):
+    tab.run("window.downloaded = null")
+    tab.click("Download")
+    tab.click("Backup (JSON)")
+    tab.wait_for("window.downloaded")
+    cells = json.loads(tab.run("downloaded.text()"))["cells"]
+    return {(cell["family"], cell["path"]): cell["outcome"] for cell in cells}
+
+
+with open_browser() as browser:
+    tab, _ = open_many(browser, 600)
+    before = download_cells(tab)
+    last = max(family for family, _ in before)
+    tab.run(tab.find("[role=button]", f"Cell {last}") + ".dispatchEvent(new MouseEvent('click', { bubbles: true }))")
+    tab.click("Swap with…")
+    tab.type("The other cell's full name", "1")
+    start = time.monotonic()
+    tab.click("Swap")
+    tab.wait_for(f"texts('#notice')[0] === '{last} and 1 swapped.'")
+    tab.wait_until_saved()
+    print(f"A swap was made and saved in {time.monotonic() - start:.2f} s")
+
+    tab.load()
+    moved = {1: last, last: 1}
+    expected = {(moved.get(family, family), path): outcome for (family, path), outcome in before.items()}
+    assert download_cells(tab) == expected != before
