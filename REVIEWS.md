@@ -47,3 +47,40 @@ The inputs start from this experiment, which has frames 1 to 100, 30 minutes per
 - A tab that was frozen, or left and gone back to, while another tab worked.
 - 9,450 cells in 150 families, 3,000 families, one family of 8,191 cells, and a line of 2,500 generations. No step took much over 2 s.
 - Every tab at 1280, 1024 and 390 pixels wide, and a click on every cell's mark in the practice's trees.
+
+## 2027-01-09, a second review, at 04775b8
+
+Two more bugs were found, both on uncommon paths, and neither is in the figures. Everything below was seen in the built site, in Chromium. The inputs start from the same experiment as above, here named Trial. The code hasn't changed, so the three bugs above still stand. The second of them also happens with the Columns list open under Cells.
+
+### Bugs, worst first
+
+**1. A tab can come back on a different experiment, and its next tap is recorded there.**
+
+- Input: Open Trial in two tabs, and get two versions of it: in the first, divide 4b at 45 while its saves are made to fail, in the second divide 4b at 60, and then in the first press “Try saving again”. Rename the first tab's version to Other, as the warning advises, which leaves the second tab on Trial. Take the second tab to another page. In the first, open Trial and press E, then open Other and press E. In the second, press Back, type 80 and press X.
+- Right answer: The second tab is still on Trial, and Trial's 4bb died at 80. README.md says that each tab keeps its own experiment open until that's deleted, even through a reload. Nothing was deleted, and the menu lists Trial and Other as two experiments.
+- What it did: The tab came back on Other, with no warning, and saved that Other's 4bb died at 80. Trial's 4bb stayed unfinished. The two share their cells' names, so the switch is easy to miss.
+
+**2. Undo and redo in the Note field write another experiment's note into this one.**
+
+- Input: Write the note `upper left` on 4b. Open a backup of the starting experiment as a second one, reload, and write `round` on its 4b. Go back to Trial by the menu, click in the Note field, and press Ctrl+Z and then Ctrl+Y.
+- Right answer: The note is still `upper left`. Nothing was typed in Trial since it was opened, and README.md says that Undo doesn't reach past opening another experiment.
+- What it did: The note became `upper leftroundround`, and was still so after a reload.
+- It garbles a note within one experiment too. Write `upper left` and press Enter, then Ctrl+Z and Ctrl+Shift+Z, which rightly take it away and bring it back. Click in the field and press the same two again: the note becomes `upper leftupper leftupper left`.
+
+### For the owner to decide
+
+- **One Ctrl+Z too many in another field erases the keypad's note.** Write `upper left` on 4b, type `3` in Search under Cells or in “Born from frame”, and press Ctrl+Z twice. The note is saved as blank, with no notice. That's how Chromium's own undo works, and the page's Undo brings the note back.
+- **Two versions with equally many cells have the same label.** In bug 1, before the renaming, the menu has “Trial (23 cells)” twice, and the warning says to rename or delete one. Nothing says how they differ or which is newer, and deleting can't be undone. “New experiment…” also accepts a name that's taken.
+- **With a full disk, the tab that has unsaved work can't delete an experiment to make room.** With the site's quota used up, tap in Trial, and then delete another experiment. It leaves that tab's menu but stays on disk, and the warning stays. The same deletion from a second tab works.
+- **From the eighth generation on, different cells are shown under one name.** Divide 1 and then each first daughter, nine times in all. The keypad says “follow 1…aaaaa, the first daughter of 1…aaaaa”, and the tree has two cells labeled “1…aaaab”. “Swap with…” doesn't take that name. Tooltips, the unfinished branches and Cells have the full ones.
+- **After a click on Undo, a Space undoes another tap.** The notice reads “Undone.” both times. The outcome keys and “Swap with…” guard against a Space that was meant for the viewer, but Undo doesn't.
+
+### What else was tried, and held
+
+- About 13,700 random clicks, double clicks and keys, at two window sizes, with reloads. Nothing panicked or drew a NaN, and each reload kept the experiment as it was.
+- 200 steps of Undo, and then of Redo. A double tap on a phone whose second half lands on “Delete”, and a double click that lands on “Remove them”.
+- Killing the browser after some taps. They were kept when it was killed 0.05 s later or more, and the experiment was whole even when it was killed at once.
+- Plain http under a name other than localhost, with two tabs. Adding and deleting experiments while saves fail.
+- Decimal points and commas in the settings, in English and German. The least and most minutes per frame, with frames 0 to 999,999. Backups that were edited by hand, and names with slashes in downloads.
+- Sorting and searching under Cells, the sliders' keys, odd ages under Fates, and long names of treatments in windows from 320 to 1280 pixels wide.
+- A library of 42 experiments and about 90,000 cells loaded in 0.5 s. With 10,000 cells, a note took at most 0.13 s a letter, whichever results were showing.
