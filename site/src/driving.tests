@@ -67,6 +67,11 @@ pub fn tap(tab: BrowserTab, frame: Int, fate: Str) {
   tab.click(fate)
 }
 
+// Presses a key for each character, wherever the focus is.
+pub fn press_keys(tab: BrowserTab, keys: Str) {
+  for key in keys.chars { tab.press("{key}") }
+}
+
 // Swaps the keypad's cell with another, or leaves the dialog open if that's refused.
 pub fn swap_with(tab: BrowserTab, name: Str) {
   tab.click("Swap with…")

@@ -75,6 +75,15 @@ pub fn mixed_fates() -> Experiment {
   experiment
 }
 
+// The same cells, with Taxol as the treatment that has no families.
+pub fn taxol_trial() -> Experiment {
+  var experiment = mixed_fates()
+  var settings = copy experiment.settings
+  settings.treatments[2].name = "Taxol"
+  experiment.change_settings(settings)
+  experiment
+}
+
 // One press of the keypad, for generated tests. `cell` picks among all the cells, so that some
 // presses are corrections.
 pub data Tap { cell: u8, kind: TapKind, frames_later: Int } where 0 <= frames_later <= 30

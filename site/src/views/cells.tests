@@ -1,7 +1,7 @@
-import test_tabs { css }
-import ../driving { FakeKeeper, open_with, prompt, rows }
+import test_tabs { css, wait }
+import ../driving { FakeKeeper, display, open_with, press_keys, prompt, rows, stored, tap }
 import ../lasting { Keeper }
-import ../rules/fixtures { trial }
+import ../rules/fixtures { id, taxol_trial, trial }
 
 with test_tabs, Keeper = FakeKeeper {}
 
@@ -17,4 +17,25 @@ test "every cell has a row, which leads to the cell" {
   ]
   tab.click("2b")
   expect tab.texts(css(".family h2")) == ["Family 2"] and prompt(tab).starts_with("Correcting 2b")
+}
+
+test "typing in an open list records nothing, and the keys work again once it's closed" {
+  tab = open_with(taxol_trial())
+  tap(tab, 45, "Divided")
+  tab.click("Cells")
+  for list in ["Filter by Outcome", "Filter by Treatment", "Columns"] {
+    tab.click(list)
+    press_keys(tab, "reached60x")
+    tab.press("ctrl+z")
+    tab.press("escape")
+  }
+
+  wait(1s)
+  var expected = taxol_trial()
+  expected.record(id("4b"), :divided(45))
+  expect stored(tab) == expected and prompt(tab).contains("follow 4ba,") and display(tab) == "45"
+  press_keys(tab, "60x")
+  wait(1s)
+  expected.record(id("4ba"), :died(60))
+  expect stored(tab) == expected
 }
