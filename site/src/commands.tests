@@ -1,8 +1,10 @@
 // The keypad's keys, while the focus is on something else.
 import test_tabs { BrowserTab, css, wait }
-import ./driving { FakeKeeper, display, notice, open_with, pick, prompt, stored }
+import ./driving {
+  FakeKeeper, display, notice, open_page, open_with, pick, press_keys, prompt, stored, tap,
+}
 import ./lasting { Keeper }
-import ./rules/fixtures { trial }
+import ./rules/fixtures { id, trial }
 
 with test_tabs, Keeper = FakeKeeper {}
 
@@ -74,4 +76,75 @@ test "the up and down keys still choose a treatment" {
   tab = open_with(trial())
   tab.press_in("Treatment", "down")
   expect tab.value("Treatment") == "1"
+}
+
+fn keypad(tab: BrowserTab) -> List<Text> {
+  [prompt(tab), display(tab), notice(tab), "{tab.is_disabled("Undo")} {tab.is_disabled("Redo")}"]
+}
+
+// Tries each kind of key, with the focus where opening left it and then on the keypad itself.
+fn try_open_list(tab: BrowserTab, opener: Str) {
+  before = keypad(tab)
+  tab.click(opener)
+  for key in ["7", "right", "backspace", "d", "x", "l", "e", "ctrl+z", "ctrl+shift+z"] {
+    tab.press(key)
+    expect keypad(tab) == before
+  }
+
+  tab.press("escape")
+  expect keypad(tab) == before
+  tab.click(opener)
+  for (target, key) in [("Frame", "e"), ("Undo", "enter"), ("Reached the end", "space")] {
+    // A menu closes when the focus leaves it, but a list stays open.
+    tab.focus(target)
+    if tab.count(css(":popover-open:has(input)")) > 0 { tab.press(key) }
+    expect keypad(tab) == before
+  }
+
+  tab.press("escape")
+}
+
+test "while any list or menu is open, no key works the keypad, Undo or Redo" {
+  set_time_limit(120s)
+  panel =
+    each("This family", "All trees", "Treatments", "Fates", "Sisters", "Living count", "Cells")
+  tab = open_with(trial())
+
+  // There's now a step to undo, one to redo, and a correction to call off.
+  tap(tab, 50, "Divided")
+  for key in ["e", "ctrl+z"] { tab.press(key) }
+  pick(tab, "1ba")
+  tab.click(panel)
+
+  // The lists are found by their markup, so a new one is tried too.
+  area = if panel == "This family" { ".app" } else { ".panel" }
+  openers = tab.texts(css("{area} :is([popovertarget], [aria-haspopup])"))
+  expect openers.size >= match panel {
+    "This family" => 2
+    "Cells" => 3
+    else => 0
+  }
+
+  for label in openers {
+    try_open_list(tab, css(":is([popovertarget], [aria-haspopup])", text: label))
+  }
+
+  tab.press("e")
+  expect notice(tab) == "1ba reached the end."
+}
+
+test "the rest of a note presses no keys, when another tab has taken its cell off the keypad" {
+  (one, two) = (open_with(trial()), open_page())
+  one.type("Note on 1bb", "upper")
+  wait(1s)
+  two.press("e")
+  wait(1s)
+  press_keys(one, "left")
+  wait(1s)
+  var expected = trial()
+  expected.set_note(id("1bb"), "upper")
+  expected.record(id("1bb"), :reached_end)
+  expect stored(one) == expected
+  for key in ["enter", "e"] { one.press(key) }
+  expect notice(one) == "3ba reached the end."
 }
