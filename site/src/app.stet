@@ -38,7 +38,7 @@ view Page() {
         </p>
       }
       <main>
-        <section class="pad dark" aria-label="Keypad">
+        <section class="pad dark" aria-label="Keypad" on.keydown={commands.press_in_keypad(event)}>
           <Prompt/>
           <Keypad/>
           if tracking.current is some(life) {

@@ -37,7 +37,7 @@ var listener = shortcuts.Listener()
 
 // A field that's being typed in keeps all of its keys, even Escape.
 pub fn press(key: KeyEvent) {
-  if key.in_text_field { return }
+  if key.in_text_field or is_list_open() { return }
 
   if digit_of(key) is some(digit) {
     key.prevent_default()
@@ -52,6 +52,16 @@ pub fn press(key: KeyEvent) {
   // A key that's held down mustn't finish one branch after another.
   if key.repeat and action is :record(_) { return }
   run(action)
+}
+
+// A list can be open wherever the focus is. Toasts and tooltips are popovers too, but manual ones.
+fn is_list_open() -> Bool {
+  not Window.find("[popover=auto]:popover-open, [role=menu]", "id").is_empty()
+}
+
+// Enter and Space are the browser's own keys for a button, so ignoring them isn't enough.
+pub fn press_in_keypad(key: KeyEvent) {
+  if key.key is "Enter" | " " and not key.in_text_field and is_list_open() { key.prevent_default() }
 }
 
 // A closed <select> would take a letter, a digit or an arrow as the choice of another option.

@@ -93,11 +93,12 @@ fn try_open_list(tab: BrowserTab, opener: Str) {
 
   tab.press("escape")
   expect keypad(tab) == before
+
+  // Tab closes a menu, but leads out of a list and leaves it open.
+  if tab.attribute(opener, "popovertarget") is none { return }
   tab.click(opener)
   for (target, key) in [("Frame", "e"), ("Undo", "enter"), ("Reached the end", "space")] {
-    // A menu closes when the focus leaves it, but a list stays open.
-    tab.focus(target)
-    if tab.count(css(":popover-open:has(input)")) > 0 { tab.press(key) }
+    tab.press_in(target, key)
     expect keypad(tab) == before
   }
 

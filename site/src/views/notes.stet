@@ -11,7 +11,16 @@ pub view Notes(life: Life) {
     "Which one is it?"
   }
 
-  <label class="input">
+  // The label gets the focus if another tab takes the field's cell away, and it keeps the keys, or
+  // the rest of the note would go to the keypad.
+  <label
+    class="input"
+    tabindex="-1"
+    on.keydown={
+      event.stop_propagation()
+      if event.key is "Enter" | "Escape" { commands.focus_display() }
+    }
+  >
     <span>"Note"</span>
     <input
       key={life.id.name()}
@@ -21,8 +30,6 @@ pub view Notes(life: Life) {
       value={life.note}
       on.input={tracking.set_note(life.id, value)}
       on.blur={tracking.finish_note()}
-      on.keydown.enter={commands.focus_display()}
-      on.keydown.escape={commands.focus_display()}
     />
   </label>
   <ul class="clues">
