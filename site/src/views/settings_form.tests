@@ -3,7 +3,7 @@ import ../driving {
   FakeKeeper, choose, display, notice, open_page, open_with, pick, prompt, stored, tap,
 }
 import ../lasting { Keeper }
-import ../rules/fixtures { empty, finished, trial }
+import ../rules/fixtures { empty, finished, taxol_trial, trial }
 
 with test_tabs, Keeper = FakeKeeper {}
 
@@ -199,4 +199,49 @@ test "an experiment with no families, or a new one, has nothing to warn of" {
   tab.type("First frame", "0")
   tab.type("Last frame", "150")
   expect tab.count(css(".alert, [type=checkbox]")) == 0
+}
+
+fn replace_taxol(tab: BrowserTab) {
+  tab.click("Settings")
+  tab.click("Remove treatment 3")
+  tab.click("Add a treatment")
+  tab.type("Treatment 3", "DMSO")
+}
+
+fn treatments(tab: BrowserTab) -> List<Text> { tab.texts(css(".starting button")) }
+
+fn sixth_family(treatment: Str) -> List<Text> {
+  [
+    "6,6,,{treatment},0,,divided,20,,,",
+    "6a,6,6,{treatment},1,20,unfinished,,,,",
+    "6b,6,6,{treatment},1,20,unfinished,,,,",
+  ]
+}
+
+test "a treatment that another tab has begun to use can be renamed, but not replaced" {
+  (one, two) = (open_with(taxol_trial()), open_page())
+  replace_taxol(one)
+  two.click("Add a starting cell in Taxol")
+  tap(two, 20, "Divided")
+  wait(1s)
+  before = stored(two)
+  one.click("Save")
+  wait(1s)
+  expect stored(one) == before
+  expect one.texts(role(:alert)) == ["“Taxol” can't be removed while a family has it."]
+  one.click("Cancel")
+  expect treatments(one) == ["Control", "Drug", "Taxol"]
+  expect spreadsheet(one)[21..] == sixth_family("Taxol")
+  one.click("Settings")
+  one.type("Treatment 3", "Paclitaxel")
+  one.click("Save")
+  expect spreadsheet(one)[21..] == sixth_family("Paclitaxel")
+}
+
+test "a treatment that nobody uses can be replaced, and its color goes to the new one" {
+  tab = open_with(taxol_trial())
+  replace_taxol(tab)
+  tab.click("Save")
+  expect treatments(tab) == ["Control", "Drug", "DMSO"]
+  expect tab.attribute("Add a starting cell in DMSO", "data-hue") == "2"
 }
