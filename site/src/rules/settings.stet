@@ -14,8 +14,10 @@ pub fn Film.length(self) -> Frame { @last_frame - @first_frame }
 
 pub data Treatment { key id: Size, name: Text }
 
-// Which of the style sheet's six colors a treatment has.
-pub fn hue(treatment: Size) -> Int { treatment % 6 }
+pub const hues = 6
+
+// Which of the style sheet's colors a treatment has.
+pub fn hue(treatment: Size) -> Int { treatment % hues }
 
 pub data Settings { title: Text, film: Film, treatments: List<Treatment> }
   where has_distinct_ids(treatments), "must have a treatment, and a different id for each"

@@ -1,7 +1,7 @@
 // Settings while they're being typed, when they may not yet make sense.
 import unicode
 import ./cell { Frame, max_frame }
-import ./settings { Film, Minutes, Settings, Treatment }
+import ./settings { Film, Minutes, Settings, Treatment, hue, hues }
 
 pub data SettingsDraft {
   title: Text = "",
@@ -9,6 +9,8 @@ pub data SettingsDraft {
   last_frame: Int? = none,
   minutes_per_frame: F64? = none,
   treatments: List<Treatment> = [Treatment { id: 0, name: "Control" }],
+  // A family may have any of these by the time of the save, even one that the draft has removed.
+  original_ids: List<Size> = [],
 }
 
 pub data Problem { message: Text }
@@ -20,13 +22,18 @@ pub fn SettingsDraft.of(settings: Settings) -> SettingsDraft {
     last_frame: settings.film.last_frame,
     minutes_per_frame: settings.film.minutes_per_frame,
     treatments: settings.treatments,
+    original_ids: settings.treatments.map(it => it.id),
   }
 }
 
-// The new treatment takes the lowest id that's free, and with it the first color that is.
+// The new treatment takes a free id that has the first of the least used colors.
 pub fn SettingsDraft.add_treatment(edit self) -> Size {
-  var id: Size = 0
-  while @treatments.any(it => it.id == id) { id += 1 }
+  // It never passes for another, whose families it would take.
+  claim not @original_ids.has(result) and every it in old @treatments { it.id != result }
+
+  uses = List.filled_by(hues, color => @treatments.count(it => hue(it.id) == color))
+  var id: Size = uses.find_where(count => count == uses.min()) else panic("there are colors")
+  while @original_ids.has(id) or @treatments.any(it => it.id == id) { id += hues }
   @treatments.push(Treatment { id, name: "" })
   id
 }

@@ -61,3 +61,13 @@ test "a family's treatment changes only if its own row is renamed" (edits: Edits
 
   expect expected == experiment.settings.treatment_name(experiment.families[0].treatment)
 }
+
+test "six treatments have six colors, however often one is replaced" {
+  var draft = SettingsDraft.of(empty().settings)
+  for _ in 0..4 { _ = draft.add_treatment() }
+  for position in [1, 5, 0, 2] {
+    _ = draft.treatments.remove(position)
+    _ = draft.add_treatment()
+    expect draft.treatments.map(it => hue(it.id)).sorted() == [0, 1, 2, 3, 4, 5]
+  }
+}
