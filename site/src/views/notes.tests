@@ -1,7 +1,8 @@
-import test_tabs { css }
-import ../driving { FakeKeeper, display, notice, open_with, tap }
+import json
+import test_tabs { BrowserTab, css, wait }
+import ../driving { FakeKeeper, choose, display, notice, open_with, press_keys, tap, use_chromium }
 import ../lasting { Keeper }
-import ../rules/fixtures { empty }
+import ../rules/fixtures { empty, taxol_trial }
 
 with test_tabs, Keeper = FakeKeeper {}
 
@@ -39,4 +40,72 @@ test "a note that's typed over later comes back with undo" {
 
   tab.click("Undo")
   expect tab.value("Note on 1") == "well B3"
+}
+
+// These need the browser's own undo, which the simulated one hasn't got.
+fn open_in_chromium() -> BrowserTab {
+  tab = open_with(taxol_trial())
+  use_chromium(tab)
+  tab
+}
+
+fn write(tab: BrowserTab, note: Str) {
+  tab.type("Note on 4b", note)
+  tab.press("enter")
+}
+
+fn reload(tab: BrowserTab) {
+  wait(1s)
+  tab.reload()
+  wait(1s)
+}
+
+fn open_second_trial(tab: BrowserTab) {
+  tab.add_file("Trial.json", "application/json", json.encode(taxol_trial()).bytes)
+  tab.type(css("input[type=file]"), "Trial.json")
+  reload(tab)
+}
+
+test "undo and redo in the field bring nothing from another experiment's note" {
+  tab = open_in_chromium()
+  write(tab, "upper left")
+  open_second_trial(tab)
+  write(tab, "round")
+  choose(tab, "Experiments", "Trial")
+  tab.click("Note on 4b")
+  for key in ["ctrl+z", "ctrl+y"] { tab.press(key) }
+  reload(tab)
+  expect tab.value("Note on 4b") == "upper left"
+  choose(tab, "Experiments", "Trial (2)")
+  expect tab.value("Note on 4b") == "round"
+}
+
+test "undo and redo in the field don't repeat a note that the page's Undo has brought back" {
+  tab = open_in_chromium()
+  write(tab, "upper left")
+  tab.press("ctrl+z")
+  expect tab.value("Note on 4b") == ""
+  tab.press("ctrl+shift+z")
+  tab.click("Note on 4b")
+  for key in ["ctrl+z", "ctrl+shift+z"] { tab.press(key) }
+  expect tab.value("Note on 4b") == "upper left"
+  reload(tab)
+  expect tab.value("Note on 4b") == "upper left"
+}
+
+test "what has just been typed can be taken back and put back, a piece at a time" {
+  tab = open_in_chromium()
+  write(tab, "upper")
+  tab.click("Note on 4b")
+  tab.press("ctrl+a")
+  press_keys(tab, "oops")
+  for (key, note) in [
+    ("z", "upper"), ("z", ""), ("y", "upper"), ("shift+z", "oops"), ("z", "upper"),
+  ] {
+    tab.press("ctrl+{key}")
+    expect tab.value("Note on 4b") == note
+  }
+
+  reload(tab)
+  expect tab.value("Note on 4b") == "upper"
 }
