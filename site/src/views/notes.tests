@@ -1,8 +1,13 @@
 import json
+import random
 import test_tabs { BrowserTab, css, wait }
-import ../driving { FakeKeeper, choose, display, notice, open_with, press_keys, tap, use_chromium }
+import ../driving {
+  FakeKeeper, choose, display, notice, open_page, open_with, pick, press_keys, stored, tap,
+  use_chromium,
+}
 import ../lasting { Keeper }
 import ../rules/fixtures { empty, taxol_trial }
+import ../rules/lives { Lives }
 
 with test_tabs, Keeper = FakeKeeper {}
 
@@ -108,4 +113,66 @@ test "what has just been typed can be taken back and put back, a piece at a time
 
   reload(tab)
   expect tab.value("Note on 4b") == "upper"
+}
+
+type Step =
+  | write
+  | keys_in_field
+  | keys_elsewhere
+  | page_undo
+  | other_cell
+  | other_trial
+  | other_tab
+
+const field = "[aria-label^='Note on']"
+
+// The experiment and the field's label, which together say whose note it is.
+fn owner(tab: BrowserTab) -> (Text, Text) {
+  (tab.texts(css(".chooser"))[0], tab.name_of(css(field)))
+}
+
+// Whatever is typed is new, and then counts as a text that the note has had.
+fn add_letter(tab: BrowserTab, letter: Char, edit had: Set<((Text, Text), Text)>) {
+  before = tab.value(css(field))
+  tab.press_in(css(field), "end")
+  tab.press("{letter}")
+  expect tab.value(css(field)) == "{before}{letter}"
+  had.add((owner(tab), "{before}{letter}"))
+  wait(1s)
+}
+
+test "whatever comes between, a note only ever holds a text that was written for its cell" {
+  set_time_limit(120s)
+  var rng = random.new(each(0..4)), had = Set<((Text, Text), Text)>()
+  tab = open_in_chromium()
+  open_second_trial(tab)
+  other = open_page()
+  steps = Step.all[..] + [Step.write, :write, :keys_in_field]
+  for letter in "abcdefghijklmnopqrstuvwxyz".chars {
+    keys = List.filled_by(3, _ => ["ctrl+z", "ctrl+z", "ctrl+y", "ctrl+shift+z"][rng.below(4)])
+    match steps[rng.below(steps.size)] {
+      :write => add_letter(tab, letter, edit had)
+      :keys_in_field => for key in keys { tab.press_in(css(field), key) }
+      :keys_elsewhere => {
+        before = tab.value(css(field))
+        tab.click(["Help", "Experiments"][rng.below(2)])
+        for key in keys { tab.press(key) }
+        tab.press("escape")
+        expect tab.value(css(field)) == before
+      }
+      :page_undo => for key in keys { tab.press_in("Frame", key) }
+      :other_cell => pick(tab, ["4a", "4b"][rng.below(2)])
+      :other_trial => choose(tab, "Experiments", ["Trial", "Trial (2)"][rng.below(2)])
+      :other_tab => add_letter(other, letter, edit had)
+    }
+
+    wait(1s)
+    saved = stored(tab) else panic("nothing is saved")
+    for life in Lives(saved).all {
+      key = (saved.settings.title, "Note on {life.id.name()}")
+      expect life.note == "" or had.has((key, life.note))
+    }
+
+    expect tab.value(css(field)) == "" or had.has((owner(tab), tab.value(css(field))))
+  }
 }
