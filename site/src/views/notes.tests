@@ -1,6 +1,6 @@
 import json
 import random
-import test_tabs { BrowserTab, css, wait }
+import test_tabs { BrowserTab, css, role, wait }
 import ../driving {
   FakeKeeper, choose, display, notice, open_page, open_with, pick, press_keys, stored, tap,
   use_chromium,
@@ -155,7 +155,7 @@ test "whatever comes between, a note only ever holds a text that was written for
       :keys_in_field => for key in keys { tab.press_in(css(field), key) }
       :keys_elsewhere => {
         before = tab.value(css(field))
-        tab.click(["Help", "Experiments"][rng.below(2)])
+        tab.click(role(:button, ["Help", "Experiments"][rng.below(2)]))
         for key in keys { tab.press(key) }
         tab.press("escape")
         expect tab.value(css(field)) == before
