@@ -3,11 +3,12 @@ import json
 import random
 import test_tabs { BrowserTab, css, role, wait }
 import ./driving {
-  FakeKeeper, choose, open_page, open_with, pick, prompt, stored, tap, use_chromium,
+  FakeKeeper, choose, display, notice, open_page, open_with, pick, press_keys, prompt, stored,
+  swap_with, tap, use_chromium,
 }
 import ./lasting { Keeper }
 import ./rules/lives { Lives }
-import ./rules/fixtures { empty, id, trial }
+import ./rules/fixtures { empty, id, taxol_trial, trial }
 
 with test_tabs, Keeper = FakeKeeper {}
 
@@ -303,4 +304,60 @@ test "a tab that's behind takes a tap for its own experiment, and takes no yes t
   var expected = trial()
   expected.record(id("1bb"), :died(77))
   expect stored(tab) == expected and tab.stored_file("experiments/trial@2") is not none
+}
+
+fn keypad(tab: BrowserTab) -> List<Text> { [prompt(tab), display(tab), notice(tab)] }
+
+fn remove_family(tab: BrowserTab, number: Int) {
+  tab.click("{number} from frame 1")
+  tab.click("Remove this family")
+  tab.click("Remove it")
+  wait(1s)
+}
+
+fn delete_experiment(tab: BrowserTab) {
+  choose(tab, "Experiments", "Delete this experiment…")
+  tab.click("Delete")
+  wait(1s)
+}
+
+test "a frame that was typed for a cell goes when another tab removes her family" {
+  (one, two) = (open_with(taxol_trial()), open_page())
+  one.click("Add a starting cell in Control")
+  press_keys(one, "95")
+  wait(1s)
+  remove_family(two, 6)
+  expect prompt(one).contains("follow 4b,") and display(one) == "30"
+  one.press("x")
+  wait(1s)
+  expect notice(one) == "4b was born at frame 30, so enter a later frame."
+  expect stored(one) == taxol_trial()
+}
+
+test "a frame that was typed for a cell goes when another tab's swap gives her name to another" {
+  (one, two) = (open_with(taxol_trial()), open_page())
+  tap(one, 45, "Divided")
+  one.click("Add a starting cell in Control")
+  tap(one, 60, "Divided")
+  one.click("4ba from frame 45")
+  press_keys(one, "95")
+  wait(1s)
+  two.click("6a from frame 60")
+  pick(two, "6")
+  swap_with(two, "4b")
+  wait(1s)
+  expect prompt(one).contains("follow 4ba,") and display(one) == "60"
+}
+
+test "when another tab deletes the experiment, the practice is as a fresh load shows it" {
+  (one, two) = (open_with(taxol_trial()), open_page())
+  one.click("All trees")
+  one.click(css("[aria-label='Family 1']"))
+  pick(one, "1bb")
+  tap(one, 77, "Divided")
+  one.press("9")
+  expect notice(one) == "1bb divided at frame 77."
+  wait(1s)
+  delete_experiment(two)
+  expect one.screen() == open_page().screen()
 }
