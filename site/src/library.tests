@@ -361,3 +361,37 @@ test "when another tab deletes the experiment, the practice is as a fresh load s
   delete_experiment(two)
   expect one.screen() == open_page().screen()
 }
+
+test "whatever another tab does to the open experiment, the typed frame and the notice go" {
+  set_time_limit(120s)
+  work = each("tap", "note", "treat", "add", "remove", "swap", "settings", "delete")
+  is_practising = each(false, true)
+  (one, two) = (if is_practising { open_page() } else { open_with(trial()) }, open_page())
+  tap(one, 99, "Divided")
+  wait(1s)
+  one.press("7")
+  expect display(one) == "7"
+  match work {
+    "tap" => two.press("e")
+    "note" => two.type(css("[aria-label^='Note on']"), "round")
+    "treat" => two.press_in("Treatment", "down")
+    "add" => two.click(css(".starting button:first-of-type"))
+    "remove" => for label in ["Remove this family", "Remove it"] { two.click(label) }
+    "swap" => swap_with(two, if is_practising { "1abb" } else { "1bbb" })
+    "settings" => {
+      two.click("Settings")
+      two.type("Name", "Renamed")
+      two.click("Save")
+    }
+    _ if is_practising => {
+      choose(two, "Experiments", "Start the practice over…")
+      two.click("Start over")
+    }
+    else => delete_experiment(two)
+  }
+
+  wait(1s)
+  expect prompt(one).starts_with("Go to frame {display(one)} and")
+  expect notice(one).starts_with("When something happens")
+  if work == "delete" { expect keypad(one) == keypad(open_page()) }
+}
