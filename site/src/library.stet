@@ -40,7 +40,11 @@ var held: Experiment? = none
 task watch_open_version {
   restart on @open_key, @saved.all.has(@open_key)
 
-  if @open_key != @wanted_key { tracking.hear_outside_change() }
+  if @open_key != @wanted_key {
+    was_changed = @saved.all.has(@open_key) and @open_id == experiment_of(@wanted_key)
+    if was_changed { tracking.hear_outside_change() } else { tracking.start_afresh() }
+  }
+
   if @saved.all.has(@open_key) { hold(@open_key) }
 }
 

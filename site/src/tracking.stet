@@ -190,9 +190,10 @@ pub fn start_afresh() {
   follow(none)
 }
 
-// Undo would erase another tab's work, and so would a tap on a cell that it has just finished.
+// Undo would erase another tab's work, and so would a tap on a cell that it has just finished. The
+// frame and the notice always go, since even the same name may now be another cell's.
 pub fn hear_outside_change() {
   @history.clear()
   @noting = none
-  if @chosen is none or @current?.outcome != :unfinished { follow(none) }
+  follow(if @current?.outcome == :unfinished { @chosen } else { none })
 }
