@@ -1,7 +1,7 @@
 // What's left in the browser when several tabs have been saving.
 import json
 import random
-import test_tabs { BrowserTab, css, role, wait }
+import test_tabs { BrowserTab, css, open_blank_tab, role, wait }
 import ./driving {
   FakeKeeper, choose, display, notice, open_page, open_with, pick, press_keys, prompt, stored,
   swap_with, tap, use_chromium,
@@ -394,4 +394,60 @@ test "whatever another tab does to the open experiment, the typed frame and the 
   expect prompt(one).starts_with("Go to frame {display(one)} and")
   expect notice(one).starts_with("When something happens")
   if work == "delete" { expect keypad(one) == keypad(open_page()) }
+}
+
+fn rename(tab: BrowserTab, title: Str) {
+  tab.click("Settings")
+  tab.type("Name", title)
+  tab.click("Save")
+  wait(1s)
+}
+
+// The first tab's 4b divided at 45, and the second's at 60. Both versions are on disk.
+fn fork(one: BrowserTab, two: BrowserTab) {
+  one.set_storage_full(true)
+  tap(one, 45, "Divided")
+  wait(1s)
+  one.set_storage_full(false)
+  tap(two, 60, "Divided")
+  wait(1s)
+  retry(one)
+}
+
+// All that a tab takes with it to another page.
+type Bookmark = List<(Text, Text?)>
+
+fn bookmark(tab: BrowserTab) -> Bookmark {
+  tab.stored_keys(:session).map(key => (key, tab.stored(:session, key)))
+}
+
+// site/test/coming_back.py does this with the browser's own Back.
+fn come_back(kept: Bookmark) -> BrowserTab {
+  tab = open_blank_tab()
+  for (key, value) in kept { tab.store(:session, key, value) }
+  tab.visit("/")
+  wait(1s)
+  tab
+}
+
+fn place(tab: BrowserTab) -> Text { "{tab.texts(css(".chooser"))[0]}: {prompt(tab)}" }
+
+test "a tab comes back on its own experiment, and not on the version that was renamed" {
+  (one, leaving) = (open_with(taxol_trial()), open_page())
+  fork(one, leaving)
+  rename(one, "Other")
+  kept = bookmark(leaving)
+  leaving.close()
+  for title in ["Trial", "Other"] {
+    choose(one, "Experiments", title)
+    one.press("e")
+    wait(1s)
+  }
+
+  two = come_back(kept)
+  expect place(two).starts_with("Trial: Go to frame 60 and follow 4bb,")
+  press_keys(two, "80x")
+  wait(1s)
+  expect own_experiments().map(it => (it.settings.title, Lives(it).find(id("4bb"))?.outcome))
+    == [("Other", some(:unfinished)), ("Trial", some(:died(80)))]
 }
