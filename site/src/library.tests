@@ -451,3 +451,83 @@ test "a tab comes back on its own experiment, and not on the version that was re
   expect own_experiments().map(it => (it.settings.title, Lives(it).find(id("4bb"))?.outcome))
     == [("Other", some(:unfinished)), ("Trial", some(:died(80)))]
 }
+
+// One of two versions of Trial. It's an experiment of its own once it's renamed beside the other.
+data Line {
+  divided_at: Int,
+  title: Text = "Trial",
+  waiting: Int = 2,
+  is_deleted: Bool = false,
+  is_its_own: Bool = false,
+}
+
+fn Line.summary(self) -> Text { "{@title}, {@waiting} waiting, 4ba from frame {@divided_at}" }
+
+fn summary(tab: BrowserTab) -> Text {
+  (title, waiting) = (tab.texts(css(".chooser"))[0], tab.texts(css(".waiting button")))
+  if title == "Practice time-lapse" { return "practice" }
+  "{title}, {waiting.size} waiting, {waiting[0]}"
+}
+
+// A tab is on its own version while there is one, and then only on another that has the name it
+// knew.
+fn right_place(lines: [Line], own: Size) -> Text {
+  found = if lines[own].is_deleted {
+    lines.first_where(it => not it.is_deleted and it.title == "Trial")
+  } else {
+    lines[own]
+  }
+
+  found?.summary() else "practice"
+}
+
+type Deed = work | rename | delete
+
+test "whatever is done to two versions, a tab stays with its own, whether it's there or away" {
+  set_time_limit(120s)
+  deeds = [each(Deed.all), each(Deed.all), each(Deed.all)]
+  first = each(0, 1)
+  workers = [open_with(taxol_trial()), open_page()]
+  before_fork = bookmark(workers[0])
+  fork(workers[0], workers[1])
+  var lines = [Line { divided_at: 45 }, Line { divided_at: 60 }]
+  bookmarks = workers.map(it => bookmark(it))
+  idle = bookmarks.map(it => come_back(it))
+  var idle_on = [0, 1]
+
+  // One version gets two deeds, and the other one in between.
+  for turn, deed in deeds {
+    own = (first + turn) % 2
+    if lines[own].is_deleted { continue }
+    has_rival = not lines[1 - own].is_deleted and lines[1 - own].title == lines[own].title
+    match deed {
+      :work => {
+        workers[own].click("Add a starting cell in Drug")
+        lines[own].waiting += 1
+      }
+      :rename => {
+        lines[own].title = "Name {turn}"
+        lines[own].is_its_own = lines[own].is_its_own or has_rival
+        rename(workers[own], lines[own].title)
+      }
+      :delete => {
+        delete_experiment(workers[own])
+        lines[own].is_deleted = true
+        if has_rival { idle_on[own] = 1 - own }
+      }
+    }
+
+    wait(1s)
+    for i, at in idle_on {
+      expected = if lines[at].is_deleted { "practice" } else { lines[at].summary() }
+      expect summary(idle[i]) == expected and summary(workers[i]) == expected
+    }
+  }
+
+  for own, kept in bookmarks { expect summary(come_back(kept)) == right_place(lines, own) }
+
+  // A tab that left before there were two may have either, unless it's an experiment of its own.
+  allowed = lines.filter(it => not it.is_deleted and not it.is_its_own).map(it => it.summary())
+  found = summary(come_back(before_fork))
+  expect if allowed.is_empty() { found == "practice" } else { allowed.has(found) }
+}
