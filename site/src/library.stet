@@ -6,12 +6,13 @@ import ./lasting
 import ./rules/experiment { Experiment }
 import ./rules/lives { Lives }
 import ./rules/practice
-import ./rules/versions { experiment_of }
+import ./rules/versions { Version, experiment_of }
 import ./tracking
 
 const practice_id = "practice"
 const folder = "experiments"
 const last_opened = "last-opened"
+const last_title = "last-opened-title"
 
 // Two tabs that change an experiment without seeing each other's work leave a version each. Those
 // are rivals until one is renamed or deleted, and their labels tell them apart.
@@ -23,13 +24,23 @@ live saved = storage.records<Experiment>(folder, shows_notice: false)
 
 // Each tab has its own, so that opening an experiment in one doesn't redirect the taps in another.
 // A new tab begins with whichever was used last.
-var wanted_key: Text =
-  Storage.get(:session, last_opened) else Storage.get(:local, last_opened) else practice_id
+var wanted: Version = recall(:session)
+  else recall(:local)
+  else Version { key: practice_id, title: none }
 
 task remember_for_reload {
-  restart on @wanted_key
+  restart on @wanted
 
-  _ = Storage.set(:session, last_opened, @wanted_key)
+  store_wanted(:session)
+}
+
+fn recall(area: page.StorageArea) -> Version? {
+  Version { key: try Storage.get(area, last_opened), title: Storage.get(area, last_title) }
+}
+
+fn store_wanted(area: page.StorageArea) {
+  _ = Storage.set(area, last_opened, @wanted.key)
+  _ = Storage.set(area, last_title, @wanted.title)
 }
 
 // A copy of the wanted version, which stays open from when another tab removes it until this one
@@ -40,8 +51,8 @@ var held: Experiment? = none
 task watch_open_version {
   restart on @open_key, @saved.all.has(@open_key)
 
-  if @open_key != @wanted_key {
-    was_changed = @saved.all.has(@open_key) and @open_id == experiment_of(@wanted_key)
+  if @open_key != @wanted.key {
+    was_changed = versions.descends(@open_key, @wanted.key)
     if was_changed { tracking.hear_outside_change() } else { tracking.start_afresh() }
   }
 
@@ -54,9 +65,9 @@ task catch_up {
   run while @is_outdated
 
   if await keys_on_disk() is some(on_disk) {
-    await until versions.find(@keys, @wanted_key) == versions.find(on_disk, @wanted_key)
+    await until @found_key == versions.find(on_disk.map(key => version(key)), @wanted)
   } else {
-    await until versions.find(@keys, @wanted_key) is not none
+    await until @found_key is not none
   }
 
   @held = none
@@ -72,19 +83,27 @@ fn keys_on_disk() -> List<Text>? {
 // The practice experiment isn't saved until it's been changed.
 live fresh_practice = practice.half_tracked()
 
-live keys: List<Text> = @saved.all.keys()
-live practice_key: Text = versions.find(@keys, practice_id) else practice_id
+// A version that hasn't been read yet may well have the title that's wanted.
+fn version(key: Str) -> Version {
+  Version { key, title: @saved.all.get(key)?.settings.title else @wanted.title }
+}
+
+live all_versions: List<Version> =
+  @saved.all.map((key, it) => Version { key, title: it.settings.title })
+
+live found_key: Text? = versions.find(@all_versions, @wanted)
+
+live practice_key: Text = versions.find(@all_versions, Version {
+  key: practice_id,
+  title: @fresh_practice.settings.title,
+}) else practice_id
 
 // The key changes with every save, and the id only when another experiment is opened.
-pub live open_key: Text = if @is_outdated {
-  @wanted_key
-} else {
-  versions.find(@keys, @wanted_key) else @practice_key
-}
+pub live open_key: Text = if @is_outdated { @wanted.key } else { @found_key else @practice_key }
 
 pub live open_id: Text = experiment_of(@open_key)
 pub live open: Experiment = @saved.all.get(@open_key) else @held else @fresh_practice
-pub live is_outdated = @held is not none and not @saved.all.has(@wanted_key)
+pub live is_outdated = @held is not none and not @saved.all.has(@wanted.key)
 pub live is_practice = @open_id == practice_id
 pub live is_loading = @saved.is_loading
 pub live is_incomplete = @saved.is_unavailable or not @saved.unreadable.is_empty()
@@ -101,11 +120,7 @@ pub live listings: List<Listing> = {
 
 fn listing(key: Text, experiment: Experiment) -> Listing {
   title = experiment.settings.title
-  has_rival = @saved.all.any(
-    (other, it) => other != key
-      and experiment_of(other) == experiment_of(key)
-      and it.settings.title == title
-  )
+  has_rival = not rivals(Version { key, title }).is_empty()
   label = if has_rival {
     "{title} ({Lives(experiment).all.size.with_noun("cell", "cells")})"
   } else {
@@ -113,6 +128,10 @@ fn listing(key: Text, experiment: Experiment) -> Listing {
   }
 
   Listing { id: key, title, label, is_open: key == @open_key, has_rival }
+}
+
+fn rivals(own: Version) -> List<Text> {
+  @all_versions.filter(it => it.is_rival_of(own)).map(it => it.key)
 }
 
 // Whether the version that a question was asked about is still open, and still the latest.
@@ -123,20 +142,30 @@ pub fn save(experiment: Experiment) {
   if not @is_practice { lasting.ask_to_keep_storage() }
 }
 
+var last_saved_key = ""
+
 // Only the version that this one was made from is removed. The browser does both or neither.
 fn add_version(experiment: Experiment) {
-  replaced = copy @open_key
-  key = versions.next_key(replaced, Clock.now(), page.uuid())
+  (replaced, title) = (copy @open_key, copy @open.settings.title)
+
+  // A version that's renamed is an experiment of its own, and leaves the shared past to its rivals.
+  is_renamed = experiment.settings.title != title
+  left_behind = if is_renamed { rivals(Version { key: replaced, title }) } else { [] }
+  key = versions.next_key(replaced, @last_saved_key, left_behind, Clock.now(), page.uuid())
+  @last_saved_key = key
   @saved.set(key, experiment)
   if @saved.all.has(replaced) { @saved.remove(replaced) }
   remember(key)
 }
 
-fn hold(key: Str) { (@wanted_key, @held) = (key, @saved.all.get(key)) }
+fn hold(key: Str) {
+  @held = @saved.all.get(key)
+  @wanted = Version { key, title: (@held else @fresh_practice).settings.title }
+}
 
 fn remember(key: Str) {
   hold(key)
-  _ = Storage.set(:local, last_opened, key)
+  store_wanted(:local)
 }
 
 // This also saves the changes to other experiments that are still waiting.
@@ -163,7 +192,7 @@ pub fn add(experiment: Experiment) {
 // For the practice experiment, this puts it back as it began.
 pub fn delete(key: Str) {
   @saved.remove(key)
-  @held = @saved.all.get(@wanted_key)
+  @held = @saved.all.get(@wanted.key)
   @openings += 1
   tracking.start_afresh()
 }
