@@ -1,5 +1,5 @@
 // Experiments for the tests to share.
-import ./cell { Outcome, Side }
+import ./cell { Frame, Outcome, Side }
 import ./experiment { CellId, Experiment }
 import ./lives { Lives }
 import ./settings { Film, Settings, Treatment }
@@ -81,6 +81,22 @@ pub fn taxol_trial() -> Experiment {
   var settings = copy experiment.settings
   settings.treatments[2].name = "Taxol"
   experiment.change_settings(settings)
+  experiment
+}
+
+// Three pairs of sisters whose correlation is just under zero, in a treatment with a long name.
+pub fn vehicle_trial() -> Experiment {
+  var settings = empty().settings
+  settings.treatments[0].name = "DMSO vehicle control 0.1%"
+  var experiment = Experiment(settings)
+  for (a, b) in [(20, 30), (20, 80), (60, 80)] {
+    number = experiment.next_number()
+    experiment.add_family(number, 0)
+    for (path, frame) in [("", 10), ("a", a), ("b", b)] {
+      experiment.record(id("{number}{path}"), :divided(Frame(frame)))
+    }
+  }
+
   experiment
 }
 

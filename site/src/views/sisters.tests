@@ -1,7 +1,7 @@
 import test_tabs { css }
 import ../driving { FakeKeeper, open_with, percent, rows, tap }
 import ../lasting { Keeper }
-import ../rules/fixtures { empty, id, trial }
+import ../rules/fixtures { empty, id, trial, vehicle_trial }
 
 with test_tabs, Keeper = FakeKeeper {}
 
@@ -34,4 +34,10 @@ test "one sister's division isn't yet a pair" {
   expect tab.has_text(css(".panel"), "There are no sisters to compare yet.")
   tap(tab, 40, "Divided")
   expect rows(tab, "Sisters")[1] == "Drug | 1 | 0.00 h | – | –"
+}
+
+test "a correlation just under zero has no sign" {
+  tab = open_with(vehicle_trial())
+  tab.click("Sisters")
+  expect rows(tab, "Sisters")[0] == "DMSO vehicle control 0.1% | 3 | 15.0 h | 17.5 h | 0.00"
 }
