@@ -59,3 +59,6 @@ pub fn percent_change(change: F64?) -> Text {
   sign = if percent > 0.0 { "+" } else if percent < 0.0 { "−" } else { "" }
   "{sign}{percent.abs().to_fixed(0)}%"
 }
+
+// As in "0.81", or a dash if there isn't one.
+pub fn correlation(value: F64?) -> Text { value?.to_fixed(2) else "–" }

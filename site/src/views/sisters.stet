@@ -7,6 +7,7 @@ import ../rules/cycles { Sisters }
 import ../rules/settings { Film }
 import ../rules/statistics
 import ../rules/units { in_unit, time }
+import ../words
 import ./chart { Chart }
 import ./columns { figure, heading }
 
@@ -85,7 +86,7 @@ view Figures(groups: [Group], film: Film) {
     pairs: group.sisters.size,
     sister_gap: time(statistics.sister_gap(group.sisters), film),
     other_gap: time(statistics.non_sister_gap(group.sisters), film),
-    correlation: statistics.sister_correlation(group.sisters)?.to_fixed(2) else "–",
+    correlation: words.correlation(statistics.sister_correlation(group.sisters)),
   })
 
   live columns = [
