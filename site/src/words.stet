@@ -61,4 +61,7 @@ pub fn percent_change(change: F64?) -> Text {
 }
 
 // As in "0.81", or a dash if there isn't one.
-pub fn correlation(value: F64?) -> Text { value?.to_fixed(2) else "–" }
+pub fn correlation(value: F64?) -> Text {
+  text = (value else return "–").to_fixed(2)
+  if text == "-0.00" { "0.00" } else { text }
+}
