@@ -1,7 +1,7 @@
 import test_tabs { BrowserTab, css, wait }
 import ../driving { FakeKeeper, open_with, percent, rows, tap }
 import ../lasting { Keeper }
-import ../rules/fixtures { empty, mixed_fates, trial }
+import ../rules/fixtures { empty, mixed_fates, trial, vehicle_trial }
 
 with test_tabs, Keeper = FakeKeeper {}
 
@@ -83,4 +83,11 @@ test "so are times of many thousands of hours" {
   tab = open_at_pace("100000")
   expect rows(tab, "Cycle times")[1] == "Drug | 1 | 1 | 100000.0 h | +50% | 100000.0 h | –"
   expect_whole_figures(tab)
+}
+
+test "the heading that names a long first treatment is shown whole" {
+  tab = open_with(vehicle_trial())
+  tab.click("Treatments")
+  heading = css("th", text: "vs DMSO vehicle control 0.1%")
+  expect tab.is_visible(heading) and not tab.overflows_horizontally(heading)
 }
