@@ -1,7 +1,7 @@
 import test_tabs { css, wait }
 import ./driving { FakeKeeper, choose, display, notice, open_page, open_with, prompt, stored, tap }
 import ./lasting { Keeper }
-import ./rules/fixtures { empty, id, trial }
+import ./rules/fixtures { empty, id, trial, vehicle_trial }
 
 with test_tabs, Keeper = FakeKeeper {}
 
@@ -143,6 +143,24 @@ test "no tab overflows a phone, and no figure is cut off on a small laptop" {
     tab.resize(360, 740)
     wait(1s)
     expect not tab.overflows_horizontally(css("html"))
+  }
+}
+
+test "no table cuts off a heading or a cell, whatever the first treatment is called" {
+  set_time_limit(120s)
+  name = each("DMSO vehicle control 0.1%", "WWW MMM WWW", "DMSO_vehicle_control_0.1%_batch_7")
+  tab = open_with(vehicle_trial())
+  tab.click("Settings")
+  tab.type("Treatment 1", name)
+  tab.click("Save")
+  tab.click("Reached the end")
+  for panel in ["Treatments", "Fates", "Sisters"] {
+    tab.click(panel)
+    for width in [1280, 1024, 390] {
+      tab.resize(width, 800)
+      wait(1s)
+      expect not tab.overflows_horizontally(css("html, .panel :is(th, td)"))
+    }
   }
 }
 
