@@ -66,6 +66,9 @@ html, body { background: var(--sidebar); }
 .sheet p { margin: 0; }
 .sheet hgroup p, .sheet footer small { font-size: 0.85rem; color: var(--muted-foreground); }
 
+/* A treatment's name takes more lines if it needs them, over a column or at the start of a row. */
+.sheet th.numeric > span, .sheet td.wrap { white-space: normal; overflow-wrap: anywhere; }
+
 /* The keypad stays in sight while the results scroll, if the window has room for all of it. */
 @media (min-width: 58.01rem) and (min-height: 44rem) {
   .pad { position: sticky; top: 0.75rem; }

@@ -2,7 +2,7 @@
 import extra/data_table { Column }
 
 pub fn heading(field: Str, label: Str) -> Column {
-  data_table.column(field, label, sortable: false)
+  data_table.column(field, label, sortable: false, cell_class: "wrap")
 }
 
 // It's only as wide as its heading needs, and any texts that have to be shown whole, so that a row
