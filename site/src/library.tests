@@ -452,6 +452,16 @@ test "a tab comes back on its own experiment, and not on the version that was re
     == [("Other", some(:unfinished)), ("Trial", some(:died(80)))]
 }
 
+test "a renamed version stays an experiment of its own, even if it takes a deleted one's name" {
+  (one, two) = (open_with(taxol_trial()), open_page())
+  fork(one, two)
+  rename(one, "Other")
+  kept = bookmark(two)
+  delete_experiment(two)
+  rename(one, "Trial")
+  for tab in [two, come_back(kept)] { expect place(tab).starts_with("Practice time-lapse:") }
+}
+
 // One of two versions of Trial. It's an experiment of its own once it's renamed beside the other.
 data Line {
   divided_at: Int,

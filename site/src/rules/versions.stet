@@ -60,6 +60,11 @@ pub fn Version.is_rival_of(self, other: Version) -> Bool {
     and (@title == other.title or other.title is none)
 }
 
+// A version that has been renamed apart stays apart, whatever it's called later.
+fn Version.can_stand_in_for(self, gone: Version) -> Bool {
+  @is_rival_of(gone) and disowned(@key) == disowned(gone.key)
+}
+
 // The version that's wanted or, if that has gone, one that descends from it, or else a rival. Of
 // several, it's the latest that has kept the title, or just the latest.
 pub fn find(all: [Version], wanted: Version) -> Text? {
@@ -67,7 +72,7 @@ pub fn find(all: [Version], wanted: Version) -> Text? {
   spec has_heir = any it in all { descends(it.key, wanted.key) }
   claim if is_kept { result == wanted.key }
   claim if has_heir and not is_kept { result is some(key) and descends(key, wanted.key) }
-  claim (result is none) == not (is_kept or has_heir or any it in all { it.is_rival_of(wanted) })
+  claim (result is none) == not (is_kept or has_heir or any it in all { it.can_stand_in_for(wanted) })
 
   // It's never another experiment, and has another title only if it was made from the wanted one.
   claim if result is some(key) {
@@ -82,6 +87,6 @@ pub fn find(all: [Version], wanted: Version) -> Text? {
 
   if all.any(it => it.key == wanted.key) { return wanted.key }
   heirs = all.filter(it => descends(it.key, wanted.key))
-  choices = if heirs.is_empty() { all.filter(it => it.is_rival_of(wanted)) } else { heirs }
+  choices = if heirs.is_empty() { all.filter(it => it.can_stand_in_for(wanted)) } else { heirs }
   choices.max_by(it => (it.title == wanted.title, it.key[..]))?.key
 }
