@@ -72,7 +72,8 @@ pub fn find(all: [Version], wanted: Version) -> Text? {
   spec has_heir = any it in all { descends(it.key, wanted.key) }
   claim if is_kept { result == wanted.key }
   claim if has_heir and not is_kept { result is some(key) and descends(key, wanted.key) }
-  claim (result is none) == not (is_kept or has_heir or any it in all { it.can_stand_in_for(wanted) })
+  claim (result is none)
+    == not (is_kept or has_heir or any it in all { it.can_stand_in_for(wanted) })
 
   // It's never another experiment, and has another title only if it was made from the wanted one.
   claim if result is some(key) {
