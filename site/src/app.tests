@@ -1,7 +1,7 @@
 import test_tabs { css, wait }
 import ./driving { FakeKeeper, choose, display, notice, open_page, open_with, prompt, stored, tap }
 import ./lasting { Keeper }
-import ./rules/fixtures { empty, id, trial, vehicle_trial }
+import ./rules/fixtures { empty, id, pilot, vehicle_pairs }
 
 with test_tabs, Keeper = FakeKeeper {}
 
@@ -105,7 +105,7 @@ test "two tabs take turns, and neither undoes or overwrites the other's work" {
 }
 
 test "two tabs that tap one straight after the other in different experiments lose nothing" {
-  one = open_with(trial())
+  one = open_with(pilot())
   two = open_page()
   choose(two, "Experiments", "Practice time-lapse")
   for tab in [one, two] { tab.press("e") }
@@ -114,17 +114,17 @@ test "two tabs that tap one straight after the other in different experiments lo
   two.reload()
   wait(1s)
   expect prompt(two).contains("follow 1b,")
-  choose(two, "Experiments", "Trial")
+  choose(two, "Experiments", "Pilot")
   expect prompt(two).contains("follow 3ba,")
 }
 
 test "a frame that was typed for a cell which another tab finishes isn't recorded for any cell" {
-  (one, two) = (open_with(trial()), open_page())
+  (one, two) = (open_with(pilot()), open_page())
   for key in ["9", "0"] { two.press(key) }
   one.press("e")
   two.press("x")
   wait(1s)
-  var expected = trial()
+  var expected = pilot()
   expected.record(id("1bb"), :reached_end)
   expect stored(one) == expected
   expect notice(two) == "3ba was born at frame 80, so enter a later frame."
@@ -149,7 +149,7 @@ test "no tab overflows a phone, and no figure is cut off on a small laptop" {
 test "no table cuts off a heading or a cell, whatever the first treatment is called" {
   set_time_limit(120s)
   name = each("DMSO vehicle control 0.1%", "WWW MMM WWW", "DMSO_vehicle_control_0.1%_batch_7")
-  tab = open_with(vehicle_trial())
+  tab = open_with(vehicle_pairs())
   tab.click("Settings")
   tab.type("Treatment 1", name)
   tab.click("Save")

@@ -4,12 +4,12 @@ import ./driving {
   FakeKeeper, display, notice, open_page, open_with, pick, press_keys, prompt, stored, tap,
 }
 import ./lasting { Keeper }
-import ./rules/fixtures { id, trial }
+import ./rules/fixtures { id, pilot }
 
 with test_tabs, Keeper = FakeKeeper {}
 
 test "a frame and a fate that are typed on the list of treatments go to the keypad" {
-  tab = open_with(trial())
+  tab = open_with(pilot())
   tab.press_in("Treatment", "right")
   expect (tab.value("Treatment"), display(tab)) == ("0", "35")
   tab.press_in("Treatment", "d")
@@ -17,14 +17,14 @@ test "a frame and a fate that are typed on the list of treatments go to the keyp
 }
 
 test "the arrow keys move the living count's slider, and not the keypad's frame" {
-  tab = open_with(trial())
+  tab = open_with(pilot())
   tab.click("Living count")
   tab.press_in("Frame to count at", "left")
   expect (tab.value("Frame to count at"), display(tab)) == ("99", "34")
 }
 
 test "leaving a note by Escape doesn't call off a correction" {
-  tab = open_with(trial())
+  tab = open_with(pilot())
   pick(tab, "1ba")
   tab.type("Note on 1ba", "only rounded up")
   tab.press("escape")
@@ -57,7 +57,7 @@ test "in every field, a key does the field's job or the keypad's, and changes no
   set_time_limit(120s)
   panel =
     each("This family", "All trees", "Treatments", "Fates", "Sisters", "Living count", "Cells")
-  tab = open_with(trial())
+  tab = open_with(pilot())
   pick(tab, "1ba")
   tab.click(panel)
 
@@ -69,11 +69,11 @@ test "in every field, a key does the field's job or the keypad's, and changes no
   }
 
   wait(1s)
-  expect stored(tab) == trial()
+  expect stored(tab) == pilot()
 }
 
 test "the up and down keys still choose a treatment" {
-  tab = open_with(trial())
+  tab = open_with(pilot())
   tab.press_in("Treatment", "down")
   expect tab.value("Treatment") == "1"
 }
@@ -109,7 +109,7 @@ test "while any list or menu is open, no key works the keypad, Undo or Redo" {
   set_time_limit(120s)
   panel =
     each("This family", "All trees", "Treatments", "Fates", "Sisters", "Living count", "Cells")
-  tab = open_with(trial())
+  tab = open_with(pilot())
 
   // There's now a step to undo, one to redo, and a correction to call off.
   tap(tab, 50, "Divided")
@@ -135,14 +135,14 @@ test "while any list or menu is open, no key works the keypad, Undo or Redo" {
 }
 
 test "the rest of a note presses no keys, when another tab has taken its cell off the keypad" {
-  (one, two) = (open_with(trial()), open_page())
+  (one, two) = (open_with(pilot()), open_page())
   one.type("Note on 1bb", "upper")
   wait(1s)
   two.press("e")
   wait(1s)
   press_keys(one, "left")
   wait(1s)
-  var expected = trial()
+  var expected = pilot()
   expected.set_note(id("1bb"), "upper")
   expected.record(id("1bb"), :reached_end)
   expect stored(one) == expected

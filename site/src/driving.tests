@@ -17,11 +17,11 @@ pub fn open_page() -> BrowserTab {
   tab
 }
 
-// Opens the page in a browser that has this experiment saved and open.
+// Opens the page in a browser that has this experiment saved under the key "first", and open.
 pub fn open_with(experiment: Experiment) -> BrowserTab {
   tab = open_page()
-  tab.store_file("experiments/trial", json.encode(experiment).bytes)
-  for area in [TabStorageArea.local, :session] { tab.store(area, "last-opened", "trial") }
+  tab.store_file("experiments/first", json.encode(experiment).bytes)
+  for area in [TabStorageArea.local, :session] { tab.store(area, "last-opened", "first") }
   tab.reload()
   wait(1s)
   tab

@@ -8,7 +8,7 @@ import ./driving {
 }
 import ./lasting { Keeper }
 import ./rules/lives { Lives }
-import ./rules/fixtures { empty, id, taxol_trial, trial }
+import ./rules/fixtures { empty, id, pilot, taxol_trial }
 
 with test_tabs, Keeper = FakeKeeper {}
 
@@ -29,7 +29,7 @@ fn own_experiments() -> List<Experiment> {
 
 // The first tab couldn't save that 1bb died, and the second has since saved that it divided.
 fn tabs_that_disagree() -> (BrowserTab, BrowserTab) {
-  one = open_with(trial())
+  one = open_with(pilot())
   one.set_storage_full(true)
   tap(one, 77, "Died")
   wait(1s)
@@ -44,7 +44,7 @@ test "a save that's tried again keeps what another tab has done meanwhile" {
   (one, _) = tabs_that_disagree()
   one.click("Try saving again")
   wait(1s)
-  var died = trial(), divided = trial()
+  var died = pilot(), divided = pilot()
   died.record(id("1bb"), :died(77))
   divided.record(id("1bb"), :divided(50))
   kept = own_experiments()
@@ -65,7 +65,7 @@ test "each tab stays with its own version, and says so until one is renamed or d
 
   one.click("Experiments")
   expect one.texts(css("[role=menuitemradio]"))
-    == ["Trial (23 cells)", "Trial (25 cells)", "Practice time-lapse"]
+    == ["Pilot (23 cells)", "Pilot (25 cells)", "Practice time-lapse"]
   one.press("escape")
   if is_renamed {
     one.click("Settings")
@@ -91,15 +91,15 @@ test "a practice experiment that can't be read isn't saved over" {
 }
 
 test "a tab that's reloaded stays with its own experiment" {
-  (one, two) = (open_with(trial()), open_page())
+  (one, two) = (open_with(pilot()), open_page())
   choose(two, "Experiments", "Practice time-lapse")
   one.reload()
   wait(1s)
-  expect one.texts(css(".chooser")) == ["Trial"]
+  expect one.texts(css(".chooser")) == ["Pilot"]
 }
 
 test "a tap in another experiment doesn't call off a correction, or empty Undo" {
-  (one, two) = (open_with(trial()), open_page())
+  (one, two) = (open_with(pilot()), open_page())
   choose(two, "Experiments", "Practice time-lapse")
   one.press("e")
   pick(one, "3aa")
@@ -111,7 +111,7 @@ test "a tap in another experiment doesn't call off a correction, or empty Undo" 
 test "nothing that's done to another experiment shows in a tab, even after a reload" {
   elsewhere = each("open", "tap", "start over", "add", "delete")
   has_worked = each(false, true)
-  open_with(trial()).close()
+  open_with(pilot()).close()
   (one, two) = (open_page(), open_page())
   if has_worked { one.click("Add a starting cell in Drug") }
   one.click("1bb from frame 34")
@@ -128,8 +128,8 @@ test "nothing that's done to another experiment shows in a tab, even after a rel
   }
 
   if elsewhere is "add" | "delete" {
-    two.add_file("Trial.json", "application/json", json.encode(empty()).bytes)
-    two.type(css("input[type=file]"), "Trial.json")
+    two.add_file("Pilot.json", "application/json", json.encode(empty(title: "Pilot")).bytes)
+    two.type(css("input[type=file]"), "Pilot.json")
     wait(1s)
   }
 
@@ -146,7 +146,7 @@ test "nothing that's done to another experiment shows in a tab, even after a rel
 }
 
 test "a yes to removing a family isn't carried out on another experiment" {
-  (one, two) = (open_with(trial()), open_page())
+  (one, two) = (open_with(pilot()), open_page())
   one.click("Remove this family")
   choose(two, "Experiments", "Delete this experiment…")
   two.click("Delete")
@@ -162,7 +162,7 @@ fn add_treatment(tab: BrowserTab, name: Str) {
 }
 
 test "settings that were left open don't rename the treatment of another tab's family" {
-  (one, two) = (open_with(trial()), open_page())
+  (one, two) = (open_with(pilot()), open_page())
   for tab in [one, two] { tab.click("Settings") }
   add_treatment(two, "Taxol")
   two.click("Add a starting cell in Taxol")
@@ -179,7 +179,7 @@ test "settings that were left open don't rename the treatment of another tab's f
 test "an answer in a dialog takes away nothing that another tab did while it was open" {
   asked = each("family", "descendants", "experiment", "settings")
   meanwhile = each("tap", "settings", "delete")
-  (one, two) = (open_with(trial()), open_page())
+  (one, two) = (open_with(pilot()), open_page())
   pick(one, "1b")
   if asked == "experiment" { one.click("Experiments") }
   (opener, answer) = match asked {
@@ -276,34 +276,34 @@ test "an idle tab stays with the version that it has followed, when the other on
 }
 
 // What's on disk has moved on to a version that the tab can't read yet.
-fn replace_trial(tab: BrowserTab) {
-  tab.store_file("experiments/trial@2", "\{".bytes)
-  tab.store_file("experiments/trial", none)
+fn replace_version(tab: BrowserTab) {
+  tab.store_file("experiments/first@2", "\{".bytes)
+  tab.store_file("experiments/first", none)
   wait(1h)
 }
 
 test "a tab keeps its experiment until the next version can be read, or it's deleted" {
   is_deleted = each(false, true)
-  tab = open_with(trial())
-  always(() => prompt(tab).contains("follow 1bb,"), () => replace_trial(tab))
-  next = json.encode(empty())
-  tab.store_file("experiments/trial@2", if is_deleted { none } else { next.bytes })
+  tab = open_with(pilot())
+  always(() => prompt(tab).contains("follow 1bb,"), () => replace_version(tab))
+  next = json.encode(empty(title: "Pilot"))
+  tab.store_file("experiments/first@2", if is_deleted { none } else { next.bytes })
   wait(1s)
-  expect tab.texts(css(".chooser")) == [if is_deleted { "Practice time-lapse" } else { "Trial" }]
+  expect tab.texts(css(".chooser")) == [if is_deleted { "Practice time-lapse" } else { "Pilot" }]
   expect prompt(tab).contains(if is_deleted { "follow 1ab," } else { "Pick a cell" })
 }
 
 test "a tab that's behind takes a tap for its own experiment, and takes no yes to a removal" {
-  tab = open_with(trial())
+  tab = open_with(pilot())
   tab.click("Remove this family")
-  replace_trial(tab)
+  replace_version(tab)
   tab.click("Remove it")
   expect tab.has_text(css("body"), "Another tab has changed")
   tap(tab, 77, "Died")
   wait(1s)
-  var expected = trial()
+  var expected = pilot()
   expected.record(id("1bb"), :died(77))
-  expect stored(tab) == expected and tab.stored_file("experiments/trial@2") is not none
+  expect stored(tab) == expected and tab.stored_file("experiments/first@2") is not none
 }
 
 fn keypad(tab: BrowserTab) -> List<Text> { [prompt(tab), display(tab), notice(tab)] }
@@ -366,7 +366,7 @@ test "whatever another tab does to the open experiment, the typed frame and the 
   set_time_limit(120s)
   work = each("tap", "note", "treat", "add", "remove", "swap", "settings", "delete")
   is_practising = each(false, true)
-  (one, two) = (if is_practising { open_page() } else { open_with(trial()) }, open_page())
+  (one, two) = (if is_practising { open_page() } else { open_with(pilot()) }, open_page())
   tap(one, 99, "Divided")
   wait(1s)
   one.press("7")

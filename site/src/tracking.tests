@@ -2,7 +2,7 @@
 import test_tabs { BrowserTab, css, wait }
 import ./driving { FakeKeeper, display, notice, open_with, pick, prompt, stored, swap_with }
 import ./lasting { Keeper }
-import ./rules/fixtures { trial }
+import ./rules/fixtures { pilot }
 
 with test_tabs, Keeper = FakeKeeper {}
 
@@ -248,8 +248,8 @@ fn take_step(tab: BrowserTab, edit model: Model, step: Step, number: Int) {
 }
 
 fn play(steps: [Step]) {
-  tab = open_with(trial())
-  var model = Model { now: State { cells: cells_of(trial()), last_frame: 100 } }
+  tab = open_with(pilot())
+  var model = Model { now: State { cells: cells_of(pilot()), last_frame: 100 } }
   for number, step in steps {
     take_step(tab, edit model, step, number)
     wait(1s)
@@ -292,7 +292,7 @@ test "the table agrees through swaps, among taps, notes and undoing" {
 
 test "undo goes back 200 steps, and no further" {
   set_time_limit(120s)
-  tab = open_with(trial())
+  tab = open_with(pilot())
   for step in 0..201 {
     tab.type("Treatment", if step % 2 == 0 { "Drug" } else { "Control" })
   }

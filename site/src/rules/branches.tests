@@ -1,6 +1,6 @@
 import ./cell { Outcome }
 import ./experiment { Experiment }
-import ./fixtures { empty, id, trial }
+import ./fixtures { empty, id, pilot }
 import ./lives { Lives }
 
 fn next_after(experiment: Experiment, name: Str) -> Text? {
@@ -23,7 +23,7 @@ test "a family is walked depth first, and then the next is begun" {
 }
 
 test "someone who skips ahead is kept on the branch that they chose" {
-  var experiment = trial()
+  var experiment = pilot()
   experiment.record(id("3a"), :unfinished)
   expect next_after(experiment, "3bb") == "3ba"
   experiment.record(id("3ba"), :reached_end)

@@ -1,7 +1,7 @@
-import ./fixtures { Tap, empty, tapped, trial }
+import ./fixtures { Tap, empty, pilot, tapped }
 
 test "an event counts from its own frame on" {
-  lives = Lives(trial())
+  lives = Lives(pilot())
   expect census(lives, 1)
     == Census { starting: 3, divisions: 0, deaths: 0, departures: 0, living: 3 }
   expect census(lives, 51)
@@ -13,8 +13,8 @@ test "an event counts from its own frame on" {
 }
 
 test "the count is settled until the first unfinished cell is born" {
-  expect settled_until(Lives(trial())) == 34
-  expect settled_until(Lives(trial(), treatment: 1)) == 80
+  expect settled_until(Lives(pilot())) == 34
+  expect settled_until(Lives(pilot(), treatment: 1)) == 80
   expect settled_until(Lives(empty())) is none
 }
 

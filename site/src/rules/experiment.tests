@@ -1,4 +1,4 @@
-import ./fixtures { Tap, empty, id, mixed_fates, tapped, trial }
+import ./fixtures { Tap, empty, id, mixed_fates, pilot, tapped }
 import ./lives { Life, Lives }
 import ./settings { Treatment }
 
@@ -20,7 +20,7 @@ test "an event can be in the last frame, but not after it or in the first" {
 }
 
 test "families keep their numbers when another is removed" {
-  var experiment = trial()
+  var experiment = pilot()
   experiment.remove_family(2)
   experiment.add_family(experiment.next_number(), 1)
   expect experiment.families.map(it => it.number) == [1, 3, 4]
@@ -29,7 +29,7 @@ test "families keep their numbers when another is removed" {
 }
 
 test "the time-lapse can't be cut short of what's been recorded" {
-  var experiment = trial()
+  var experiment = pilot()
   expect experiment.change_settings(
     with_frames(experiment, 1, 99)
   ) fails Refusal.event_outside_film(3, 100)
@@ -41,8 +41,8 @@ test "the time-lapse can't be cut short of what's been recorded" {
 }
 
 test "a treatment can be removed only once no family has it" {
-  var experiment = trial()
-  only_control = Settings { ..trial().settings, treatments: [Treatment { id: 0, name: "Control" }] }
+  var experiment = pilot()
+  only_control = Settings { ..pilot().settings, treatments: [Treatment { id: 0, name: "Control" }] }
   expect experiment.change_settings(only_control) fails Refusal.treatment_in_use("Drug")
   experiment.set_treatment(3, 0)
   experiment.change_settings(only_control)

@@ -11,9 +11,9 @@ pub fn id(name: Str) -> CellId {
 }
 
 // Frames 1 to 100, half an hour apart, with two treatments and no cells.
-pub fn empty() -> Experiment {
+pub fn empty(title: Str = "Empty") -> Experiment {
   Experiment(Settings {
-    title: "Trial",
+    title,
     film: Film { first_frame: 1, last_frame: 100, minutes_per_frame: 30.0 },
     treatments: [Treatment { id: 0, name: "Control" }, Treatment { id: 1, name: "Drug" }],
   })
@@ -21,8 +21,8 @@ pub fn empty() -> Experiment {
 
 // Families 1 and 2 are controls, and 3 has the drug. The complete cycles, in frames, are 1a 20,
 // 1b 24, 1aa 30, 1ab 22 and 2a 40, and then 3a 50 and 3b 60. Only 1bb and 3ba are unfinished.
-pub fn trial() -> Experiment {
-  var experiment = empty()
+pub fn pilot() -> Experiment {
+  var experiment = empty(title: "Pilot")
   for treatment in [0, 0, 1] { experiment.add_family(experiment.next_number(), treatment) }
   outcomes: List<(Str, Outcome)> = [
     ("1", :divided(10)), ("1a", :divided(30)), ("1b", :divided(34)),
@@ -58,7 +58,7 @@ pub fn finished() -> Experiment {
 // Daughters with every kind of outcome, several of them at the same age. Families 1 and 2 are
 // controls, 3 to 5 have the drug, and Spare has none. Only 4b is unfinished.
 pub fn mixed_fates() -> Experiment {
-  var settings = empty().settings
+  var settings = empty(title: "Trial").settings
   settings.treatments.push(Treatment { id: 2, name: "Spare" })
   var experiment = Experiment(settings)
   for treatment in [0, 0, 1, 1, 1] { experiment.add_family(experiment.next_number(), treatment) }
@@ -85,8 +85,8 @@ pub fn taxol_trial() -> Experiment {
 }
 
 // Three pairs of sisters whose correlation is just under zero, in a treatment with a long name.
-pub fn vehicle_trial() -> Experiment {
-  var settings = empty().settings
+pub fn vehicle_pairs() -> Experiment {
+  var settings = empty(title: "Vehicle").settings
   settings.treatments[0].name = "DMSO vehicle control 0.1%"
   var experiment = Experiment(settings)
   for (a, b) in [(20, 30), (20, 80), (60, 80)] {
@@ -106,7 +106,7 @@ pub data Tap { cell: u8, kind: TapKind, frames_later: Int } where 0 <= frames_la
 pub type TapKind = start | divide | divide_too | divide_again | die | leave | end | reopen
 
 pub fn tapped(taps: [Tap]) -> Experiment {
-  var experiment = trial()
+  var experiment = pilot()
   for tap in taps {
     lives = Lives(experiment).all
     life = lives[Int(tap.cell) % lives.size]

@@ -1,9 +1,9 @@
 import ./births { Births }
-import ./fixtures { id, mixed_fates, trial }
+import ./fixtures { id, mixed_fates, pilot }
 import ./settings { Treatment }
 
 test "the spreadsheet has a line for each cell, and leaves blank what wasn't seen" {
-  var experiment = trial()
+  var experiment = pilot()
   experiment.remove_family(1)
   experiment.remove_family(2)
   experiment.set_note(id("3"), "B3, top")

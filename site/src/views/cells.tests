@@ -1,12 +1,12 @@
 import test_tabs { css, wait }
 import ../driving { FakeKeeper, display, open_with, press_keys, prompt, rows, stored, tap }
 import ../lasting { Keeper }
-import ../rules/fixtures { id, taxol_trial, trial }
+import ../rules/fixtures { id, pilot, taxol_trial }
 
 with test_tabs, Keeper = FakeKeeper {}
 
 test "every cell has a row, which leads to the cell" {
-  tab = open_with(trial())
+  tab = open_with(pilot())
   tab.click("Cells")
   expect rows(tab, "Cells").size == 23
   expect rows(tab, "Cells")[..4] == [

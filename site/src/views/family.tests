@@ -1,11 +1,11 @@
 import test_tabs { BrowserTab, css, wait }
 import ../driving { FakeKeeper, display, notice, open_with, percent, pick, prompt, tap }
 import ../lasting { Keeper }
-import ../rules/fixtures { empty, id, trial }
+import ../rules/fixtures { empty, id, pilot }
 
 with test_tabs, Keeper = FakeKeeper {}
 
-// The trial has frames 1 to 100, so frame n is (n - 1) / 99 of the way across.
+// Pilot has frames 1 to 100, so frame n is (n - 1) / 99 of the way across.
 fn span(tab: BrowserTab, name: Str) -> Text {
   line = "[aria-label='Cell {name}'] .life"
   "{percent(tab, line, "x1")} to {percent(tab, line, "x2")}"
@@ -16,7 +16,7 @@ fn height(tab: BrowserTab, name: Str, part: Str, attribute: Str) -> Text {
 }
 
 test "each line runs from its cell's birth to its end, and has the right mark" {
-  tab = open_with(trial())
+  tab = open_with(pilot())
   expect tab.texts(css(".family hgroup > *")) == ["Family 1", "11 cells, 1 unfinished"]
   expect ["1", "1b", "1ba", "1aba", "1abb", "1bb"].map(name => span(tab, name)) == [
     "0.0 to 9.1", "9.1 to 33.3", "33.3 to 39.4", "51.5 to 69.7", "51.5 to 100.0", "33.3 to 33.3",
@@ -31,7 +31,7 @@ test "each line runs from its cell's birth to its end, and has the right mark" {
 }
 
 test "the tree grows with a division, and its cursor follows the display" {
-  tab = open_with(trial())
+  tab = open_with(pilot())
   tap(tab, 67, "Divided")
   expect span(tab, "1bb") == "33.3 to 66.7"
   expect tab.texts(css(".family hgroup p")) == ["13 cells, 2 unfinished"]
@@ -41,7 +41,7 @@ test "the tree grows with a division, and its cursor follows the display" {
 }
 
 test "a division is corrected by picking its cell, but can't pass a daughter's event" {
-  tab = open_with(trial())
+  tab = open_with(pilot())
   pick(tab, "1b")
   expect prompt(tab) == "Correcting 1b It divided at frame 34. A tap replaces that."
   expect display(tab) == "34"
@@ -53,7 +53,7 @@ test "a division is corrected by picking its cell, but can't pass a daughter's e
 }
 
 test "a correction that would remove descendants asks first" {
-  tab = open_with(trial())
+  tab = open_with(pilot())
   pick(tab, "1a")
   tab.click("Died")
   expect tab.is_visible("Remove the 6 descendants of 1a?")
@@ -67,7 +67,7 @@ test "a correction that would remove descendants asks first" {
 
 test "a correction asks if a daughter has only a note, and doesn't if she has nothing" {
   has_note = each(false, true)
-  tab = open_with(trial())
+  tab = open_with(pilot())
   tap(tab, 50, "Divided")
   if has_note { tab.type("Note on 1bba", "upper") }
   pick(tab, "1bb")
@@ -77,7 +77,7 @@ test "a correction asks if a daughter has only a note, and doesn't if she has no
 }
 
 test "a correction can be called off" {
-  tab = open_with(trial())
+  tab = open_with(pilot())
   pick(tab, "1ba")
   tab.press("7")
   tab.press("escape")
@@ -87,7 +87,7 @@ test "a correction can be called off" {
 }
 
 test "any waiting branch can be taken up, and the last one's family stays in sight" {
-  tab = open_with(trial())
+  tab = open_with(pilot())
   expect tab.texts(css(".waiting button")) == ["1bb from frame 34", "3ba from frame 80"]
   tab.click("3ba from frame 80")
   expect tab.texts(css(".family h2")) == ["Family 3"] and tab.value("Treatment") == "1"
@@ -98,20 +98,20 @@ test "any waiting branch can be taken up, and the last one's family stays in sig
 }
 
 test "the prompt says to go on, if the next branch begins after the last event" {
-  tab = open_with(trial())
+  tab = open_with(pilot())
   tap(tab, 50, "Died")
   expect prompt(tab) == "Go on to frame 80 and follow 3ba, the first daughter of 3b."
 }
 
 test "the prompt says to stay, for a sister who was born in the last frame" {
-  tab = open_with(trial())
+  tab = open_with(pilot())
   tap(tab, 100, "Divided")
   tab.click("Reached the end")
   expect prompt(tab) == "Stay at frame 100 and follow 1bbb, the second daughter of 1bb."
 }
 
 test "a click on a cell's name picks it" {
-  tab = open_with(trial())
+  tab = open_with(pilot())
   tab.click(css("[aria-label='Cell 1aba'] text"))
   expect prompt(tab).starts_with("Correcting 1aba It left the view at frame 70.")
 }

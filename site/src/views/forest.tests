@@ -1,11 +1,11 @@
 import test_tabs { css }
 import ../driving { display, open_with, percent, prompt }
-import ../rules/fixtures { trial }
+import ../rules/fixtures { pilot }
 
 with test_tabs
 
 test "every family is drawn under its treatment, and opens at its unfinished branch" {
-  tab = open_with(trial())
+  tab = open_with(pilot())
   tab.click("All trees")
   expect tab.texts(css(".panel hgroup > *"))
     == ["Control", "2 families, 16 cells", "Drug", "1 family, 7 cells"]
@@ -20,7 +20,7 @@ test "every family is drawn under its treatment, and opens at its unfinished bra
 }
 
 test "an arrow moves among the tabs or among the frames, but never both" {
-  tab = open_with(trial())
+  tab = open_with(pilot())
   tab.press_in("This family", "right")
   expect tab.is_visible("2 families, 16 cells") and display(tab) == "34"
   tab.press_in("Frame", "right")

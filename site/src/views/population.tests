@@ -1,12 +1,12 @@
 import test_tabs { css }
 import ../driving { FakeKeeper, open_with, percent, rows, tap }
 import ../lasting { Keeper }
-import ../rules/fixtures { empty, trial }
+import ../rules/fixtures { empty, pilot }
 
 with test_tabs, Keeper = FakeKeeper {}
 
 test "the sum and the table follow the slider" {
-  tab = open_with(trial())
+  tab = open_with(pilot())
   tab.click("Living count")
   expect tab.texts(css(".sum b")) == ["3", "10", "3", "2", "8"]
   expect rows(tab, "Living cells") == ["Control | 2 | 7 | 1 | 2 | 6", "Drug | 1 | 3 | 2 | 0 | 2"]
@@ -20,7 +20,7 @@ test "the sum and the table follow the slider" {
 // The controls peak at 7, so the scale goes up to 8. With the drug, the count rises at frames 20,
 // 70 and 80, where an unfinished cell is born, and falls at 90 and 100.
 test "a curve steps at each event, and is dashed from the first unfinished cell on" {
-  tab = open_with(trial())
+  tab = open_with(pilot())
   tab.click("Living count")
   expect tab.attribute(css("[data-hue='1'] .settled"), "d")
     == "M0 87.5H19.19V75H69.7V62.5H79.8V50H79.8"

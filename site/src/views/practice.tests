@@ -1,6 +1,6 @@
 import test_tabs { css, wait }
 import ../driving { display, notice, open_page, open_with, pick }
-import ../rules/fixtures { trial }
+import ../rules/fixtures { pilot }
 
 with test_tabs
 
@@ -16,7 +16,7 @@ test "the ringed cell can be followed to its division, and then the ring is on i
 
 test "only the practice experiment has a viewer" {
   expect open_page().is_visible("Try it on these made-up cells")
-  expect not open_with(trial()).is_visible("Try it on these made-up cells")
+  expect not open_with(pilot()).is_visible("Try it on these made-up cells")
 }
 
 test "a newborn cell's name is beside its ring, and clear of its sister" {

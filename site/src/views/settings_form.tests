@@ -3,7 +3,7 @@ import ../driving {
   FakeKeeper, choose, display, notice, open_page, open_with, pick, prompt, stored, tap,
 }
 import ../lasting { Keeper }
-import ../rules/fixtures { empty, finished, taxol_trial, trial }
+import ../rules/fixtures { empty, finished, pilot, taxol_trial }
 
 with test_tabs, Keeper = FakeKeeper {}
 
@@ -103,7 +103,7 @@ test "no other change of settings reopens anything" {
 
 test "the keypad keeps its cell and its frame, though an earlier cell is reopened" {
   name = each("1bb", "1ba")
-  tab = open_with(trial())
+  tab = open_with(pilot())
   if name == "1ba" { pick(tab, name) }
   for digit in ["7", "7"] { tab.press(digit) }
   before = prompt(tab)
@@ -120,7 +120,7 @@ test "a frame that was typed after the last branch isn't taken for the first reo
 }
 
 test "the keypad no longer says that a reopened cell reached the end" {
-  tab = open_with(trial())
+  tab = open_with(pilot())
   tap(tab, 100, "Divided")
   tab.click("Reached the end")
   expect notice(tab) == "1bba reached the end."
@@ -148,7 +148,7 @@ test "cells that were already watched stay finished, but only for that one chang
 
 test "a tick doesn't outlast its dialog, its frame or its cells" {
   meanwhile = each("cancel", "retype", "another tab")
-  (tab, other) = (open_with(trial()), open_page())
+  (tab, other) = (open_with(pilot()), open_page())
   type_last_frame(tab, 150)
   tab.click(tick_box(150))
   expect tab.is_checked(role(:checkbox))

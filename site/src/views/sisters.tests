@@ -1,12 +1,12 @@
 import test_tabs { css }
 import ../driving { FakeKeeper, open_with, percent, rows, tap }
 import ../lasting { Keeper }
-import ../rules/fixtures { empty, id, trial, vehicle_trial }
+import ../rules/fixtures { empty, id, pilot, vehicle_pairs }
 
 with test_tabs, Keeper = FakeKeeper {}
 
 test "sisters are compared within each treatment" {
-  var experiment = trial()
+  var experiment = pilot()
   experiment.record(id("2b"), :divided(49))
   tab = open_with(experiment)
   tab.click("Sisters")
@@ -37,7 +37,7 @@ test "one sister's division isn't yet a pair" {
 }
 
 test "a correlation just under zero has no sign" {
-  tab = open_with(vehicle_trial())
+  tab = open_with(vehicle_pairs())
   tab.click("Sisters")
   expect rows(tab, "Sisters")[0] == "DMSO vehicle control 0.1% | 3 | 15.0 h | 17.5 h | 0.00"
 }

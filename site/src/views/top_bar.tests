@@ -1,7 +1,7 @@
 import test_tabs { BrowserTab, css, role, wait }
 import ../driving { FakeKeeper, choose, notice, open_page, open_with, prompt, tap }
 import ../lasting { Keeper }
-import ../rules/fixtures { trial }
+import ../rules/fixtures { pilot }
 
 with test_tabs, Keeper = FakeKeeper {}
 
@@ -29,7 +29,7 @@ test "an experiment is set up, with its mistakes pointed out, and is open after 
 }
 
 test "settings can't strand what's recorded, and a canceled change is forgotten" {
-  tab = open_with(trial())
+  tab = open_with(pilot())
   tab.click("Settings")
   expect tab.is_disabled("Remove treatment 2")
   tab.type("Last frame", "99")
@@ -47,19 +47,19 @@ test "settings can't strand what's recorded, and a canceled change is forgotten"
 }
 
 test "undo doesn't reach from one experiment into another" {
-  tab = open_with(trial())
+  tab = open_with(pilot())
   tap(tab, 50, "Died")
   choose(tab, "Experiments", "Practice time-lapse")
   expect tab.is_disabled("Undo") and prompt(tab).contains("follow 1ab,")
-  choose(tab, "Experiments", "Trial")
+  choose(tab, "Experiments", "Pilot")
   expect prompt(tab).contains("follow 3ba,")
 }
 
 test "an experiment is deleted only after a yes, and the practice can be started over" {
-  tab = open_with(trial())
+  tab = open_with(pilot())
   choose(tab, "Experiments", "Delete this experiment…")
   tab.click("Cancel")
-  expect title(tab) == "Trial"
+  expect title(tab) == "Pilot"
   choose(tab, "Experiments", "Delete this experiment…")
   tab.click("Delete")
   expect title(tab) == "Practice time-lapse"
@@ -70,7 +70,7 @@ test "an experiment is deleted only after a yes, and the practice can be started
 }
 
 test "the keypad's keys do nothing in a dialog or a menu" {
-  tab = open_with(trial())
+  tab = open_with(pilot())
   for opener in ["Help", "Experiments"] {
     tab.click(opener)
     tab.press("e")

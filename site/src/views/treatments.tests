@@ -1,13 +1,13 @@
 import test_tabs { BrowserTab, css, wait }
 import ../driving { FakeKeeper, open_with, percent, rows, tap }
 import ../lasting { Keeper }
-import ../rules/fixtures { empty, mixed_fates, trial, vehicle_trial }
+import ../rules/fixtures { empty, mixed_fates, pilot, vehicle_pairs }
 
 with test_tabs, Keeper = FakeKeeper {}
 
 // The controls took 10, 11, 12, 15 and 20 hours, and the cells with the drug 25 and 30.
 test "the figures are those of the complete cycles" {
-  tab = open_with(trial())
+  tab = open_with(pilot())
   tab.click("Treatments")
   expect rows(tab, "Cycle times") == [
     "Control | 5 | 2 | 12.0 h | – | 13.6 h | 4.0 h",
@@ -18,7 +18,7 @@ test "the figures are those of the complete cycles" {
 }
 
 test "the dots, the box and the median are where the scale says" {
-  tab = open_with(trial())
+  tab = open_with(pilot())
   tab.click("Treatments")
   expect tab.texts(css(".scale text")) == ["10", "15", "20", "25", "30", "Cycle time in hours"]
   control = "[aria-label='Cycle times in Control']"
@@ -41,7 +41,7 @@ test "the first cycle time comes with the second division" {
 
 // colors.py checks that the box has an outline.
 test "the box is drawn over every dot" {
-  tab = open_with(trial())
+  tab = open_with(pilot())
   tab.click("Treatments")
   expect tab.count(css(".strips circle ~ rect")) == 2
     and tab.count(css(".strips rect ~ circle")) == 0
@@ -86,7 +86,7 @@ test "so are times of many thousands of hours" {
 }
 
 test "the heading that names a long first treatment is shown whole" {
-  tab = open_with(vehicle_trial())
+  tab = open_with(vehicle_pairs())
   tab.click("Treatments")
   heading = css("th", text: "vs DMSO vehicle control 0.1%")
   expect tab.is_visible(heading) and not tab.overflows_horizontally(heading)

@@ -5,7 +5,7 @@ import ../driving {
 }
 import ../lasting { Keeper }
 import ../rules/experiment { Experiment }
-import ../rules/fixtures { id, trial }
+import ../rules/fixtures { id, pilot }
 
 with test_tabs, Keeper = FakeKeeper {}
 
@@ -13,23 +13,23 @@ fn is_warning(tab: BrowserTab) -> Bool {
   tab.texts(role(:alert)).any(it => it.starts_with("Your work isn't being saved."))
 }
 
-// Opens the trial, fills the browser's storage, and then records that 1bb died.
+// Opens Pilot, fills the browser's storage, and then records that 1bb died.
 fn open_with_unsaved_tap() -> BrowserTab {
-  tab = open_with(trial())
+  tab = open_with(pilot())
   tab.set_storage_full(true)
   tap(tab, 77, "Died")
   wait(1s)
   tab
 }
 
-fn trial_with_tap() -> Experiment {
-  var experiment = trial()
+fn pilot_with_tap() -> Experiment {
+  var experiment = pilot()
   experiment.record(id("1bb"), :died(77))
   experiment
 }
 
 test "there's no warning while saving works" {
-  tab = open_with(trial())
+  tab = open_with(pilot())
   always(
     () => not is_warning(tab),
     () => {
@@ -37,7 +37,7 @@ test "there's no warning while saving works" {
       wait(1s)
     },
   )
-  expect stored(tab) == trial_with_tap()
+  expect stored(tab) == pilot_with_tap()
 }
 
 test "a failed save is announced, and neither time nor more taps take the warning away" {
@@ -55,12 +55,12 @@ test "a failed save is announced, and neither time nor more taps take the warnin
       wait(1s)
     },
   )
-  expect stored_under(tab, "trial") == trial()
+  expect stored_under(tab, "first") == pilot()
 }
 
 test "every kind of change is announced if it can't be saved" {
   change = each("note", "family", "treatment", "removal", "settings", "undo", "new", "backup")
-  tab = open_with(trial())
+  tab = open_with(pilot())
   tap(tab, 77, "Died")
   wait(1s)
   tab.set_storage_full(true)
@@ -83,8 +83,8 @@ test "every kind of change is announced if it can't be saved" {
       tab.click("Create")
     }
     else => {
-      tab.add_file("Trial.json", "application/json", json.encode(trial()).bytes)
-      tab.type(css("input[type=file]"), "Trial.json")
+      tab.add_file("Pilot.json", "application/json", json.encode(pilot()).bytes)
+      tab.type(css("input[type=file]"), "Pilot.json")
     }
   }
 
@@ -95,7 +95,7 @@ test "every kind of change is announced if it can't be saved" {
 test "the warning's backup has the work that wasn't saved" {
   tab = open_with_unsaved_tap()
   tab.click("Download a backup")
-  expect json.decode<Experiment>(tab.downloads()[0].text()) == trial_with_tap()
+  expect json.decode<Experiment>(tab.downloads()[0].text()) == pilot_with_tap()
   expect is_warning(tab)
 }
 
@@ -104,7 +104,7 @@ test "the browser asks before unsaved work is left, and what was saved before is
   tab.reload()
   wait(1s)
   expect tab.browser_messages() == ["Leave site?"]
-  expect prompt(tab).contains("follow 1bb,") and stored(tab) == trial()
+  expect prompt(tab).contains("follow 1bb,") and stored(tab) == pilot()
 }
 
 test "once there's room, the next save has everything, even if it's of another experiment" {
@@ -115,8 +115,8 @@ test "once there's room, the next save has everything, even if it's of another e
   tab.set_storage_full(false)
   tab.click(if is_tap { "Reached the end" } else { "Try saving again" })
   wait(1s)
-  choose(tab, "Experiments", "Trial")
-  var expected = trial_with_tap()
+  choose(tab, "Experiments", "Pilot")
+  var expected = pilot_with_tap()
   if is_tap and not is_elsewhere { expected.record(id("3ba"), :reached_end) }
   expect stored(tab) == expected and not is_warning(tab)
   tab.reload()
@@ -142,12 +142,12 @@ test "another tab's save doesn't silently take the place of unsaved work" {
   wait(1s)
   expect is_warning(tab)
   tab.click("Download a backup")
-  expect json.decode<Experiment>(tab.downloads()[0].text()) == trial_with_tap()
+  expect json.decode<Experiment>(tab.downloads()[0].text()) == pilot_with_tap()
 }
 
 test "the warning is in sight on a laptop and a phone, and doesn't move the keys" {
   (width, height) = each((1024, 700), (360, 740))
-  tab = open_with(trial())
+  tab = open_with(pilot())
   tab.resize(width, height)
   tab.set_storage_full(true)
   key = tab.bounding_box("Died")
