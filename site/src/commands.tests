@@ -1,8 +1,6 @@
 // The keypad's keys, while the focus is on something else.
 import test_tabs { BrowserTab, css, wait }
-import ./driving {
-  FakeKeeper, display, notice, open_page, open_with, pick, press_keys, prompt, stored, tap,
-}
+import ./driving { FakeKeeper, display, notice, open_page, open_with, pick, press_keys, prompt, stored, tap }
 import ./lasting { Keeper }
 import ./rules/fixtures { id, pilot }
 

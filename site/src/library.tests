@@ -2,13 +2,10 @@
 import json
 import random
 import test_tabs { BrowserTab, css, open_blank_tab, role, wait }
-import ./driving {
-  FakeKeeper, choose, display, notice, open_page, open_with, pick, press_keys, prompt, stored,
-  swap_with, tap, use_chromium,
-}
+import ./driving { FakeKeeper, choose, display, notice, open_page, open_with, pick, press_keys, prompt, stored, swap_with, tap, use_chromium }
 import ./lasting { Keeper }
 import ./rules/lives { Lives }
-import ./rules/fixtures { empty, id, pilot, taxol_trial }
+import ./rules/fixtures { empty, id, pilot, trial }
 
 with test_tabs, Keeper = FakeKeeper {}
 
@@ -322,7 +319,7 @@ fn delete_experiment(tab: BrowserTab) {
 }
 
 test "a frame that was typed for a cell goes when another tab removes her family" {
-  (one, two) = (open_with(taxol_trial()), open_page())
+  (one, two) = (open_with(trial()), open_page())
   one.click("Add a starting cell in Control")
   press_keys(one, "95")
   wait(1s)
@@ -331,11 +328,11 @@ test "a frame that was typed for a cell goes when another tab removes her family
   one.press("x")
   wait(1s)
   expect notice(one) == "4b was born at frame 30, so enter a later frame."
-  expect stored(one) == taxol_trial()
+  expect stored(one) == trial()
 }
 
 test "a frame that was typed for a cell goes when another tab's swap gives her name to another" {
-  (one, two) = (open_with(taxol_trial()), open_page())
+  (one, two) = (open_with(trial()), open_page())
   tap(one, 45, "Divided")
   one.click("Add a starting cell in Control")
   tap(one, 60, "Divided")
@@ -350,7 +347,7 @@ test "a frame that was typed for a cell goes when another tab's swap gives her n
 }
 
 test "when another tab deletes the experiment, the practice is as a fresh load shows it" {
-  (one, two) = (open_with(taxol_trial()), open_page())
+  (one, two) = (open_with(trial()), open_page())
   one.click("All trees")
   one.click(css("[aria-label='Family 1']"))
   pick(one, "1bb")
@@ -433,7 +430,7 @@ fn come_back(kept: Bookmark) -> BrowserTab {
 fn place(tab: BrowserTab) -> Text { "{tab.texts(css(".chooser"))[0]}: {prompt(tab)}" }
 
 test "a tab comes back on its own experiment, and not on the version that was renamed" {
-  (one, leaving) = (open_with(taxol_trial()), open_page())
+  (one, leaving) = (open_with(trial()), open_page())
   fork(one, leaving)
   rename(one, "Other")
   kept = bookmark(leaving)
@@ -453,7 +450,7 @@ test "a tab comes back on its own experiment, and not on the version that was re
 }
 
 test "a renamed version stays an experiment of its own, even if it takes a deleted one's name" {
-  (one, two) = (open_with(taxol_trial()), open_page())
+  (one, two) = (open_with(trial()), open_page())
   fork(one, two)
   rename(one, "Other")
   kept = bookmark(two)
@@ -497,7 +494,7 @@ test "whatever is done to two versions, a tab stays with its own, whether it's t
   set_time_limit(120s)
   deeds = [each(Deed.all), each(Deed.all), each(Deed.all)]
   first = each(0, 1)
-  workers = [open_with(taxol_trial()), open_page()]
+  workers = [open_with(trial()), open_page()]
   before_fork = bookmark(workers[0])
   fork(workers[0], workers[1])
   var lines = [Line { divided_at: 45 }, Line { divided_at: 60 }]

@@ -1,4 +1,4 @@
-import ./fixtures { Tap, empty, id, mixed_fates, pilot, tapped }
+import ./fixtures { Tap, empty, id, pilot, tapped, trial }
 import ./lives { Life, Lives }
 import ./settings { Treatment }
 
@@ -50,7 +50,7 @@ test "a treatment can be removed only once no family has it" {
 }
 
 test "a swap can't put an event at or before a birth, whichever cell is named first" {
-  var experiment = mixed_fates()
+  var experiment = trial()
   (one, other) = each(("1aa", "2a"), ("2a", "1aa"))
   expect experiment.swap(id(one), id(other)) fails SwapRefusal.not_after_birth(
     id("1aa"),
@@ -58,7 +58,7 @@ test "a swap can't put an event at or before a birth, whichever cell is named fi
     id("2a"),
     70,
   )
-  expect experiment == mixed_fates()
+  expect experiment == trial()
 
   // 2b left one frame after 2a's birth, and reaching the end suits even a cell born at the end.
   experiment.swap(id("2a"), id("2b"))
@@ -66,16 +66,17 @@ test "a swap can't put an event at or before a birth, whichever cell is named fi
 }
 
 test "a cell can't swap with herself, her own line or a cell that isn't there" {
-  var experiment = mixed_fates()
+  var experiment = trial()
   expect experiment.swap(id("1a"), id("1a")) fails SwapRefusal.same_cell(id("1a"))
   expect experiment.swap(id("1"), id("1baa")) fails SwapRefusal.same_line(id("1"), id("1baa"))
   expect experiment.swap(id("4b"), id("4")) fails SwapRefusal.same_line(id("4"), id("4b"))
   expect experiment.swap(id("1a"), id("9")) fails SwapRefusal.no_such_cell(id("9"))
   expect experiment.swap(id("3bb"), id("1a")) fails SwapRefusal.no_such_cell(id("3bb"))
-  expect experiment == mixed_fates()
+  expect experiment == trial()
 }
 
-// What a swap makes of one row in the flat list, in the ticket's words.
+// What a swap makes of one row in the flat list. The two trade outcomes, and a descendant takes the
+// name and treatment of her new place.
 fn after_swap(life: Life, one: Life, other: Life) -> Life {
   for (from, to) in [(one, other), (other, one)] {
     if life.id == from.id { return Life { ..life, outcome: to.outcome } }

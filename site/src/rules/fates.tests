@@ -1,14 +1,14 @@
 import big { Integer }
 import ./cell { Cell }
-import ./fixtures { Tap, mixed_fates, tapped }
+import ./fixtures { Tap, tapped, trial }
 
 test "the shares are unknown past the oldest watched age, unless none was left waiting" {
-  control = by_treatment(mixed_fates(), Births {})[0]
+  control = by_treatment(trial(), Births {})[0]
   expect control.shares_at(50) is not none and control.shares_at(51) is none
-  early = by_treatment(mixed_fates(), Births { up_to: 10 })[0]
+  early = by_treatment(trial(), Births { up_to: 10 })[0]
   expect early.shares_at(99)?.divided.as_percentage() == "100.0%"
-  spare = by_treatment(mixed_fates(), Births {})[2]
-  expect spare.shares_at(0) is none and spare.half_divided_by() is none
+  taxol = by_treatment(trial(), Births {})[2]
+  expect taxol.shares_at(0) is none and taxol.half_divided_by() is none
 }
 
 // The slow model walks the trees, and then every age in turn, with fractions that it never reduces.

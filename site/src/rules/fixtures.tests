@@ -19,8 +19,8 @@ pub fn empty(title: Str = "Empty") -> Experiment {
   })
 }
 
-// Families 1 and 2 are controls, and 3 has the drug. The complete cycles, in frames, are 1a 20,
-// 1b 24, 1aa 30, 1ab 22 and 2a 40, and then 3a 50 and 3b 60. Only 1bb and 3ba are unfinished.
+// 23 cells. Families 1 and 2 are controls, and 3 has the drug. The complete cycles, in frames, are
+// 1a 20, 1b 24, 1aa 30, 1ab 22 and 2a 40, and then 3a 50 and 3b 60. 1bb and 3ba are unfinished.
 pub fn pilot() -> Experiment {
   var experiment = empty(title: "Pilot")
   for treatment in [0, 0, 1] { experiment.add_family(experiment.next_number(), treatment) }
@@ -55,11 +55,11 @@ pub fn finished() -> Experiment {
   experiment
 }
 
-// Daughters with every kind of outcome, several of them at the same age. Families 1 and 2 are
-// controls, 3 to 5 have the drug, and Spare has none. Only 4b is unfinished.
-pub fn mixed_fates() -> Experiment {
+// 21 cells, with every kind of outcome and several of them at the same age. Families 1 and 2 are
+// controls, 3 to 5 have the drug, and Taxol has none. Only 4b is unfinished.
+pub fn trial() -> Experiment {
   var settings = empty(title: "Trial").settings
-  settings.treatments.push(Treatment { id: 2, name: "Spare" })
+  settings.treatments.push(Treatment { id: 2, name: "Taxol" })
   var experiment = Experiment(settings)
   for treatment in [0, 0, 1, 1, 1] { experiment.add_family(experiment.next_number(), treatment) }
   outcomes: List<(Str, Outcome)> = [
@@ -72,15 +72,6 @@ pub fn mixed_fates() -> Experiment {
     ("4", :divided(30)), ("4a", :reached_end), ("5", :died(15)),
   ]
   for (name, outcome) in outcomes { experiment.record(id(name), outcome) }
-  experiment
-}
-
-// The same cells, with Taxol as the treatment that has no families.
-pub fn taxol_trial() -> Experiment {
-  var experiment = mixed_fates()
-  var settings = copy experiment.settings
-  settings.treatments[2].name = "Taxol"
-  experiment.change_settings(settings)
   experiment
 }
 

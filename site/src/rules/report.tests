@@ -1,5 +1,5 @@
 import ./births { Births }
-import ./fixtures { id, mixed_fates, pilot }
+import ./fixtures { id, pilot, trial }
 import ./settings { Treatment }
 
 test "the spreadsheet has a line for each cell, and leaves blank what wasn't seen" {
@@ -21,7 +21,7 @@ test "the spreadsheet has a line for each cell, and leaves blank what wasn't see
 }
 
 test "the fates are in the treatments' order, and their names are written as for the cells" {
-  var experiment = mixed_fates()
+  var experiment = trial()
   treatments = [Treatment { id: 1, name: "5 µM, late" }, Treatment { id: 0, name: "+EGF" }]
   experiment.change_settings(Settings { ..experiment.settings, treatments })
   all = fates.by_treatment(experiment, Births { from: 20, up_to: 40 })

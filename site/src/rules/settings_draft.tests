@@ -1,5 +1,5 @@
 import ./experiment { Experiment }
-import ./fixtures { empty, taxol_trial }
+import ./fixtures { empty, trial }
 
 fn problem(change: fn(edit SettingsDraft)) -> Text {
   var draft = SettingsDraft.of(empty().settings)
@@ -27,7 +27,7 @@ type Edits = List<Edit> where it.size <= 12
 data Row { was: Text?, name: Text }
 
 test "a family's treatment changes only if its own row is renamed" (edits: Edits) {
-  var experiment = Experiment(taxol_trial().settings)
+  var experiment = Experiment(trial().settings)
   var draft = SettingsDraft.of(experiment.settings)
   var rows = draft.treatments.map(it => Row { was: it.name, name: it.name })
   for number, change in edits {

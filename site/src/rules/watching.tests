@@ -1,8 +1,8 @@
-import ./fixtures { mixed_fates }
+import ./fixtures { trial }
 import ./lives { Lives }
 
 fn watches_in(treatment: Size, births: Births) -> List<Watch> {
-  experiment = mixed_fates()
+  experiment = trial()
   watches(Lives(experiment, treatment: treatment).all, births, experiment.settings.film)
 }
 

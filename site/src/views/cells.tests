@@ -1,7 +1,7 @@
 import test_tabs { css, wait }
 import ../driving { FakeKeeper, display, open_with, press_keys, prompt, rows, stored, tap }
 import ../lasting { Keeper }
-import ../rules/fixtures { id, pilot, taxol_trial }
+import ../rules/fixtures { id, pilot, trial }
 
 with test_tabs, Keeper = FakeKeeper {}
 
@@ -20,7 +20,7 @@ test "every cell has a row, which leads to the cell" {
 }
 
 test "typing in an open list records nothing, and the keys work again once it's closed" {
-  tab = open_with(taxol_trial())
+  tab = open_with(trial())
   tap(tab, 45, "Divided")
   tab.click("Cells")
   for list in ["Filter by Outcome", "Filter by Treatment", "Columns"] {
@@ -31,7 +31,7 @@ test "typing in an open list records nothing, and the keys work again once it's 
   }
 
   wait(1s)
-  var expected = taxol_trial()
+  var expected = trial()
   expected.record(id("4b"), :divided(45))
   expect stored(tab) == expected and prompt(tab).contains("follow 4ba,") and display(tab) == "45"
   press_keys(tab, "60x")

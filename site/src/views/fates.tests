@@ -4,7 +4,7 @@ import ../driving {
 }
 import ../lasting { Keeper }
 import ../rules/experiment { CellId, Experiment }
-import ../rules/fixtures { empty, mixed_fates }
+import ../rules/fixtures { empty, trial }
 import ../rules/settings { Settings }
 
 with test_tabs, Keeper = FakeKeeper {}
@@ -36,7 +36,7 @@ fn warning(tab: BrowserTab) -> Text { tab.texts(css(".panel .warning")).join("")
 const whole_summary: List<Text> = [
   "Control | 10 | 2 | 0 | 25.0 h | –",
   "Drug | 5 | 2 | 1 | not reached | –",
-  "Spare | 0 | 0 | 0 | – | –",
+  "Taxol | 0 | 0 | 0 | – | –",
 ]
 
 fn expect_usual_cycles(tab: BrowserTab) {
@@ -47,7 +47,7 @@ fn expect_usual_cycles(tab: BrowserTab) {
 }
 
 test "every daughter with an outcome counts, and the cycle times are as they were" {
-  tab = open_fates(mixed_fates())
+  tab = open_fates(trial())
   expect tab.texts(role(:tab))[2..4] == ["Treatments", "Fates"]
   expect summary(tab) == whole_summary
   expect warning(tab) == "1 daughter is unfinished and left out, so these figures are provisional."
@@ -55,7 +55,7 @@ test "every daughter with an outcome counts, and the cycle times are as they wer
 }
 
 test "the second table has the shares at the age that's picked" {
-  tab = open_fates(mixed_fates())
+  tab = open_fates(trial())
   cases: List<(Int, Str, Str)> = [
     (0, "10 | 0.0% | 0.0% | 100.0%", "5 | 0.0% | 0.0% | 100.0%"),
     (29, "7 | 0.0% | 0.0% | 100.0%", "3 | 0.0% | 20.0% | 80.0%"),
@@ -65,14 +65,14 @@ test "the second table has the shares at the age that's picked" {
     (81, "0 | – | – | –", "0 | – | – | –"),
   ]
   for (age, control, drug) in cases {
-    expect at_age(tab, age) == ["Control | {control}", "Drug | {drug}", "Spare | 0 | – | – | –"]
+    expect at_age(tab, age) == ["Control | {control}", "Drug | {drug}", "Taxol | 0 | – | – | –"]
   }
 
   expect tab.is_visible("40.5 h after birth")
 }
 
 test "the age begins halfway, and has to be within the time-lapse's length" {
-  tab = open_fates(mixed_fates())
+  tab = open_fates(trial())
   expect tab.value("Age in frames") == "49" and at_age(tab, 99).size == 3
   for text in ["100", "-1", "2.5", ""] {
     tab.type("Age in frames", text)
@@ -85,7 +85,7 @@ test "the age begins halfway, and has to be within the time-lapse's length" {
 }
 
 test "the frames of birth narrow this tab, and change nothing else" {
-  tab = open_fates(mixed_fates())
+  tab = open_fates(trial())
   choose_births(tab, "10", "20")
   expect summary(tab)[..2]
     == ["Control | 2 | 1 | 0 | 15.0 h | –", "Drug | 2 | 1 | 0 | 30.0 h | +100%"]
@@ -93,14 +93,14 @@ test "the frames of birth narrow this tab, and change nothing else" {
   expect at_age(tab, 60)[..2]
     == ["Control | 0 | 100.0% | 0.0% | 0.0%", "Drug | 2 | 50.0% | 0.0% | 50.0%"]
   wait(1s)
-  expect display(tab) == "30" and tab.is_disabled("Undo") and stored(tab) == mixed_fates()
+  expect display(tab) == "30" and tab.is_disabled("Undo") and stored(tab) == trial()
   expect_usual_cycles(tab)
   tab.click("Fates")
   expect chosen_births(tab) == ["10", "20"]
 }
 
 test "reversed frames replace the results, until another experiment opens" {
-  tab = open_fates(mixed_fates())
+  tab = open_fates(trial())
   choose_births(tab, "40", "")
   expect summary(tab)[0] == "Control | 8 | 2 | 0 | not reached | –"
   expect at_age(tab, 50)[0] == "Control | 2 | 37.5% | 25.0% | 37.5%"
@@ -115,7 +115,7 @@ test "reversed frames replace the results, until another experiment opens" {
 test "a frame that isn't a whole number from 0 up replaces the results" {
   (field, text) =
     each(("Born from frame", "-1"), ("Born up to frame", "2.5"), ("Born from frame", "d"))
-  tab = open_fates(mixed_fates())
+  tab = open_fates(trial())
   tab.type(field, text)
   expect tab.texts(css(".panel .alert"))
     == ["“{field}” has to be a whole number from 0 up, or blank."]
@@ -145,7 +145,7 @@ test "the fields outlast a tap and its Undo, but not a reload or a fresh start o
 
 test "the fields outlast another tab's tap, but not its deleting the experiment" {
   set_time_limit(120s)
-  (one, two) = (open_fates(mixed_fates()), open_page())
+  (one, two) = (open_fates(trial()), open_page())
   choose_births(one, "30", "30")
   tap(two, 75, "Divided")
   wait(1s)
@@ -157,7 +157,7 @@ test "the fields outlast another tab's tap, but not its deleting the experiment"
 }
 
 test "the figures follow a tap, a correction and Undo" {
-  tab = open_fates(mixed_fates())
+  tab = open_fates(trial())
   tap(tab, 75, "Divided")
   expect summary(tab)[1] == "Drug | 6 | 2 | 2 | not reached | –"
   tab.click("This family")
@@ -171,7 +171,7 @@ test "the figures follow a tap, a correction and Undo" {
 }
 
 test "a later last frame leaves out the reopened cells, or with the tick watches them longer" {
-  tab = open_fates(mixed_fates())
+  tab = open_fates(trial())
   tab.click("Settings")
   tab.type("Last frame", "150")
   tab.click("Save")
@@ -214,7 +214,7 @@ test "nothing counts until a daughter has an outcome, and then exactly half is e
 }
 
 test "frames in which no counted cell was born say what to do" {
-  tab = open_fates(mixed_fates())
+  tab = open_fates(trial())
   choose_births(tab, "101", "")
   expect tab.has_text(css(".panel .empty"), "Choose other frames")
   expect tab.count(css(".panel table")) == 0
@@ -230,7 +230,7 @@ fn curve(tab: BrowserTab, fate: Str, hue: Int) -> List<Text> {
 
 // Age 99 is at 100 across, and 100% is at 0 down.
 test "a curve is solid while five cells are watched, and stops where the shares are unknown" {
-  tab = open_fates(mixed_fates())
+  tab = open_fates(trial())
   expect curve(tab, "divided", 0)
     == ["M0 100H30.3V83.34H30.3", "M30.3 83.34H40.4V61.12H50.51V38.89H50.51"]
   expect curve(tab, "died", 0)
@@ -242,13 +242,13 @@ test "a curve is solid while five cells are watched, and stops where the shares 
 }
 
 test "a curve with none left waiting goes on to the end, and one of few cells is all dashed" {
-  tab = open_fates(mixed_fates())
+  tab = open_fates(trial())
   choose_births(tab, "10", "20")
   expect curve(tab, "divided", 0) == ["", "M0 100H30.3V50H40.4V0H100"]
 }
 
 test "the charts are in the experiment's unit, and mark 50% and the age" {
-  tab = open_fates(mixed_fates())
+  tab = open_fates(trial())
   tab.type("Age in frames", "60")
   for (fate, drug_at) in [("divided", "73.3"), ("died", "80.0")] {
     chart = "[aria-label='Share {fate} by age']"
@@ -270,7 +270,7 @@ test "the charts are in the experiment's unit, and mark 50% and the age" {
 }
 
 test "the download has a row for each age with a division or a death, in the chosen frames" {
-  tab = open_fates(mixed_fates())
+  tab = open_fates(trial())
   tab.click("Download these curves (CSV)")
   choose_births(tab, "10", "20")
   tab.click("Download these curves (CSV)")
@@ -293,7 +293,7 @@ test "the download has a row for each age with a division or a death, in the cho
 }
 
 test "Treatments leads here from its warning of short times, and the help explains the tab" {
-  tab = open_with(mixed_fates())
+  tab = open_with(trial())
   tab.click("Treatments")
   expect tab.has_text(css(".left-out p"), "most of all for a slow treatment. See Fates, which")
   tab.click("See Fates")

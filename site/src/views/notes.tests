@@ -1,12 +1,9 @@
 import json
 import random
 import test_tabs { BrowserTab, css, role, wait }
-import ../driving {
-  FakeKeeper, choose, display, notice, open_page, open_with, pick, press_keys, stored, tap,
-  use_chromium,
-}
+import ../driving { FakeKeeper, choose, display, notice, open_page, open_with, pick, press_keys, stored, tap, use_chromium }
 import ../lasting { Keeper }
-import ../rules/fixtures { empty, taxol_trial }
+import ../rules/fixtures { empty, trial }
 import ../rules/lives { Lives }
 
 with test_tabs, Keeper = FakeKeeper {}
@@ -49,7 +46,7 @@ test "a note that's typed over later comes back with undo" {
 
 // These need the browser's own undo, which the simulated one hasn't got.
 fn open_in_chromium() -> BrowserTab {
-  tab = open_with(taxol_trial())
+  tab = open_with(trial())
   use_chromium(tab)
   tab
 }
@@ -66,7 +63,7 @@ fn reload(tab: BrowserTab) {
 }
 
 fn open_second_trial(tab: BrowserTab) {
-  tab.add_file("Trial.json", "application/json", json.encode(taxol_trial()).bytes)
+  tab.add_file("Trial.json", "application/json", json.encode(trial()).bytes)
   tab.type(css("input[type=file]"), "Trial.json")
   reload(tab)
 }

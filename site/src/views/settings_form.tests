@@ -1,9 +1,7 @@
 import test_tabs { BrowserTab, css, role, wait }
-import ../driving {
-  FakeKeeper, choose, display, notice, open_page, open_with, pick, prompt, stored, tap,
-}
+import ../driving { FakeKeeper, choose, display, notice, open_page, open_with, pick, prompt, stored, tap }
 import ../lasting { Keeper }
-import ../rules/fixtures { empty, finished, pilot, taxol_trial }
+import ../rules/fixtures { empty, finished, pilot, trial }
 
 with test_tabs, Keeper = FakeKeeper {}
 
@@ -219,7 +217,7 @@ fn sixth_family(treatment: Str) -> List<Text> {
 }
 
 test "a treatment that another tab has begun to use can be renamed, but not replaced" {
-  (one, two) = (open_with(taxol_trial()), open_page())
+  (one, two) = (open_with(trial()), open_page())
   replace_taxol(one)
   two.click("Add a starting cell in Taxol")
   tap(two, 20, "Divided")
@@ -239,7 +237,7 @@ test "a treatment that another tab has begun to use can be renamed, but not repl
 }
 
 test "a treatment that nobody uses can be replaced, and its color goes to the new one" {
-  tab = open_with(taxol_trial())
+  tab = open_with(trial())
   replace_taxol(tab)
   tab.click("Save")
   expect treatments(tab) == ["Control", "Drug", "DMSO"]

@@ -1,20 +1,12 @@
 import test_tabs { BrowserTab, css, role, wait }
 import ../driving {
-  FakeKeeper, choose, display, notice, open_page, open_with, pick, prompt, rows, stored, swap_with,
+  FakeKeeper, choose, display, notice, open_page, open_with, prompt, rows, stored, swap_with,
 }
 import ../lasting { Keeper }
 import ../rules/experiment { Experiment }
-import ../rules/fixtures { finished, mixed_fates }
+import ../rules/fixtures { finished, trial }
 
 with test_tabs, Keeper = FakeKeeper {}
-
-// 21 cells in Control and Drug, of which only 4b is unfinished.
-fn start() -> Experiment {
-  var experiment = mixed_fates(), settings = mixed_fates().settings
-  settings.treatments.truncate(2)
-  experiment.change_settings(settings)
-  experiment
-}
 
 // Picks a cell of any family.
 fn go_to(tab: BrowserTab, name: Str) {
@@ -48,7 +40,7 @@ fn living_at(tab: BrowserTab, frame: Int) -> List<Text> {
 fn problem(tab: BrowserTab) -> Text { tab.texts(css("dialog .alert")).join("") }
 
 test "two cells of different treatments trade their outcomes and descendants" {
-  tab = open_with(start())
+  tab = open_with(trial())
   swap(tab, "1a", "3b")
   expect notice(tab) == "1a and 3b swapped."
   expect prompt(tab) == "Go to frame 30 and follow 4b, the second daughter of 4."
@@ -63,11 +55,11 @@ test "two cells of different treatments trade their outcomes and descendants" {
   cycles = rows(tab, "Cycle times")
   expect cycles[0].starts_with("Control | 2 | 1 | 22.5 h | – |")
   expect cycles[1].starts_with("Drug | 2 | 1 | 20.0 h | −11% |")
-  expect living_at(tab, 60) == ["4", "5"]
+  expect living_at(tab, 60) == ["4", "5", "0"]
 }
 
 test "the two keep their notes, and the descendants take theirs along" {
-  tab = open_with(start())
+  tab = open_with(trial())
   for (name, note) in [("1a", "upper"), ("3b", "by the scratch"), ("1aa", "round")] {
     go_to(tab, name)
     tab.type("Note on {name}", note)
@@ -82,7 +74,7 @@ test "the two keep their notes, and the descendants take theirs along" {
 }
 
 test "an unfinished cell hands over being unfinished" {
-  tab = open_with(start())
+  tab = open_with(trial())
   swap_with(tab, " 1B ")
   expect notice(tab) == "4b and 1b swapped."
   expect prompt(tab) == "Go to frame 10 and follow 1b, the second daughter of 1."
@@ -111,7 +103,7 @@ fn figures(tab: BrowserTab) -> List<Text> {
 }
 
 test "swapping sisters changes no figure, and swapping them again gives back every cell" {
-  tab = open_with(start())
+  tab = open_with(trial())
   (cells, tables) = (spreadsheet(tab), figures(tab))
   swap(tab, "1a", "1b")
   expect line(tab, "1a")[..2] == [
@@ -128,7 +120,7 @@ test "swapping sisters changes no figure, and swapping them again gives back eve
 }
 
 test "starting cells stay in their treatments" {
-  tab = open_with(start())
+  tab = open_with(trial())
   swap(tab, "2", "5")
   expect line(tab, "2") == ["2,2,,Control,0,,died,15,,,"]
   expect line(tab, "5") == [
@@ -136,11 +128,11 @@ test "starting cells stay in their treatments" {
     "5a,5,5,Drug,1,70,reached the end,100,,,",
     "5b,5,5,Drug,1,70,left the view,71,,,",
   ]
-  expect living_at(tab, 100) == ["3", "5"]
+  expect living_at(tab, 100) == ["3", "5", "0"]
 }
 
 test "a swap is one step of Undo, and is saved" {
-  tab = open_with(start())
+  tab = open_with(trial())
   before = spreadsheet(tab)
   swap(tab, "1a", "3b")
   after = spreadsheet(tab)
@@ -155,7 +147,7 @@ test "a swap is one step of Undo, and is saved" {
 }
 
 test "undoing a swap of two like outcomes doesn't take back the tap before it" {
-  tab = open_with(start())
+  tab = open_with(trial())
   tab.click("Reached the end")
   swap(tab, "4a", "3b")
   tab.click("Undo")
@@ -164,7 +156,7 @@ test "undoing a swap of two like outcomes doesn't take back the tap before it" {
 }
 
 test "a name or a swap that won't do gets a sentence, and changes nothing" {
-  tab = open_with(start())
+  tab = open_with(trial())
   go_to(tab, "1a")
   tab.click("Swap with…")
   for (name, sentence) in [
@@ -185,12 +177,12 @@ test "a name or a swap that won't do gets a sentence, and changes nothing" {
 
   if each(false, true) { tab.press("escape") } else { tab.click("Cancel") }
   wait(1s)
-  expect tab.count(css("dialog")) == 0 and stored(tab) == start() and tab.is_disabled("Undo")
+  expect tab.count(css("dialog")) == 0 and stored(tab) == trial() and tab.is_disabled("Undo")
   expect prompt(tab).starts_with("Correcting 1a ") and display(tab) == "40"
 }
 
 test "another name can be tried after a refusal" {
-  tab = open_with(start())
+  tab = open_with(trial())
   swap_with(tab, "5")
   expect problem(tab)
     == "5 died at frame 15 and 4b wasn't born until frame 30, so they can't be swapped."
@@ -201,7 +193,7 @@ test "another name can be tried after a refusal" {
 }
 
 test "no key works the keypad while the name is asked for, and they all do afterward" {
-  tab = open_with(start())
+  tab = open_with(trial())
   tab.double_click("Swap with…")
   for key in ["5", "0", "d"] { tab.press(key) }
   expect tab.value("The other cell's full name") == "50d"
@@ -216,7 +208,7 @@ test "no key works the keypad while the name is asked for, and they all do after
 }
 
 test "the keypad stays on a cell that a swap leaves unfinished" {
-  tab = open_with(start())
+  tab = open_with(trial())
   swap(tab, "1a", "4b")
   expect prompt(tab) == "Go to frame 10 and follow 1a, the first daughter of 1."
 }
@@ -231,7 +223,7 @@ test "with every branch finished, the swapped cell's family stays in sight" {
 }
 
 test "nothing is swapped if another tab has changed the experiment since the name was asked for" {
-  (one, two) = (open_with(start()), open_page())
+  (one, two) = (open_with(trial()), open_page())
   go_to(one, "1aa")
   one.click("Swap with…")
   one.type("The other cell's full name", "3b")
@@ -246,7 +238,7 @@ test "nothing is swapped if another tab has changed the experiment since the nam
 }
 
 test "the dialog fits a phone, even with a long name in its sentence" {
-  tab = open_with(start())
+  tab = open_with(trial())
   tab.resize(360, 740)
   swap_with(tab, "1{"ab".repeat(40)}")
   wait(1s)

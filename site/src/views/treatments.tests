@@ -1,7 +1,7 @@
 import test_tabs { BrowserTab, css, wait }
 import ../driving { FakeKeeper, open_with, percent, rows, tap }
 import ../lasting { Keeper }
-import ../rules/fixtures { empty, mixed_fates, pilot, vehicle_pairs }
+import ../rules/fixtures { empty, pilot, trial, vehicle_pairs }
 
 with test_tabs, Keeper = FakeKeeper {}
 
@@ -48,7 +48,7 @@ test "the box is drawn over every dot" {
 }
 
 fn open_at_pace(minutes_per_frame: Str) -> BrowserTab {
-  tab = open_with(mixed_fates())
+  tab = open_with(trial())
   tab.click("Settings")
   tab.type("Minutes per frame", minutes_per_frame)
   tab.click("Save")

@@ -1,8 +1,6 @@
 import json
 import test_tabs { BrowserTab, css, role, wait }
-import ../driving {
-  FakeKeeper, choose, open_page, open_with, prompt, stored, stored_under, tap, use_chromium,
-}
+import ../driving { FakeKeeper, choose, open_page, open_with, prompt, stored, stored_under, tap, use_chromium }
 import ../lasting { Keeper }
 import ../rules/experiment { Experiment }
 import ../rules/fixtures { id, pilot }
