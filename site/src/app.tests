@@ -1,5 +1,8 @@
 import test_tabs { css, wait }
-import ./driving { FakeKeeper, choose, display, notice, open_page, open_with, prompt, stored, tap }
+import ./driving {
+  FakeKeeper, change_setting, choose, display, notice, open_page, open_with, prompt, reload, stored,
+  tap,
+}
 import ./lasting { Keeper }
 import ./rules/fixtures { empty, id, pilot, vehicle_pairs }
 
@@ -85,9 +88,7 @@ test "after undo, a frame that's typed replaces the wrong one" {
 test "the work is still there after a reload" {
   tab = open_page()
   tap(tab, 90, "Divided")
-  wait(1s)
-  tab.reload()
-  wait(1s)
+  reload(tab)
   expect prompt(tab) == "Go to frame 90 and follow 1aba, the first daughter of 1ab."
 }
 
@@ -111,8 +112,7 @@ test "two tabs that tap one straight after the other in different experiments lo
   for tab in [one, two] { tab.press("e") }
   wait(1s)
   expect prompt(one).contains("follow 3ba,") and prompt(two).contains("follow 1b,")
-  two.reload()
-  wait(1s)
+  reload(two)
   expect prompt(two).contains("follow 1b,")
   choose(two, "Experiments", "Pilot")
   expect prompt(two).contains("follow 3ba,")
@@ -150,9 +150,7 @@ test "no table cuts off a heading or a cell, whatever the first treatment is cal
   set_time_limit(120s)
   name = each("DMSO vehicle control 0.1%", "WWW MMM WWW", "DMSO_vehicle_control_0.1%_batch_7")
   tab = open_with(vehicle_pairs())
-  tab.click("Settings")
-  tab.type("Treatment 1", name)
-  tab.click("Save")
+  change_setting(tab, "Treatment 1", name)
   tab.click("Reached the end")
   for panel in ["Treatments", "Fates", "Sisters"] {
     tab.click(panel)

@@ -1,6 +1,8 @@
 // The keypad's keys, while the focus is on something else.
 import test_tabs { BrowserTab, css, wait }
-import ./driving { FakeKeeper, display, notice, open_page, open_with, pick, press_keys, prompt, stored, tap }
+import ./driving {
+  FakeKeeper, display, keypad, notice, open_page, open_with, pick, press_keys, prompt, stored, tap,
+}
 import ./lasting { Keeper }
 import ./rules/fixtures { id, pilot }
 
@@ -74,10 +76,6 @@ test "the up and down keys still choose a treatment" {
   tab = open_with(pilot())
   tab.press_in("Treatment", "down")
   expect tab.value("Treatment") == "1"
-}
-
-fn keypad(tab: BrowserTab) -> List<Text> {
-  [prompt(tab), display(tab), notice(tab), "{tab.is_disabled("Undo")} {tab.is_disabled("Redo")}"]
 }
 
 // Tries each kind of key, with the focus where opening left it and then on the keypad itself.

@@ -27,6 +27,13 @@ pub fn open_with(experiment: Experiment) -> BrowserTab {
   tab
 }
 
+// It waits for any save first, and then for the page to load.
+pub fn reload(tab: BrowserTab) {
+  wait(1s)
+  tab.reload()
+  wait(1s)
+}
+
 // Reads back what the browser has on disk for the experiment that was last opened or saved.
 pub fn stored(tab: BrowserTab) -> Experiment? {
   stored_under(tab, try tab.stored(:local, "last-opened"))
@@ -61,10 +68,10 @@ pub fn choose(tab: BrowserTab, menu: Str, item: Str) {
   tab.click(css("[role^=menuitem]", text: item))
 }
 
-// Taps a frame's digits, and then a fate.
-pub fn tap(tab: BrowserTab, frame: Int, fate: Str) {
+// Taps a frame's digits, and then an outcome's key.
+pub fn tap(tab: BrowserTab, frame: Int, outcome: Str) {
   for digit in "{frame}".chars { tab.click(css(".digits button", text: "{digit}")) }
-  tab.click(fate)
+  tab.click(outcome)
 }
 
 // Presses a key for each character, wherever the focus is.
@@ -79,8 +86,60 @@ pub fn swap_with(tab: BrowserTab, name: Str) {
   tab.click("Swap")
 }
 
+pub fn change_setting(tab: BrowserTab, field: Str, text: Str) {
+  tab.click("Settings")
+  tab.type(field, text)
+  tab.click("Save")
+}
+
+pub fn delete_experiment(tab: BrowserTab) {
+  choose(tab, "Experiments", "Delete this experiment…")
+  tab.click("Delete")
+}
+
+pub fn start_practice_over(tab: BrowserTab) {
+  choose(tab, "Experiments", "Start the practice over…")
+  tab.click("Start over")
+}
+
+// It waits for the file to be read.
+pub fn open_backup(tab: BrowserTab, contents: Str, name: Str = "backup.json") {
+  tab.add_file(name, "application/json", contents.bytes)
+  tab.type(css("input[type=file]"), name)
+  wait(1s)
+}
+
+fn download(tab: BrowserTab, item: Str) -> Text {
+  earlier = tab.downloads().size
+  choose(tab, "Download", item)
+  [file] = tab.downloads()[earlier..] else panic("there should be one new download")
+  file.text()
+}
+
+pub fn backup(tab: BrowserTab) -> Text { download(tab, "Backup (JSON)") }
+
+// The spreadsheet's rows, without its headings.
+pub fn spreadsheet(tab: BrowserTab) -> List<Text> {
+  download(tab, "Spreadsheet of cells (CSV)").lines()[1..].map(line => Text(line))
+}
+
+pub fn open_title(tab: BrowserTab) -> Text { tab.texts(css(".chooser")).join("") }
+
+// The labels in the Experiments menu.
+pub fn listed(tab: BrowserTab) -> List<Text> {
+  tab.click("Experiments")
+  labels = tab.texts(css("[role=menuitemradio]"))
+  tab.press("escape")
+  labels
+}
+
 pub fn prompt(tab: BrowserTab) -> Text { tab.texts(css(".prompt h2, .prompt p")).join(" ") }
 
 pub fn display(tab: BrowserTab) -> Text { tab.texts(css("#frame strong")).join("") }
 
 pub fn notice(tab: BrowserTab) -> Text { tab.texts(css("#notice")).join("") }
+
+// All that the keypad shows.
+pub fn keypad(tab: BrowserTab) -> List<Text> {
+  [prompt(tab), display(tab), notice(tab), "{tab.is_disabled("Undo")} {tab.is_disabled("Redo")}"]
+}

@@ -1,15 +1,9 @@
-import test_tabs { BrowserTab, css, wait }
-import ./driving { FakeKeeper, choose, open_with, prompt, tap }
+import test_tabs
+import ./driving { FakeKeeper, backup, choose, open_backup, open_title, open_with, prompt, tap }
 import ./lasting { Keeper }
 import ./rules/fixtures { pilot }
 
 with test_tabs, Keeper = FakeKeeper {}
-
-fn upload(tab: BrowserTab, name: Str, contents: [u8]) {
-  tab.add_file(name, "application/json", contents)
-  tab.type(css("input[type=file]"), name)
-  wait(1s)
-}
 
 test "the spreadsheet has the latest tap" {
   tab = open_with(pilot())
@@ -21,17 +15,17 @@ test "the spreadsheet has the latest tap" {
 
 test "a backup opens beside newer work, and doesn't replace it" {
   tab = open_with(pilot())
-  choose(tab, "Download", "Backup (JSON)")
+  earlier = backup(tab)
   tap(tab, 77, "Died")
-  upload(tab, "Pilot.json", tab.downloads()[0].body)
-  expect tab.texts(css(".chooser")) == ["Pilot (2)"] and prompt(tab).contains("follow 1bb,")
+  open_backup(tab, earlier)
+  expect open_title(tab) == "Pilot (2)" and prompt(tab).contains("follow 1bb,")
   choose(tab, "Experiments", "Pilot")
   expect prompt(tab).contains("follow 3ba,")
 }
 
 test "another kind of file is turned away" {
   tab = open_with(pilot())
-  upload(tab, "notes.json", "[1, 2]".bytes)
+  open_backup(tab, "[1, 2]", name: "notes.json")
   expect tab.is_visible("“notes.json” isn't a backup from this page, or is damaged.")
-  expect tab.texts(css(".chooser")) == ["Pilot"]
+  expect open_title(tab) == "Pilot"
 }

@@ -2,7 +2,11 @@
 import json
 import random
 import test_tabs { BrowserTab, css, open_blank_tab, role, wait }
-import ./driving { FakeKeeper, choose, display, notice, open_page, open_with, pick, press_keys, prompt, stored, swap_with, tap, use_chromium }
+import ./driving {
+  FakeKeeper, backup, change_setting, choose, delete_experiment, display, keypad, listed, notice,
+  open_backup, open_page, open_title, open_with, pick, press_keys, prompt, reload,
+  start_practice_over, stored, swap_with, tap, use_chromium,
+}
 import ./lasting { Keeper }
 import ./rules/lives { Lives }
 import ./rules/fixtures { empty, id, pilot, trial }
@@ -12,16 +16,14 @@ with test_tabs, Keeper = FakeKeeper {}
 // All that a new tab offers, apart from the practice experiment.
 fn own_experiments() -> List<Experiment> {
   tab = open_page()
-  tab.click("Experiments")
-  count = tab.count(css("[role=menuitemradio]"))
-  tab.press("escape")
-  for position in 1..count {
+  var kept = List<Experiment>()
+  for position in 1..listed(tab).size {
     tab.click("Experiments")
     tab.click(css("[role=menuitemradio]:nth-child({position})"))
-    choose(tab, "Download", "Backup (JSON)")
+    kept.push(json.decode<Experiment>(backup(tab)))
   }
 
-  tab.downloads().map(file => json.decode<Experiment>(file.text()))
+  kept
 }
 
 // The first tab couldn't save that 1bb died, and the second has since saved that it divided.
@@ -60,18 +62,8 @@ test "each tab stays with its own version, and says so until one is renamed or d
     expect tab.has_text(role(:alert), "both versions are in the menu")
   }
 
-  one.click("Experiments")
-  expect one.texts(css("[role=menuitemradio]"))
-    == ["Pilot (23 cells)", "Pilot (25 cells)", "Practice time-lapse"]
-  one.press("escape")
-  if is_renamed {
-    one.click("Settings")
-    one.type("Name", "First try")
-    one.click("Save")
-  } else {
-    choose(one, "Experiments", "Delete this experiment…")
-    one.click("Delete")
-  }
+  expect listed(one) == ["Pilot (23 cells)", "Pilot (25 cells)", "Practice time-lapse"]
+  if is_renamed { change_setting(one, "Name", "First try") } else { delete_experiment(one) }
 
   wait(1s)
   expect one.count(css(".alert")) == 0 and two.count(css(".alert")) == 0
@@ -90,9 +82,8 @@ test "a practice experiment that can't be read isn't saved over" {
 test "a tab that's reloaded stays with its own experiment" {
   (one, two) = (open_with(pilot()), open_page())
   choose(two, "Experiments", "Practice time-lapse")
-  one.reload()
-  wait(1s)
-  expect one.texts(css(".chooser")) == ["Pilot"]
+  reload(one)
+  expect open_title(one) == "Pilot"
 }
 
 test "a tap in another experiment doesn't call off a correction, or empty Undo" {
@@ -119,34 +110,22 @@ test "nothing that's done to another experiment shows in a tab, even after a rel
 
   choose(two, "Experiments", "Practice time-lapse")
   if elsewhere is "tap" | "start over" { two.press("e") }
-  if elsewhere == "start over" {
-    choose(two, "Experiments", "Start the practice over…")
-    two.click("Start over")
-  }
+  if elsewhere == "start over" { start_practice_over(two) }
 
-  if elsewhere is "add" | "delete" {
-    two.add_file("Pilot.json", "application/json", json.encode(empty(title: "Pilot")).bytes)
-    two.type(css("input[type=file]"), "Pilot.json")
-    wait(1s)
-  }
+  if elsewhere is "add" | "delete" { open_backup(two, json.encode(empty(title: "Pilot"))) }
 
-  if elsewhere == "delete" {
-    choose(two, "Experiments", "Delete this experiment…")
-    two.click("Delete")
-  }
+  if elsewhere == "delete" { delete_experiment(two) }
 
   wait(1s)
   expect one.screen() == screen
-  one.reload()
-  wait(1s)
+  reload(one)
   expect one.texts(css(".waiting button")) == waiting
 }
 
 test "a yes to removing a family isn't carried out on another experiment" {
   (one, two) = (open_with(pilot()), open_page())
   one.click("Remove this family")
-  choose(two, "Experiments", "Delete this experiment…")
-  two.click("Delete")
+  delete_experiment(two)
   wait(1s)
   one.click("Remove it")
   expect one.texts(css(".chooser, .family h2")) == ["Practice time-lapse", "Family 1"]
@@ -189,23 +168,15 @@ test "an answer in a dialog takes away nothing that another tab did while it was
   one.click(opener)
   match meanwhile {
     "tap" => tap(two, 50, "Divided")
-    "settings" => {
-      two.click("Settings")
-      two.type("Minutes per frame", "5")
-      two.click("Save")
-    }
-    else => {
-      choose(two, "Experiments", "Delete this experiment…")
-      two.click("Delete")
-    }
+    "settings" => change_setting(two, "Minutes per frame", "5")
+    else => delete_experiment(two)
   }
 
   wait(1s)
-  choose(two, "Download", "Backup (JSON)")
+  before = backup(two)
   one.click(answer)
   wait(1s)
-  choose(two, "Download", "Backup (JSON)")
-  expect two.downloads()[1].text() == two.downloads()[0].text()
+  expect backup(two) == before
 
   // She's told when her answer wasn't carried out.
   if asked != "settings" or meanwhile == "settings" {
@@ -235,7 +206,7 @@ fn play(seed: Int, choices: [Step]) -> List<Experiment> {
         written.add("{number}")
       }
       :retry => retry(tab)
-      :reload => if not tab.is_visible("Try saving again") { tab.reload() }
+      :reload => if not tab.is_visible("Try saving again") { reload(tab) }
       :fill => tab.set_storage_full(true)
       :free => tab.set_storage_full(false)
     }
@@ -267,8 +238,7 @@ test "an idle tab stays with the version that it has followed, when the other on
   wait(1s)
   retry(one)
   expect prompt(idle).contains("follow 1bbb,")
-  idle.reload()
-  wait(1s)
+  reload(idle)
   expect prompt(idle).contains("follow 1bbb,")
 }
 
@@ -286,7 +256,7 @@ test "a tab keeps its experiment until the next version can be read, or it's del
   next = json.encode(empty(title: "Pilot"))
   tab.store_file("experiments/first@2", if is_deleted { none } else { next.bytes })
   wait(1s)
-  expect tab.texts(css(".chooser")) == [if is_deleted { "Practice time-lapse" } else { "Pilot" }]
+  expect open_title(tab) == if is_deleted { "Practice time-lapse" } else { "Pilot" }
   expect prompt(tab).contains(if is_deleted { "follow 1ab," } else { "Pick a cell" })
 }
 
@@ -303,18 +273,10 @@ test "a tab that's behind takes a tap for its own experiment, and takes no yes t
   expect stored(tab) == expected and tab.stored_file("experiments/first@2") is not none
 }
 
-fn keypad(tab: BrowserTab) -> List<Text> { [prompt(tab), display(tab), notice(tab)] }
-
 fn remove_family(tab: BrowserTab, number: Int) {
   tab.click("{number} from frame 1")
   tab.click("Remove this family")
   tab.click("Remove it")
-  wait(1s)
-}
-
-fn delete_experiment(tab: BrowserTab) {
-  choose(tab, "Experiments", "Delete this experiment…")
-  tab.click("Delete")
   wait(1s)
 }
 
@@ -356,6 +318,7 @@ test "when another tab deletes the experiment, the practice is as a fresh load s
   expect notice(one) == "1bb divided at frame 77."
   wait(1s)
   delete_experiment(two)
+  wait(1s)
   expect one.screen() == open_page().screen()
 }
 
@@ -375,15 +338,8 @@ test "whatever another tab does to the open experiment, the typed frame and the 
     "add" => two.click(css(".starting button:first-of-type"))
     "remove" => for label in ["Remove this family", "Remove it"] { two.click(label) }
     "swap" => swap_with(two, if is_practising { "1abb" } else { "1bbb" })
-    "settings" => {
-      two.click("Settings")
-      two.type("Name", "Renamed")
-      two.click("Save")
-    }
-    _ if is_practising => {
-      choose(two, "Experiments", "Start the practice over…")
-      two.click("Start over")
-    }
+    "settings" => change_setting(two, "Name", "Renamed")
+    _ if is_practising => start_practice_over(two)
     else => delete_experiment(two)
   }
 
@@ -391,13 +347,6 @@ test "whatever another tab does to the open experiment, the typed frame and the 
   expect prompt(one).starts_with("Go to frame {display(one)} and")
   expect notice(one).starts_with("When something happens")
   if work == "delete" { expect keypad(one) == keypad(open_page()) }
-}
-
-fn rename(tab: BrowserTab, title: Str) {
-  tab.click("Settings")
-  tab.type("Name", title)
-  tab.click("Save")
-  wait(1s)
 }
 
 // The first tab's 4b divided at 45, and the second's at 60. Both versions are on disk.
@@ -427,12 +376,13 @@ fn come_back(kept: Bookmark) -> BrowserTab {
   tab
 }
 
-fn place(tab: BrowserTab) -> Text { "{tab.texts(css(".chooser"))[0]}: {prompt(tab)}" }
+fn place(tab: BrowserTab) -> Text { "{open_title(tab)}: {prompt(tab)}" }
 
 test "a tab comes back on its own experiment, and not on the version that was renamed" {
   (one, leaving) = (open_with(trial()), open_page())
   fork(one, leaving)
-  rename(one, "Other")
+  change_setting(one, "Name", "Other")
+  wait(1s)
   kept = bookmark(leaving)
   leaving.close()
   for title in ["Trial", "Other"] {
@@ -452,10 +402,13 @@ test "a tab comes back on its own experiment, and not on the version that was re
 test "a renamed version stays an experiment of its own, even if it takes a deleted one's name" {
   (one, two) = (open_with(trial()), open_page())
   fork(one, two)
-  rename(one, "Other")
+  change_setting(one, "Name", "Other")
+  wait(1s)
   kept = bookmark(two)
   delete_experiment(two)
-  rename(one, "Trial")
+  wait(1s)
+  change_setting(one, "Name", "Trial")
+  wait(1s)
   for tab in [two, come_back(kept)] { expect place(tab).starts_with("Practice time-lapse:") }
 }
 
@@ -471,7 +424,7 @@ data Line {
 fn Line.summary(self) -> Text { "{@title}, {@waiting} waiting, 4ba from frame {@divided_at}" }
 
 fn summary(tab: BrowserTab) -> Text {
-  (title, waiting) = (tab.texts(css(".chooser"))[0], tab.texts(css(".waiting button")))
+  (title, waiting) = (open_title(tab), tab.texts(css(".waiting button")))
   if title == "Practice time-lapse" { return "practice" }
   "{title}, {waiting.size} waiting, {waiting[0]}"
 }
@@ -515,7 +468,7 @@ test "whatever is done to two versions, a tab stays with its own, whether it's t
       :rename => {
         lines[own].title = "Name {turn}"
         lines[own].is_its_own = lines[own].is_its_own or has_rival
-        rename(workers[own], lines[own].title)
+        change_setting(workers[own], "Name", lines[own].title)
       }
       :delete => {
         delete_experiment(workers[own])

@@ -1,6 +1,6 @@
 // The proofs stop at the rules, so this checks what the page passes to them and what it saves.
 import test_tabs { BrowserTab, css, wait }
-import ./driving { FakeKeeper, display, notice, open_with, pick, prompt, stored, swap_with }
+import ./driving { FakeKeeper, display, notice, open_with, pick, prompt, reload, stored, swap_with }
 import ./lasting { Keeper }
 import ./rules/fixtures { pilot }
 
@@ -238,7 +238,7 @@ fn take_step(tab: BrowserTab, edit model: Model, step: Step, number: Int) {
       if model.undone.pop() is some(state) { model.earlier.push(replace(edit model.now, state)) }
     }
     :reload => {
-      tab.reload()
+      reload(tab)
       model = Model { now: model.now }
     }
     else => if followed(tab, model.now.cells) is some(name) {

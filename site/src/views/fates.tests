@@ -1,6 +1,7 @@
 import test_tabs { BrowserTab, css, role, wait }
 import ../driving {
-  FakeKeeper, choose, display, open_page, open_with, percent, pick, rows, stored, tap,
+  FakeKeeper, change_setting, choose, delete_experiment, display, open_page, open_with, percent,
+  pick, reload, rows, start_practice_over, stored, tap,
 }
 import ../lasting { Keeper }
 import ../rules/experiment { CellId, Experiment }
@@ -132,13 +133,11 @@ test "the fields outlast a tap and its Undo, but not a reload or a fresh start o
   wait(1s)
   expect chosen_births(tab) == ["10", "50"]
   tab.click("Treatments")
-  choose(tab, "Experiments", "Start the practice over…")
-  tab.click("Start over")
+  start_practice_over(tab)
   tab.click("Fates")
   expect chosen_births(tab) == ["", ""]
   choose_births(tab, "10", "50")
-  tab.reload()
-  wait(1s)
+  reload(tab)
   tab.click("Fates")
   expect chosen_births(tab) == ["", ""]
 }
@@ -150,8 +149,7 @@ test "the fields outlast another tab's tap, but not its deleting the experiment"
   tap(two, 75, "Divided")
   wait(1s)
   expect summary(one)[1] == "Drug | 2 | 1 | 0 | 22.5 h | –"
-  choose(two, "Experiments", "Delete this experiment…")
-  two.click("Delete")
+  delete_experiment(two)
   wait(1s)
   expect chosen_births(one) == ["", ""]
 }
@@ -172,9 +170,7 @@ test "the figures follow a tap, a correction and Undo" {
 
 test "a later last frame leaves out the reopened cells, or with the tick watches them longer" {
   tab = open_fates(trial())
-  tab.click("Settings")
-  tab.type("Last frame", "150")
-  tab.click("Save")
+  change_setting(tab, "Last frame", "150")
   expect summary(tab)[..2]
     == ["Control | 6 | 2 | 4 | 20.0 h | –", "Drug | 2 | 1 | 4 | 30.0 h | +50%"]
   expect warning(tab).starts_with("8 daughters are unfinished")
@@ -260,9 +256,7 @@ test "the charts are in the experiment's unit, and mark 50% and the age" {
     expect percent(tab, "{chart} [data-hue='1'] circle", "cy") == drug_at
   }
 
-  tab.click("Settings")
-  tab.type("Minutes per frame", "1")
-  tab.click("Save")
+  change_setting(tab, "Minutes per frame", "1")
   expect tab.count(css("text", text: "Age in minutes")) == 2
   expect tab.is_visible("60.0 min after birth") and summary(tab)[0].contains("| 50.0 min |")
   tab.type("Age in frames", "")

@@ -1,7 +1,10 @@
 import json
 import random
 import test_tabs { BrowserTab, css, role, wait }
-import ../driving { FakeKeeper, choose, display, notice, open_page, open_with, pick, press_keys, stored, tap, use_chromium }
+import ../driving {
+  FakeKeeper, choose, display, notice, open_backup, open_page, open_title, open_with, pick,
+  press_keys, reload, stored, tap, use_chromium,
+}
 import ../lasting { Keeper }
 import ../rules/fixtures { empty, trial }
 import ../rules/lives { Lives }
@@ -56,22 +59,11 @@ fn write(tab: BrowserTab, note: Str) {
   tab.press("enter")
 }
 
-fn reload(tab: BrowserTab) {
-  wait(1s)
-  tab.reload()
-  wait(1s)
-}
-
-fn open_second_trial(tab: BrowserTab) {
-  tab.add_file("Trial.json", "application/json", json.encode(trial()).bytes)
-  tab.type(css("input[type=file]"), "Trial.json")
-  reload(tab)
-}
-
 test "undo and redo in the field bring nothing from another experiment's note" {
   tab = open_in_chromium()
   write(tab, "upper left")
-  open_second_trial(tab)
+  open_backup(tab, json.encode(trial()))
+  reload(tab)
   write(tab, "round")
   choose(tab, "Experiments", "Trial")
   tab.click("Note on 4b")
@@ -124,9 +116,7 @@ type Step =
 const field = "[aria-label^='Note on']"
 
 // The experiment and the field's label, which together say whose note it is.
-fn owner(tab: BrowserTab) -> (Text, Text) {
-  (tab.texts(css(".chooser"))[0], tab.name_of(css(field)))
-}
+fn owner(tab: BrowserTab) -> (Text, Text) { (open_title(tab), tab.name_of(css(field))) }
 
 // Whatever is typed is new, and then counts as a text that the note has had.
 fn add_letter(tab: BrowserTab, letter: Char, edit had: Set<((Text, Text), Text)>) {
@@ -142,7 +132,8 @@ test "whatever comes between, a note only ever holds a text that was written for
   set_time_limit(120s)
   var rng = random.new(each(0..4)), had = Set<((Text, Text), Text)>()
   tab = open_in_chromium()
-  open_second_trial(tab)
+  open_backup(tab, json.encode(trial()))
+  reload(tab)
   other = open_page()
   steps = Step.all[..] + [Step.write, :write, :keys_in_field]
   for letter in "abcdefghijklmnopqrstuvwxyz".chars {

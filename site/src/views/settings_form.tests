@@ -1,5 +1,8 @@
 import test_tabs { BrowserTab, css, role, wait }
-import ../driving { FakeKeeper, choose, display, notice, open_page, open_with, pick, prompt, stored, tap }
+import ../driving {
+  FakeKeeper, change_setting, choose, display, notice, open_page, open_with, pick, prompt, reload,
+  spreadsheet, stored, tap,
+}
 import ../lasting { Keeper }
 import ../rules/fixtures { empty, finished, pilot, trial }
 
@@ -8,19 +11,6 @@ with test_tabs, Keeper = FakeKeeper {}
 fn type_last_frame(tab: BrowserTab, frame: Int) {
   tab.click("Settings")
   tab.type("Last frame", "{frame}")
-}
-
-fn save_last_frame(tab: BrowserTab, frame: Int) {
-  type_last_frame(tab, frame)
-  tab.click("Save")
-  wait(1s)
-}
-
-// The CSV's rows, without its headings.
-fn spreadsheet(tab: BrowserTab) -> List<Text> {
-  choose(tab, "Download", "Spreadsheet of cells (CSV)")
-  file = tab.downloads().last() else panic("nothing was downloaded")
-  file.text().lines()[1..].map(line => Text(line))
 }
 
 fn living_sum(tab: BrowserTab, frame: Int) -> List<Text> {
@@ -46,8 +36,7 @@ test "a later last frame reopens the cells that had reached the end" {
   expect tab.has_text(css(".alert"), "4 cells will be reopened")
   tab.click("Save")
   wait(1s)
-  if is_reloaded { tab.reload() }
-  wait(1s)
+  if is_reloaded { reload(tab) }
   expect spreadsheet(tab) == reopened_rows
   expect prompt(tab) == "Go to frame 40 and follow 1a, the first daughter of 1."
   expect display(tab) == "40" and living_sum(tab, 150) == ["3", "2", "1", "0", "4"]
@@ -59,7 +48,8 @@ test "a later last frame reopens the cells that had reached the end" {
 
 test "the new settings and the reopening are one step of Undo" {
   tab = open_with(finished())
-  save_last_frame(tab, 150)
+  change_setting(tab, "Last frame", "150")
+  wait(1s)
   tab.click("Undo")
   wait(1s)
   expect stored(tab) == finished() and tab.is_disabled("Undo")
@@ -105,7 +95,8 @@ test "the keypad keeps its cell and its frame, though an earlier cell is reopene
   if name == "1ba" { pick(tab, name) }
   for digit in ["7", "7"] { tab.press(digit) }
   before = prompt(tab)
-  save_last_frame(tab, 150)
+  change_setting(tab, "Last frame", "150")
+  wait(1s)
   expect before.contains(name) and prompt(tab) == before and display(tab) == "77"
 }
 
@@ -113,7 +104,8 @@ test "a frame that was typed after the last branch isn't taken for the first reo
   tab = open_with(finished())
   tab.click("Add a starting cell in Control")
   for key in ["e", "7"] { tab.press(key) }
-  save_last_frame(tab, 150)
+  change_setting(tab, "Last frame", "150")
+  wait(1s)
   expect prompt(tab).starts_with("Go to frame 40 and follow 1a,") and display(tab) == "40"
 }
 
@@ -122,7 +114,8 @@ test "the keypad no longer says that a reopened cell reached the end" {
   tap(tab, 100, "Divided")
   tab.click("Reached the end")
   expect notice(tab) == "1bba reached the end."
-  save_last_frame(tab, 150)
+  change_setting(tab, "Last frame", "150")
+  wait(1s)
   expect prompt(tab).starts_with("Go to frame 100 and follow 1bbb,")
   expect notice(tab).starts_with("When something happens")
 }
@@ -167,7 +160,8 @@ test "a tick doesn't outlast its dialog, its frame or its cells" {
 
 test "there's no warning or tick box if no cell would be reopened" {
   tab = open_with(finished())
-  save_last_frame(tab, 150)
+  change_setting(tab, "Last frame", "150")
+  wait(1s)
   type_last_frame(tab, 200)
   expect tab.count(css(".alert, [type=checkbox]")) == 0
   tab.click("Save")
@@ -230,9 +224,7 @@ test "a treatment that another tab has begun to use can be renamed, but not repl
   one.click("Cancel")
   expect treatments(one) == ["Control", "Drug", "Taxol"]
   expect spreadsheet(one)[21..] == sixth_family("Taxol")
-  one.click("Settings")
-  one.type("Treatment 3", "Paclitaxel")
-  one.click("Save")
+  change_setting(one, "Treatment 3", "Paclitaxel")
   expect spreadsheet(one)[21..] == sixth_family("Paclitaxel")
 }
 

@@ -1,9 +1,9 @@
 import test_tabs { BrowserTab, css, role, wait }
 import ../driving {
-  FakeKeeper, choose, display, notice, open_page, open_with, prompt, rows, stored, swap_with,
+  FakeKeeper, display, notice, open_page, open_with, prompt, reload, rows, spreadsheet, stored,
+  swap_with,
 }
 import ../lasting { Keeper }
-import ../rules/experiment { Experiment }
 import ../rules/fixtures { finished, trial }
 
 with test_tabs, Keeper = FakeKeeper {}
@@ -17,13 +17,6 @@ fn go_to(tab: BrowserTab, name: Str) {
 fn swap(tab: BrowserTab, name: Str, other: Str) {
   go_to(tab, name)
   swap_with(tab, other)
-}
-
-// The spreadsheet's rows, without its heading.
-fn spreadsheet(tab: BrowserTab) -> List<Text> {
-  choose(tab, "Download", "Spreadsheet of cells (CSV)")
-  file = tab.downloads().last() else panic("nothing was downloaded")
-  file.text().lines()[1..].map(line => Text(line))
 }
 
 // The rows of a cell and her descendants.
@@ -140,9 +133,7 @@ test "a swap is one step of Undo, and is saved" {
   expect spreadsheet(tab) == before and prompt(tab).starts_with("Correcting 1a ")
   expect tab.is_disabled("Undo")
   tab.click("Redo")
-  wait(1s)
-  tab.reload()
-  wait(1s)
+  reload(tab)
   expect spreadsheet(tab) == after and after != before
 }
 

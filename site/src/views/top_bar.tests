@@ -1,11 +1,12 @@
-import test_tabs { BrowserTab, css, role, wait }
-import ../driving { FakeKeeper, choose, notice, open_page, open_with, prompt, tap }
+import test_tabs { css, role, wait }
+import ../driving {
+  FakeKeeper, choose, delete_experiment, notice, open_page, open_title, open_with, prompt, reload,
+  start_practice_over, tap,
+}
 import ../lasting { Keeper }
 import ../rules/fixtures { pilot }
 
 with test_tabs, Keeper = FakeKeeper {}
-
-fn title(tab: BrowserTab) -> Text { tab.texts(css(".chooser")).join("") }
 
 test "an experiment is set up, with its mistakes pointed out, and is open after a reload" {
   tab = open_page()
@@ -21,10 +22,8 @@ test "an experiment is set up, with its mistakes pointed out, and is open after 
   tab.type("Treatment 2", "Taxol")
   tab.click("Create")
   tab.click("Add a starting cell in Taxol")
-  wait(1s)
-  tab.reload()
-  wait(1s)
-  expect title(tab) == "HeLa, 8 January"
+  reload(tab)
+  expect open_title(tab) == "HeLa, 8 January"
   expect prompt(tab) == "Go to frame 0 and follow 1, a starting cell."
 }
 
@@ -59,13 +58,11 @@ test "an experiment is deleted only after a yes, and the practice can be started
   tab = open_with(pilot())
   choose(tab, "Experiments", "Delete this experiment…")
   tab.click("Cancel")
-  expect title(tab) == "Pilot"
-  choose(tab, "Experiments", "Delete this experiment…")
-  tab.click("Delete")
-  expect title(tab) == "Practice time-lapse"
+  expect open_title(tab) == "Pilot"
+  delete_experiment(tab)
+  expect open_title(tab) == "Practice time-lapse"
   tab.click("Reached the end")
-  choose(tab, "Experiments", "Start the practice over…")
-  tab.click("Start over")
+  start_practice_over(tab)
   expect prompt(tab).contains("follow 1ab,")
 }
 

@@ -1,5 +1,5 @@
 import test_tabs { BrowserTab, css, wait }
-import ../driving { FakeKeeper, open_with, percent, rows, tap }
+import ../driving { FakeKeeper, change_setting, open_with, percent, rows, tap }
 import ../lasting { Keeper }
 import ../rules/fixtures { empty, pilot, trial, vehicle_pairs }
 
@@ -49,9 +49,7 @@ test "the box is drawn over every dot" {
 
 fn open_at_pace(minutes_per_frame: Str) -> BrowserTab {
   tab = open_with(trial())
-  tab.click("Settings")
-  tab.type("Minutes per frame", minutes_per_frame)
-  tab.click("Save")
+  change_setting(tab, "Minutes per frame", minutes_per_frame)
   tab.click("Treatments")
   tab
 }

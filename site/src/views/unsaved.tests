@@ -1,6 +1,9 @@
 import json
 import test_tabs { BrowserTab, css, role, wait }
-import ../driving { FakeKeeper, choose, open_page, open_with, prompt, stored, stored_under, tap, use_chromium }
+import ../driving {
+  FakeKeeper, change_setting, choose, open_backup, open_page, open_with, prompt, reload, stored,
+  stored_under, tap, use_chromium,
+}
 import ../lasting { Keeper }
 import ../rules/experiment { Experiment }
 import ../rules/fixtures { id, pilot }
@@ -67,11 +70,7 @@ test "every kind of change is announced if it can't be saved" {
     "family" => tab.click("Add a starting cell in Drug")
     "treatment" => tab.type("Treatment", "Control")
     "removal" => for label in ["Remove this family", "Remove it"] { tab.click(label) }
-    "settings" => {
-      tab.click("Settings")
-      tab.type("Last frame", "150")
-      tab.click("Save")
-    }
+    "settings" => change_setting(tab, "Last frame", "150")
     "undo" => tab.click("Undo")
     "new" => {
       choose(tab, "Experiments", "New experiment…")
@@ -80,10 +79,7 @@ test "every kind of change is announced if it can't be saved" {
       tab.type("Minutes per frame", "5")
       tab.click("Create")
     }
-    else => {
-      tab.add_file("Pilot.json", "application/json", json.encode(pilot()).bytes)
-      tab.type(css("input[type=file]"), "Pilot.json")
-    }
+    else => open_backup(tab, json.encode(pilot()))
   }
 
   wait(1s)
@@ -99,8 +95,7 @@ test "the warning's backup has the work that wasn't saved" {
 
 test "the browser asks before unsaved work is left, and what was saved before is still there" {
   tab = open_with_unsaved_tap()
-  tab.reload()
-  wait(1s)
+  reload(tab)
   expect tab.browser_messages() == ["Leave site?"]
   expect prompt(tab).contains("follow 1bb,") and stored(tab) == pilot()
 }
@@ -117,7 +112,7 @@ test "once there's room, the next save has everything, even if it's of another e
   var expected = pilot_with_tap()
   if is_tap and not is_elsewhere { expected.record(id("3ba"), :reached_end) }
   expect stored(tab) == expected and not is_warning(tab)
-  tab.reload()
+  reload(tab)
   expect tab.browser_messages().is_empty()
 }
 
