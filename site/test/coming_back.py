@@ -17,17 +17,13 @@ for before_page in ["", "addEventListener('unload', () => {})"]:
         one.wait_until_saved()
         two = Tab(browser, before_page=before_page)
 
-        one.run("window.real = IDBDatabase.prototype.transaction; IDBDatabase.prototype.transaction = null")
-        divide(one, 45)
-        one.wait_for("all('.unsaved').length")
-        one.run("IDBDatabase.prototype.transaction = real")
+        with one.failing_saves():
+            divide(one, 45)
         divide(two, 60)
         two.wait_until_saved()
         one.wait_for("all('.alert').length")
         one.click("Try saving again")
-        one.click("Settings")
-        one.type("Name", "Other")
-        one.click("Save")
+        one.rename("Other")
         one.wait_until_saved()
 
         two.call("Page.navigate", url=two.address + "licenses.txt")

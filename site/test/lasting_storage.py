@@ -53,12 +53,6 @@ with open_browser() as browser:
 print("A backup is opened.")
 with open_browser() as browser:
     tab = Tab(browser, before_page=answering(ANSWERS["no"]))
-    tab.run(f"""
-      const chosen = new DataTransfer(), [field] = all('[type=file]')
-      chosen.items.add(new File([`{BACKUP}`], 'Old.json'))
-      field.files = chosen.files
-      field.dispatchEvent(new Event('change', {{ bubbles: true }}))
-    """)
-    tab.wait_for("texts('.chooser')[0] === 'Old'")
+    tab.open_backup(BACKUP)
     expect_asked(tab, 1)
     assert tab.texts(".prompt h2") == ["Every branch is finished"]

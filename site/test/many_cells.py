@@ -12,12 +12,6 @@ from support.chromium import Tab, open_browser
 
 CELLS = 10_000
 
-OPEN_BACKUP = """text => {
-  const files = new DataTransfer(), field = all('input[type=file]')[0]
-  files.items.add(new File([text], 'many.json'))
-  field.files = files.files
-  field.dispatchEvent(new Event('change', { bubbles: true }))
-}"""
 SECONDS_TO_OPEN = """(async () => {
   const painted = () => new Promise(resume => requestAnimationFrame(() => setTimeout(resume)))
   labeled('button', 'This family').click()
@@ -77,9 +71,7 @@ def expected_rows(daughters):
 def open_many(browser, last_frame):
     backup, daughters = grow(last_frame, random.Random(14))
     tab = Tab(browser, before_page=KEEP_DOWNLOAD)
-    tab.run(f"({OPEN_BACKUP})({json.dumps(backup)})")
-    tab.wait_for("texts('.chooser')[0] === 'Many'")
-    tab.wait_until_saved()
+    tab.open_backup(backup)
     return tab, daughters
 
 

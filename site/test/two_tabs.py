@@ -44,14 +44,10 @@ def changed_practice(browser):
 def one_of_two_versions(browser):
     other = own_experiment(browser)
     busy = Tab(browser)
-    busy.run("window.real = IDBDatabase.prototype.transaction; IDBDatabase.prototype.transaction = null")
-    for tab, name in [(busy, "This version"), (other, "The other version")]:
-        tab.click("Settings")
-        tab.type("Name", name)
-        tab.click("Save")
-    other.wait_until_saved()
-    busy.wait_for("all('.unsaved').length")
-    busy.run("IDBDatabase.prototype.transaction = real")
+    with busy.failing_saves():
+        busy.rename("This version")
+        other.rename("The other version")
+        other.wait_until_saved()
     busy.click("Try saving again")
     return busy
 
@@ -75,4 +71,4 @@ with open_browser() as browser:
         busy.run(f"({ADD_CELLS})({[0] * saves})")
         for label in ["Experiments", "Delete this experiment…", "Delete"]:
             busy.click(label)
-        idle.wait_for("texts('.chooser')[0] === 'Practice time-lapse'")
+        idle.wait_for_title("Practice time-lapse")

@@ -140,10 +140,40 @@ class Tab:
         """The page objects to being closed for as long as it has work that isn't on disk."""
         self.wait_for("dispatchEvent(new Event('beforeunload', { cancelable: true }))")
 
+    @contextlib.contextmanager
+    def failing_saves(self):
+        """Makes this tab's saves fail while other tabs' work, which is how two versions come about.
+
+        Every use of the browser's database begins with a call of `transaction`, so this takes that
+        method away. It's put back once the page has warned that a save failed.
+        """
+        self.run("window.real = IDBDatabase.prototype.transaction; IDBDatabase.prototype.transaction = null")
+        yield
+        self.wait_for("all('.unsaved').length")
+        self.run("IDBDatabase.prototype.transaction = real")
+
+    def wait_for_title(self, title):
+        self.wait_for(f"texts('.chooser')[0] === {json.dumps(title)}")
+
+    def rename(self, title):
+        self.click("Settings")
+        self.type("Name", title)
+        self.click("Save")
+
+    def open_backup(self, text):
+        self.run(f"""{{
+          const chosen = new DataTransfer(), [field] = all('input[type=file]')
+          chosen.items.add(new File([{json.dumps(text)}], 'backup.json'))
+          field.files = chosen.files
+          field.dispatchEvent(new Event('change', {{ bubbles: true }}))
+        }}""")
+        self.wait_for_title(json.loads(text)["settings"]["title"])
+        self.wait_until_saved()
+
     def create_experiment(self, name):
         self.click("Set up my own experiment")
         for label, text in [("Name", name), ("Last frame", "100"), ("Minutes per frame", "10")]:
             self.type(label, text)
         self.click("Create")
-        self.wait_for(f"texts('.chooser')[0] === {json.dumps(name)}")
+        self.wait_for_title(name)
         self.wait_until_saved()
