@@ -109,6 +109,26 @@ pub fn open_backup(tab: BrowserTab, contents: Str, name: Str = "backup.json") {
   wait(1s)
 }
 
+// It does nothing but wait, unless a save has failed.
+pub fn retry_saving(tab: BrowserTab) {
+  if tab.is_visible("Try saving again") { tab.click("Try saving again") }
+  wait(1s)
+}
+
+// Makes two versions of Trial, which `one` has open, and returns the other version's tab. In `one`,
+// 4b divides at 45, but that isn't on disk until its next save. In the other she divides at 60.
+pub fn fork(one: BrowserTab, opens_after_failure: Bool = false) -> BrowserTab {
+  early: BrowserTab? = if opens_after_failure { none } else { open_page() }
+  one.set_storage_full(true)
+  tap(one, 45, "Divided")
+  wait(1s)
+  one.set_storage_full(false)
+  two = early else open_page()
+  tap(two, 60, "Divided")
+  wait(1s)
+  two
+}
+
 fn download(tab: BrowserTab, item: Str) -> Text {
   earlier = tab.downloads().size
   choose(tab, "Download", item)

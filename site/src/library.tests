@@ -3,9 +3,9 @@ import json
 import random
 import test_tabs { BrowserTab, css, open_blank_tab, role, wait }
 import ./driving {
-  FakeKeeper, backup, change_setting, choose, delete_experiment, display, keypad, listed, notice,
-  open_backup, open_page, open_title, open_with, pick, press_keys, prompt, reload,
-  start_practice_over, stored, swap_with, tap, use_chromium,
+  FakeKeeper, backup, change_setting, choose, delete_experiment, display, fork, keypad, listed,
+  notice, open_backup, open_page, open_title, open_with, pick, press_keys, prompt, reload,
+  retry_saving, start_practice_over, stored, swap_with, tap, use_chromium,
 }
 import ./lasting { Keeper }
 import ./rules/lives { Lives }
@@ -26,48 +26,37 @@ fn own_experiments() -> List<Experiment> {
   kept
 }
 
-// The first tab couldn't save that 1bb died, and the second has since saved that it divided.
-fn tabs_that_disagree() -> (BrowserTab, BrowserTab) {
-  one = open_with(pilot())
-  one.set_storage_full(true)
-  tap(one, 77, "Died")
-  wait(1s)
-  one.set_storage_full(false)
-  two = open_page()
-  tap(two, 50, "Divided")
-  wait(1s)
-  (one, two)
-}
-
 test "a save that's tried again keeps what another tab has done meanwhile" {
-  (one, _) = tabs_that_disagree()
+  one = open_with(trial())
+  _ = fork(one, opens_after_failure: each(false, true))
   one.click("Try saving again")
   wait(1s)
-  var died = pilot(), divided = pilot()
-  died.record(id("1bb"), :died(77))
-  divided.record(id("1bb"), :divided(50))
+  var at_45 = trial(), at_60 = trial()
+  at_45.record(id("4b"), :divided(45))
+  at_60.record(id("4b"), :divided(60))
   kept = own_experiments()
-  expect kept.has(died) and kept.has(divided) and kept.size == 2
+  expect kept.has(at_45) and kept.has(at_60) and kept.size == 2
 }
 
 test "each tab stays with its own version, and says so until one is renamed or deleted" {
   is_renamed = each(false, true)
-  (one, two) = tabs_that_disagree()
+  one = open_with(trial())
+  two = fork(one, opens_after_failure: each(false, true))
   tap(one, 90, "Died")
   wait(1s)
-  tap(two, 60, "Died")
+  tap(two, 70, "Divided")
   wait(1s)
-  expect prompt(one).starts_with("Every branch is finished") and prompt(two).contains("1bbb,")
+  expect prompt(one).contains("follow 4bb,") and prompt(two).contains("follow 4baa,")
   for tab in [one, two] {
     expect tab.has_text(role(:alert), "both versions are in the menu")
   }
 
-  expect listed(one) == ["Pilot (23 cells)", "Pilot (25 cells)", "Practice time-lapse"]
+  expect listed(one) == ["Trial (23 cells)", "Trial (25 cells)", "Practice time-lapse"]
   if is_renamed { change_setting(one, "Name", "First try") } else { delete_experiment(one) }
 
   wait(1s)
   expect one.count(css(".alert")) == 0 and two.count(css(".alert")) == 0
-  expect prompt(two).contains("1bbb,") and prompt(one).contains("1bbb,") != is_renamed
+  expect prompt(two).contains("4baa,") and prompt(one).contains("4baa,") != is_renamed
 }
 
 test "a practice experiment that can't be read isn't saved over" {
@@ -186,11 +175,6 @@ test "an answer in a dialog takes away nothing that another tab did while it was
 
 type Step = work | retry | reload | fill | free
 
-fn retry(tab: BrowserTab) {
-  if tab.is_visible("Try saving again") { tab.click("Try saving again") }
-  wait(1s)
-}
-
 // Two tabs take steps at random, and each piece of work is a new family with a note of its own.
 // Returns the experiments that are left, once it has found all of that work in them.
 fn play(seed: Int, choices: [Step]) -> List<Experiment> {
@@ -205,7 +189,7 @@ fn play(seed: Int, choices: [Step]) -> List<Experiment> {
         tab.type(css("[aria-label^='Note on']"), "{number}")
         written.add("{number}")
       }
-      :retry => retry(tab)
+      :retry => retry_saving(tab)
       :reload => if not tab.is_visible("Try saving again") { reload(tab) }
       :fill => tab.set_storage_full(true)
       :free => tab.set_storage_full(false)
@@ -215,7 +199,7 @@ fn play(seed: Int, choices: [Step]) -> List<Experiment> {
   }
 
   tabs[0].set_storage_full(false)
-  for tab in tabs { retry(tab) }
+  for tab in tabs { retry_saving(tab) }
   kept = own_experiments()
   expect Set.of(kept.flat_map(it => Lives(it).all.map(life => life.note))) == written
   kept
@@ -232,14 +216,15 @@ test "two tabs whose saves all work leave just the one experiment" {
 }
 
 test "an idle tab stays with the version that it has followed, when the other one is saved" {
-  (one, two) = tabs_that_disagree()
+  one = open_with(trial())
+  two = fork(one, opens_after_failure: each(false, true))
   idle = open_page()
-  tap(two, 60, "Died")
+  tap(two, 70, "Died")
   wait(1s)
-  retry(one)
-  expect prompt(idle).contains("follow 1bbb,")
+  retry_saving(one)
+  expect prompt(idle).starts_with("Go to frame 60 and follow 4bb,")
   reload(idle)
-  expect prompt(idle).contains("follow 1bbb,")
+  expect prompt(idle).starts_with("Go to frame 60 and follow 4bb,")
 }
 
 // What's on disk has moved on to a version that the tab can't read yet.
@@ -349,17 +334,6 @@ test "whatever another tab does to the open experiment, the typed frame and the 
   if work == "delete" { expect keypad(one) == keypad(open_page()) }
 }
 
-// The first tab's 4b divided at 45, and the second's at 60. Both versions are on disk.
-fn fork(one: BrowserTab, two: BrowserTab) {
-  one.set_storage_full(true)
-  tap(one, 45, "Divided")
-  wait(1s)
-  one.set_storage_full(false)
-  tap(two, 60, "Divided")
-  wait(1s)
-  retry(one)
-}
-
 // All that a tab takes with it to another page.
 type Bookmark = List<(Text, Text?)>
 
@@ -379,8 +353,9 @@ fn come_back(kept: Bookmark) -> BrowserTab {
 fn place(tab: BrowserTab) -> Text { "{open_title(tab)}: {prompt(tab)}" }
 
 test "a tab comes back on its own experiment, and not on the version that was renamed" {
-  (one, leaving) = (open_with(trial()), open_page())
-  fork(one, leaving)
+  one = open_with(trial())
+  leaving = fork(one)
+  retry_saving(one)
   change_setting(one, "Name", "Other")
   wait(1s)
   kept = bookmark(leaving)
@@ -400,8 +375,9 @@ test "a tab comes back on its own experiment, and not on the version that was re
 }
 
 test "a renamed version stays an experiment of its own, even if it takes a deleted one's name" {
-  (one, two) = (open_with(trial()), open_page())
-  fork(one, two)
+  one = open_with(trial())
+  two = fork(one)
+  retry_saving(one)
   change_setting(one, "Name", "Other")
   wait(1s)
   kept = bookmark(two)
@@ -447,9 +423,10 @@ test "whatever is done to two versions, a tab stays with its own, whether it's t
   set_time_limit(120s)
   deeds = [each(Deed.all), each(Deed.all), each(Deed.all)]
   first = each(0, 1)
-  workers = [open_with(trial()), open_page()]
-  before_fork = bookmark(workers[0])
-  fork(workers[0], workers[1])
+  one = open_with(trial())
+  before_fork = bookmark(one)
+  workers = [one, fork(one)]
+  retry_saving(one)
   var lines = [Line { divided_at: 45 }, Line { divided_at: 60 }]
   bookmarks = workers.map(it => bookmark(it))
   idle = bookmarks.map(it => come_back(it))
