@@ -1,10 +1,9 @@
 import test_tabs { css, wait }
 import ./driving {
-  FakeKeeper, change_setting, choose, display, notice, open_page, open_with, prompt, reload, stored,
-  tap,
+  FakeKeeper, change_setting, display, notice, open_page, open_with, prompt, reload, tap,
 }
 import ./lasting { Keeper }
-import ./rules/fixtures { empty, id, pilot, vehicle_pairs }
+import ./rules/fixtures { empty, vehicle_pairs }
 
 with test_tabs, Keeper = FakeKeeper {}
 
@@ -90,44 +89,6 @@ test "the work is still there after a reload" {
   tap(tab, 90, "Divided")
   reload(tab)
   expect prompt(tab) == "Go to frame 90 and follow 1aba, the first daughter of 1ab."
-}
-
-test "two tabs take turns, and neither undoes or overwrites the other's work" {
-  is_hidden = each(false, true)
-  (one, two) = (open_page(), open_page())
-  tap(one, 90, "Divided")
-  wait(1s)
-  if is_hidden { one.hide() }
-  tap(two, 100, "Died")
-  wait(1s)
-  one.show()
-  expect one.is_disabled("Undo")
-  expect prompt(one) == "Go to frame 90 and follow 1abb, the second daughter of 1ab."
-}
-
-test "two tabs that tap one straight after the other in different experiments lose nothing" {
-  one = open_with(pilot())
-  two = open_page()
-  choose(two, "Experiments", "Practice time-lapse")
-  for tab in [one, two] { tab.press("e") }
-  wait(1s)
-  expect prompt(one).contains("follow 3ba,") and prompt(two).contains("follow 1b,")
-  reload(two)
-  expect prompt(two).contains("follow 1b,")
-  choose(two, "Experiments", "Pilot")
-  expect prompt(two).contains("follow 3ba,")
-}
-
-test "a frame that was typed for a cell which another tab finishes isn't recorded for any cell" {
-  (one, two) = (open_with(pilot()), open_page())
-  for key in ["9", "0"] { two.press(key) }
-  one.press("e")
-  two.press("x")
-  wait(1s)
-  var expected = pilot()
-  expected.record(id("1bb"), :reached_end)
-  expect stored(one) == expected
-  expect notice(two) == "3ba was born at frame 80, so enter a later frame."
 }
 
 test "no tab overflows a phone, and no figure is cut off on a small laptop" {

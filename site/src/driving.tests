@@ -153,6 +153,19 @@ pub fn listed(tab: BrowserTab) -> List<Text> {
   labels
 }
 
+// All that a new tab offers, apart from the practice experiment.
+pub fn own_experiments() -> List<Experiment> {
+  tab = open_page()
+  var kept = List<Experiment>()
+  for position in 1..listed(tab).size {
+    tab.click("Experiments")
+    tab.click(css("[role=menuitemradio]:nth-child({position})"))
+    kept.push(json.decode<Experiment>(backup(tab)))
+  }
+
+  kept
+}
+
 pub fn prompt(tab: BrowserTab) -> Text { tab.texts(css(".prompt h2, .prompt p")).join(" ") }
 
 pub fn display(tab: BrowserTab) -> Text { tab.texts(css("#frame strong")).join("") }
