@@ -23,6 +23,20 @@ test "the arrow keys move the living count's slider, and not the keypad's frame"
   expect (tab.value("Frame to count at"), display(tab)) == ("99", "34")
 }
 
+test "any other key on the living count's slider goes to the keypad" {
+  tab = open_with(pilot())
+  tab.click("Living count")
+  tab.press_in("Frame to count at", "e")
+  expect notice(tab) == "1bb reached the end."
+}
+
+test "Ctrl+Z on the list of treatments undoes just one step" {
+  tab = open_with(pilot())
+  press_keys(tab, "ee")
+  tab.press_in("Treatment", "ctrl+z")
+  expect notice(tab) == "Undone." and prompt(tab).contains("follow 3ba,")
+}
+
 test "leaving a note by Escape doesn't call off a correction" {
   tab = open_with(pilot())
   pick(tab, "1ba")

@@ -1,7 +1,9 @@
 import test_tabs
-import ./driving { FakeKeeper, backup, choose, open_backup, open_title, open_with, prompt, tap }
+import ./driving {
+  FakeKeeper, backup, choose, listed, open_backup, open_title, open_with, prompt, tap,
+}
 import ./lasting { Keeper }
-import ./rules/fixtures { pilot }
+import ./rules/fixtures { pilot, trial }
 
 with test_tabs, Keeper = FakeKeeper {}
 
@@ -21,6 +23,14 @@ test "a backup opens beside newer work, and doesn't replace it" {
   expect open_title(tab) == "Pilot (2)" and prompt(tab).contains("follow 1bb,")
   choose(tab, "Experiments", "Pilot")
   expect prompt(tab).contains("follow 3ba,")
+}
+
+test "a backup that's opened twice is numbered twice, and the last one is open" {
+  tab = open_with(trial())
+  contents = backup(tab)
+  for _ in 0..2 { open_backup(tab, contents) }
+  expect listed(tab) == ["Trial", "Trial (2)", "Trial (3)", "Practice time-lapse"]
+  expect open_title(tab) == "Trial (3)"
 }
 
 test "another kind of file is turned away" {

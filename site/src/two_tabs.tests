@@ -2,9 +2,9 @@
 import json
 import test_tabs { css, wait }
 import ./driving {
-  FakeKeeper, change_setting, choose, delete_experiment, display, keypad, notice, open_backup,
-  open_page, open_with, pick, press_keys, prompt, reload, start_practice_over, stored, swap_with,
-  tap,
+  FakeKeeper, change_setting, choose, delete_experiment, display, keypad, listed, notice,
+  open_backup, open_page, open_title, open_with, pick, press_keys, prompt, reload,
+  start_practice_over, stored, swap_with, tap,
 }
 import ./lasting { Keeper }
 import ./rules/fixtures { empty, id, pilot, trial }
@@ -22,6 +22,20 @@ test "two tabs take turns, and neither undoes or overwrites the other's work" {
   one.show()
   expect one.is_disabled("Undo")
   expect prompt(one) == "Go to frame 90 and follow 1abb, the second daughter of 1ab."
+}
+
+test "a tab follows its experiment to a new name, and keeps its cell and the fields under Fates" {
+  (one, two) = (open_with(trial()), open_page())
+  tap(one, 45, "Divided")
+  one.press("7")
+  one.click("Fates")
+  one.type("Born from frame", "10")
+  wait(1s)
+  change_setting(two, "Name", "HeLa")
+  wait(1s)
+  expect open_title(one) == "HeLa" and prompt(one).contains("follow 4ba,") and display(one) == "45"
+  expect one.is_disabled("Undo") and one.value("Born from frame") == "10"
+  expect listed(one) == ["HeLa", "Practice time-lapse"]
 }
 
 test "a frame that was typed for a cell which another tab finishes isn't recorded for any cell" {

@@ -1,7 +1,7 @@
 import test_tabs { BrowserTab, css, role, wait }
 import ../driving {
-  FakeKeeper, change_setting, choose, delete_experiment, display, open_page, open_with, percent,
-  pick, reload, rows, start_practice_over, stored, tap,
+  FakeKeeper, change_setting, choose, delete_experiment, display, fork, open_page, open_with,
+  percent, pick, prompt, reload, retry_saving, rows, start_practice_over, stored, tap,
 }
 import ../lasting { Keeper }
 import ../rules/experiment { CellId, Experiment }
@@ -152,6 +152,51 @@ test "the fields outlast another tab's tap, but not its deleting the experiment"
   delete_experiment(two)
   wait(1s)
   expect chosen_births(one) == ["", ""]
+}
+
+test "the fields outlast another tab's starting the practice over, or deleting one of two versions" {
+  set_time_limit(120s)
+  is_practising = each(false, true)
+  one = if is_practising { open_page() } else { open_with(trial()) }
+  if is_practising { one.press("e") } else { _ = fork(one) }
+  retry_saving(one)
+  two = open_page()
+  two.click("Fates")
+  choose_births(two, "10", "50")
+  before = prompt(two)
+  if is_practising { start_practice_over(one) } else { delete_experiment(one) }
+  wait(1s)
+  expect prompt(two) != before and chosen_births(two) == ["10", "50"]
+}
+
+test "the fields reset when this tab opens the other of two versions" {
+  set_time_limit(120s)
+  one = open_with(trial())
+  _ = fork(one)
+  tap(one, 50, "Divided")
+  wait(1s)
+  one.click("Fates")
+  choose_births(one, "10", "50")
+  choose(one, "Experiments", "Trial (23 cells)")
+  expect chosen_births(one) == ["", ""]
+}
+
+test "families that are moved count under their new treatments, here and under Treatments" {
+  tab = open_with(trial())
+  for (number, treatment) in [(1, "Drug"), (3, "Control")] {
+    tab.click("All trees")
+    tab.click(css("[aria-label='Family {number}']"))
+    tab.type("Treatment", treatment)
+  }
+
+  tab.click("Treatments")
+  cycles = rows(tab, "Cycle times")
+  expect cycles[0].starts_with("Control | 1 | 1 | 30.0 h | – |")
+  expect cycles[1].starts_with("Drug | 3 | 1 | 20.0 h | −33% |")
+  tab.click("Fates")
+  choose_births(tab, "10", "20")
+  expect summary(tab)[..2]
+    == ["Control | 2 | 1 | 0 | 30.0 h | –", "Drug | 2 | 1 | 0 | 15.0 h | −50%"]
 }
 
 test "the figures follow a tap, a correction and Undo" {

@@ -3,7 +3,7 @@ import random
 import test_tabs { BrowserTab, css, role, wait }
 import ../driving {
   FakeKeeper, choose, display, notice, open_backup, open_page, open_title, open_with, pick,
-  press_keys, reload, stored, tap, use_chromium,
+  press_keys, prompt, reload, stored, tap, use_chromium,
 }
 import ../lasting { Keeper }
 import ../rules/fixtures { empty, trial }
@@ -21,6 +21,21 @@ test "notes on its relatives are shown on the way back to a cell" {
   tab.type("Note on 1aa", "upper")
   tab.click("Reached the end")
   expect tab.texts(css(".clues li")) == ["Sister 1aa: upper", "Starting cell 1: well B3"]
+}
+
+test "the sister's note comes first, then the mother's, and then the starting cell's" {
+  tab = open_with(trial())
+  for (name, note) in [("4", "well B3"), ("4b", "lower")] {
+    pick(tab, name)
+    tab.type("Note on {name}", note)
+  }
+
+  tap(tab, 45, "Divided")
+  tab.type("Note on 4ba", "round")
+  tab.click("Reached the end")
+  expect prompt(tab).contains("follow 4bb,")
+  expect tab.texts(css(".clues li"))
+    == ["Sister 4ba: round", "Mother 4b: lower", "Starting cell 4: well B3"]
 }
 
 test "typing a note presses no keys, and is undone as one step" {
@@ -83,6 +98,19 @@ test "undo and redo in the field don't repeat a note that the page's Undo has br
   tab.click("Note on 4b")
   for key in ["ctrl+z", "ctrl+shift+z"] { tab.press(key) }
   expect tab.value("Note on 4b") == "upper left"
+  reload(tab)
+  expect tab.value("Note on 4b") == "upper left"
+}
+
+test "one undo too many in another field leaves the note alone" {
+  tab = open_in_chromium()
+  write(tab, "upper left")
+  tab.click("Cells")
+  search = css(".panel [type=search]")
+  tab.press_in(search, "3")
+  expect tab.value(search) == "3"
+  for _ in 0..2 { tab.press("ctrl+z") }
+  expect tab.value(search) == "" and tab.value("Note on 4b") == "upper left"
   reload(tab)
   expect tab.value("Note on 4b") == "upper left"
 }

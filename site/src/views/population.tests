@@ -1,9 +1,14 @@
-import test_tabs { css }
+import test_tabs { BrowserTab, css }
 import ../driving { FakeKeeper, open_with, percent, rows, tap }
 import ../lasting { Keeper }
-import ../rules/fixtures { empty, pilot }
+import ../rules/fixtures { empty, pilot, trial }
 
 with test_tabs, Keeper = FakeKeeper {}
+
+// The path of the dashed part of a treatment's curve.
+fn dashes(tab: BrowserTab, hue: Int) -> Text {
+  tab.attribute(css("[data-hue='{hue}'] .unsettled"), "d") else panic("there's no curve")
+}
 
 test "the sum and the table follow the slider" {
   tab = open_with(pilot())
@@ -25,6 +30,18 @@ test "a curve steps at each event, and is dashed from the first unfinished cell 
   expect tab.attribute(css("[data-hue='1'] .settled"), "d")
     == "M0 87.5H19.19V75H69.7V62.5H79.8V50H79.8"
   expect tab.attribute(css("[data-hue='1'] .unsettled"), "d") == "M79.8 50H89.9V62.5H100V75H100"
+}
+
+// Frame 30 is at 29.29 across, and the last frame at 100.
+test "a curve is solid throughout once its cells are finished, and no cells have no curve" {
+  tab = open_with(trial())
+  tab.click("Living count")
+  expect dashes(tab, 0).starts_with("M100 ") and dashes(tab, 1).starts_with("M29.29 ")
+  expect tab.count(css(".chart [data-hue]")) == 2
+  tab.click("Reached the end")
+  expect dashes(tab, 1).starts_with("M100 ")
+  expect rows(tab, "Living cells")
+    == ["Control | 2 | 5 | 1 | 2 | 4", "Drug | 3 | 3 | 2 | 0 | 4", "Taxol | 0 | 0 | 0 | 0 | 0"]
 }
 
 test "the count follows the keypad, down to none" {

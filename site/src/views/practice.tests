@@ -1,5 +1,5 @@
 import test_tabs { css, wait }
-import ../driving { display, notice, open_page, open_with, pick }
+import ../driving { display, notice, open_page, open_with, pick, prompt, tap }
 import ../rules/fixtures { pilot }
 
 with test_tabs
@@ -12,6 +12,14 @@ test "the ringed cell can be followed to its division, and then the ring is on i
   expect tab.count(css("[data-look=round]")) >= 2
   tab.press("d")
   expect notice(tab).starts_with("1ab divided") and tab.texts(css(".specimen .name")) == ["1aba"]
+}
+
+test "a tenth family can be tracked, though it wasn't filmed" {
+  tab = open_page()
+  tab.click("Add a starting cell in Control")
+  expect prompt(tab).contains("follow 10,") and tab.is_visible("Only families 1 to 9 were filmed.")
+  tap(tab, 20, "Divided")
+  expect prompt(tab).starts_with("Stay at frame 20 and follow 10a,")
 }
 
 test "only the practice experiment has a viewer" {
