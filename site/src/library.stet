@@ -6,10 +6,10 @@ import ./lasting
 import ./rules/experiment { Experiment }
 import ./rules/lives { Lives }
 import ./rules/practice
-import ./rules/versions { Version, experiment_of }
+import ./rules/versions { Version, origin_of }
 import ./tracking
 
-const practice_id = "practice"
+const practice_origin = "practice"
 const folder = "experiments"
 const last_opened = "last-opened"
 const last_title = "last-opened-title"
@@ -26,7 +26,7 @@ live saved = storage.records<Experiment>(folder, shows_notice: false)
 // A new tab begins with whichever was used last.
 var wanted: Version = recall(:session)
   else recall(:local)
-  else Version { key: practice_id, title: none }
+  else Version { key: practice_origin, title: none }
 
 task remember_for_reload {
   restart on @wanted
@@ -76,7 +76,7 @@ task catch_up {
 live other_tabs = storage.watch("{folder}/", on.outside_change: catch_up.restart())
 
 fn keys_on_disk() -> List<Text>? {
-  files = try await Storage.files("{folder}/{@open_id}")
+  files = try await Storage.files("{folder}/{@open_origin}")
   files.map(((path, _)) => Text(path[folder.size + 1..]))
 }
 
@@ -94,17 +94,17 @@ live all_versions: List<Version> =
 live found_key: Text? = versions.find(@all_versions, @wanted)
 
 live practice_key: Text = versions.find(@all_versions, Version {
-  key: practice_id,
+  key: practice_origin,
   title: @fresh_practice.settings.title,
-}) else practice_id
+}) else practice_origin
 
-// The key changes with every save, and the id only when another experiment is opened.
+// The key changes with every save, and the origin only when another experiment is opened.
 pub live open_key: Text = if @is_outdated { @wanted.key } else { @found_key else @practice_key }
 
-pub live open_id: Text = experiment_of(@open_key)
+pub live open_origin: Text = origin_of(@open_key)
 pub live open: Experiment = @saved.all.get(@open_key) else @held else @fresh_practice
 pub live is_outdated = @held is not none and not @saved.all.has(@wanted.key)
-pub live is_practice = @open_id == practice_id
+pub live is_practice = @open_origin == practice_origin
 pub live is_loading = @saved.is_loading
 pub live is_incomplete = @saved.is_unavailable or not @saved.unreadable.is_empty()
 pub live has_failed_to_save = @saved.has_failed
@@ -113,9 +113,9 @@ pub live is_in_conflict = @listings.any(it => it.is_open and it.has_rival)
 // The person's own experiments by name, and then the practice one.
 pub live listings: List<Listing> = {
   var all = @saved.all.map((key, experiment) => listing(key, experiment))
-  if not @saved.all.has(@practice_key) { all.push(listing(practice_id, @fresh_practice)) }
+  if not @saved.all.has(@practice_key) { all.push(listing(practice_origin, @fresh_practice)) }
   locale.sort_by(edit all, it => it.label)
-  all.sorted_by(it => experiment_of(it.id) == practice_id)
+  all.sorted_by(it => origin_of(it.id) == practice_origin)
 }
 
 fn listing(key: Text, experiment: Experiment) -> Listing {
@@ -172,7 +172,7 @@ fn remember(key: Str) {
 pub fn save_again() { add_version(@open) }
 
 // How often this tab has opened an experiment. A rival version, or the practice started over, has
-// the same id as the one before it.
+// the same origin as the one before it.
 pub var openings = 0
 
 pub fn switch_to(key: Str) {

@@ -1,7 +1,7 @@
 // The keys that experiments are saved under. Each save is a new version with a key of its own, so
 // that it can't replace work which its tab hasn't seen.
 //
-// A key is the experiment's id and then its marks, each after an "@". A mark is "TIME-WRITER", and
+// A key is the version's origin and then its marks, each after an "@". A mark is "TIME-WRITER", and
 // stands for that writer's saves up to that time. A writer is a tab, for as long as each of its
 // saves descends from the one before. The first mark is the version's own, and the others are the
 // saves that it descends from. Those that begin with "!" are saves that it has disowned.
@@ -9,8 +9,9 @@
 // The title is none where it isn't known.
 pub data Version { key: Text, title: Text? }
 
-// An experiment's first version has the experiment's id as its whole key.
-pub fn experiment_of(key: Str) -> Str { key.cut('@').0 }
+// An origin is the whole key of a first version, and all that's made from that version has it. So
+// two experiments can have the same origin, if one is a version that was renamed apart.
+pub fn origin_of(key: Str) -> Str { key.cut('@').0 }
 
 fn marks(key: Str) -> List<Text> { key.split('@').list()[1..].map(mark => Text(mark)) }
 
@@ -30,13 +31,13 @@ fn reaches(all: [Text], key: Str) -> Bool {
 
 // Whether a tab that had `earlier` would go on with `key`, as later work on the same version.
 pub fn descends(key: Str, earlier: Str) -> Bool {
-  experiment_of(key) == experiment_of(earlier)
+  origin_of(key) == origin_of(earlier)
     and reaches(saves(key), earlier)
     and not reaches(disowned(key), earlier)
 }
 
 // The key for a save that's made from `key`, by a tab whose last save was `own_last`. It disowns
-// the past that it shares with `left_behind`. An experiment's keys sort by when they were made.
+// the past that it shares with `left_behind`. An origin's keys sort by when they were made.
 pub fn next_key(key: Str, own_last: Str, left_behind: [Text], now: Moment, unique_id: Str) -> Text {
   writer: Text = match saves(own_last).first() {
     some(mark) if descends(key, own_last) => writer_of(mark)
@@ -47,16 +48,16 @@ pub fn next_key(key: Str, own_last: Str, left_behind: [Text], now: Moment, uniqu
   time = max(now.ms(), (saves(key).first()?.cut('-').0.to_int() else 0) + 1)
   inherited = saves(key).filter(mark => writer_of(mark) != writer)
   refused = Set.of(disowned(key) + left_behind.flat_map(it => saves(it)))
-  var next = "{experiment_of(key)}@{time.zero_pad(15)}-{writer}"
+  var next = "{origin_of(key)}@{time.zero_pad(15)}-{writer}"
   for mark in inherited { next.add("@{mark}") }
   for mark in refused { next.add("@!{mark}") }
   next
 }
 
-// A rival is another version of the same experiment that still has the same title.
+// A rival is another version with the same origin that still has the same title.
 pub fn Version.is_rival_of(self, other: Version) -> Bool {
   @key != other.key
-    and experiment_of(@key) == experiment_of(other.key)
+    and origin_of(@key) == origin_of(other.key)
     and (@title == other.title or other.title is none)
 }
 
@@ -75,9 +76,9 @@ pub fn find(all: [Version], wanted: Version) -> Text? {
   claim (result is none)
     == not (is_kept or has_heir or any it in all { it.can_stand_in_for(wanted) })
 
-  // It's never another experiment, and has another title only if it was made from the wanted one.
+  // It always has the same origin, and has another title only if it was made from the wanted one.
   claim if result is some(key) {
-    experiment_of(key) == experiment_of(wanted.key) and any it in all {
+    origin_of(key) == origin_of(wanted.key) and any it in all {
       it.key == key
         and (is_kept
           or descends(key, wanted.key)

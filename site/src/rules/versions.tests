@@ -1,6 +1,6 @@
 fn version(key: Str, title: Text? = "Trial") -> Version { Version { key, title } }
 
-test "a version that has gone leads to the latest one of its own experiment" {
+test "a version that has gone leads to the latest one with its origin" {
   start = Clock.now()
   first = next_key("trial", "", [], start, "z")
   second = next_key(first, "", [], start + 1s, "a")

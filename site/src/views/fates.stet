@@ -20,7 +20,7 @@ var born_up_to = ""
 var typed_age: Text? = none
 
 task reset_fields {
-  restart on library.open_id, library.openings
+  restart on library.open_origin, library.openings
 
   (@born_from, @born_up_to, @typed_age) = ("", "", none)
 }

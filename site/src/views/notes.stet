@@ -17,7 +17,7 @@ pub view Notes(life: Life) {
     }
   >
     <span>"Note"</span>
-    <NoteField key="{library.open_id} {life.id.name()}" life={life}/>
+    <NoteField key="{library.open_origin} {life.id.name()}" life={life}/>
   </label>
   <ul class="clues">
     for (relation, id) in relatives(life.id) key relation {

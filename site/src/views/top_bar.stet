@@ -49,7 +49,7 @@ pub view TopBar() {
   match @overlay {
     some(:new_experiment) => <SettingsDialog is_new={true} on.close={@overlay = none}/>
     some(:settings) => <SettingsDialog
-      key={library.open_id}
+      key={library.open_origin}
       is_new={false}
       on.close={@overlay = none}
     />
