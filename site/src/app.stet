@@ -5,7 +5,9 @@ import widgets/tooltips
 import ./commands
 import ./lasting { BrowserKeeper, Keeper }
 import ./library
+import ./listings
 import ./rules/experiment { Experiment }
+import ./shelf
 import ./tracking
 import ./views/keypad { Keypad }
 import ./views/notes { Notes }
@@ -20,19 +22,19 @@ import ./views/unsaved { UnsavedWarning }
 with Keeper = BrowserKeeper {}
 
 // Wherever the page deletes an experiment or removes a family, the person has just said yes.
-claim before library.delete(_) { commands.confirm_removal returned true }
+claim before shelf.delete(_) { commands.confirm_removal returned true }
 claim before Experiment.remove_family(_, _) { commands.confirm_removal returned true }
 
 view Page() {
-  <div class="app" on.keydown={if not library.is_loading { commands.press(event) }}>
-    if not library.is_loading {
+  <div class="app" on.keydown={if not shelf.is_loading { commands.press(event) }}>
+    if not shelf.is_loading {
       <TopBar/>
-      if library.is_incomplete {
+      if shelf.is_incomplete {
         <p class="alert warning" role="alert">
           "Some of what's saved in this browser couldn't be read, so an experiment may be missing."
         </p>
       }
-      if library.is_in_conflict {
+      if listings.is_in_conflict {
         <p class="alert warning" role="alert">
           "Two tabs changed this experiment separately, so both versions are in the menu above. Rename or delete one of them."
         </p>
@@ -51,7 +53,7 @@ view Page() {
         <Results/>
       </main>
       <SwapDialog/>
-      if library.has_failed_to_save { <UnsavedWarning/> }
+      if shelf.has_failed_to_save { <UnsavedWarning/> }
     }
     <dialog.ConfirmDialog/>
     <toasts.ToastList/>

@@ -2,6 +2,7 @@
 import json
 import widgets/toasts
 import ./library
+import ./listings
 import ./rules/experiment { Experiment }
 import ./rules/fates { Fates }
 import ./rules/report
@@ -42,7 +43,7 @@ pub action open_backup(file: File) {
 
 fn unused_title(wanted: Str) -> Text {
   var title: Text = wanted, copies = 1
-  while library.listings.any(it => it.title == title) {
+  while listings.all.any(it => it.title == title) {
     copies += 1
     title = "{wanted} ({copies})"
   }

@@ -5,6 +5,7 @@ import widgets/menus
 import ../commands
 import ../files
 import ../library
+import ../listings
 import ./help { Help }
 import ./settings_form { SettingsDialog }
 
@@ -63,8 +64,8 @@ view ExperimentMenu() {
     view label() {
       <span>{library.open.settings.title}</span><Icon name={icons.chevron_down}/>
     }
-    for listing in library.listings {
-      <menus.RadioItem checked={listing.is_open} on.click={library.switch_to(listing.id)}>
+    for listing in listings.all {
+      <menus.RadioItem checked={listing.is_open} on.click={library.switch_to(listing.version_key)}>
         {listing.label}
       </menus.RadioItem>
     }
