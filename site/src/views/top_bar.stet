@@ -25,7 +25,7 @@ pub action ask_to_delete() {
   }
 
   if await commands.confirm_removal(question, accept, detail: "This can't be undone.") {
-    library.delete(library.open_key)
+    library.delete_open()
   }
 }
 
