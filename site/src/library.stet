@@ -2,6 +2,7 @@
 // experiment in one doesn't redirect the taps in another.
 import storage
 import ./bookmark
+import ./fates_fields
 import ./lasting
 import ./rules/experiment { Experiment }
 import ./rules/versions { Version, origin_of }
@@ -46,15 +47,10 @@ fn save_version(experiment: Experiment) {
   work_on(shelf.save_after(Version { key: @open_key, title: @open.settings.title }, experiment))
 }
 
-// How often this tab has opened an experiment. A rival version, or the practice started over, has
-// the same origin as the one before it.
-pub var openings = 0
-
 pub fn switch_to(key: Str) {
   if key == @open_key { return }
   work_on(key)
-  @openings += 1
-  tracking.start_afresh()
+  start_afresh()
 }
 
 pub fn add(experiment: Experiment) {
@@ -66,8 +62,14 @@ pub fn add(experiment: Experiment) {
 pub fn delete_open() {
   shelf.delete(@open_key)
   move_on()
-  @openings += 1
+  start_afresh()
+}
+
+// When the person opens or deletes an experiment, nothing that she had typed or picked carries
+// over.
+fn start_afresh() {
   tracking.start_afresh()
+  fates_fields.reset()
 }
 
 // New tabs begin where the person last worked, and not where an idle tab has been led.

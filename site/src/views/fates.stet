@@ -1,8 +1,8 @@
 // The shares divided and died by each age, counting the cells that didn't divide.
 import fields
 import icons { Icon }
-import unicode
 import extra/data_table
+import ../fates_fields
 import ../files
 import ../library
 import ../rules/births { Births }
@@ -14,30 +14,6 @@ import ../words
 import ./columns { figure, heading }
 import ./fate_charts { FateCharts }
 
-// These are outside the view, so that they're kept while another of the results is shown.
-var born_from = ""
-var born_up_to = ""
-var typed_age: Text? = none
-
-task reset_fields {
-  restart on library.open_origin, library.openings
-
-  (@born_from, @born_up_to, @typed_age) = ("", "", none)
-}
-
-live age_text: Text = @typed_age else "{tracking.film.length() / 2}"
-
-live picked_age: Frame? = match unicode.trim(@age_text).to_int() {
-  some(frames) if 0 <= frames <= tracking.film.length() => frames
-  else => none
-}
-
-type Choice = valid(Births) | invalid(births.Problem)
-
-live choice: Choice = Choice.valid(Births.read(@born_from, @born_up_to)) catch problem {
-  Choice.invalid(problem)
-}
-
 pub view FatesPanel() {
   <section class="sheet">
     <hgroup>
@@ -47,20 +23,34 @@ pub view FatesPanel() {
       </p>
     </hgroup>
     <div class="fields">
-      <BirthField label="Born from frame" text={edit @born_from}/>
-      <BirthField label="Born up to frame" text={edit @born_up_to}/>
+      <BirthField
+        label="Born from frame"
+        text={fates_fields.born_from}
+        on.type={fates_fields.set_born_from(value)}
+      />
+      <BirthField
+        label="Born up to frame"
+        text={fates_fields.born_up_to}
+        on.type={fates_fields.set_born_up_to(value)}
+      />
     </div>
-    match @choice {
+    match fates_fields.choice {
       :valid(chosen) => <Findings chosen={chosen}/>
       :invalid(problem) => <p class="alert danger" role="alert">{words.births_problem(problem)}</p>
     }
   </section>
 }
 
-view BirthField(label: Str, edit text: Text) {
+view BirthField(label: Str, text: Str, on.type: Text) {
   <label>
     {label}
-    <input inputmode="numeric" autocomplete="off" placeholder="No limit" value={edit @text}/>
+    <input
+      inputmode="numeric"
+      autocomplete="off"
+      placeholder="No limit"
+      value={text}
+      on.input={on.type(value)}
+    />
   </label>
 }
 
@@ -83,9 +73,9 @@ view Findings(chosen: Births) {
     </p>
   } else {
     <Summary all={@all}/>
-    <FateCharts all={@all} film={tracking.film} age={@picked_age}/>
+    <FateCharts all={@all} film={tracking.film} age={fates_fields.age}/>
     <AgeField/>
-    if @picked_age is some(age) {
+    if fates_fields.age is some(age) {
       <SharesAt all={@all} age={age}/>
     } else {
       <p class="alert danger" role="alert">
@@ -152,11 +142,11 @@ view AgeField() {
         type="number"
         min="0"
         max={tracking.film.length()}
-        value={@age_text}
-        on.input={@typed_age = value}
+        value={fates_fields.age_text}
+        on.input={fates_fields.set_age(value)}
       />
     </label>
-    if @picked_age is some(age) {
+    if fates_fields.age is some(age) {
       <p class="age">"{time(F64(age), tracking.film)} after birth"</p>
     }
   </div>
