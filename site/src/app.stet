@@ -6,6 +6,7 @@ import ./commands
 import ./lasting { BrowserKeeper, Keeper }
 import ./library
 import ./listings
+import ./questions
 import ./rules/experiment { Experiment }
 import ./shelf
 import ./tracking
@@ -22,8 +23,8 @@ import ./views/unsaved { UnsavedWarning }
 with Keeper = BrowserKeeper {}
 
 // Wherever the page deletes an experiment or removes a family, the person has just said yes.
-claim before shelf.delete(_) { commands.confirm_removal returned true }
-claim before Experiment.remove_family(_, _) { commands.confirm_removal returned true }
+claim before shelf.delete(_) { questions.confirm_removal returned true }
+claim before Experiment.remove_family(_, _) { questions.confirm_removal returned true }
 
 view Page() {
   <div class="app" on.keydown={if not shelf.is_loading { commands.press(event) }}>

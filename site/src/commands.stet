@@ -1,8 +1,6 @@
 // What the keypad's keys do, whether they're tapped or pressed on a keyboard.
-import widgets/dialog
 import widgets/shortcuts { Command }
-import widgets/toasts
-import ./library
+import ./questions
 import ./rules/cell { Frame, Outcome }
 import ./rules/entry { Digit }
 import ./tracking
@@ -93,47 +91,7 @@ pub fn record(fate: Fate) {
   focus_display()
   outcome =
     outcome_of(fate, tracking.entry.frame) else return tracking.refuse("Enter the frame first.")
-  record_outcome(outcome)
-}
-
-// A correction that would take recorded descendants with it is confirmed first.
-pub action record_outcome(outcome: Outcome) {
-  skip if running
-
-  id = copy (tracking.current?.id else return)
-  descendants = tracking.lives.all.filter(life => life.id.descends_from(id))
-  if outcome is not :divided(_) and descendants.any(life => life.has_record()) {
-    is_sure = await confirm_removal(
-      "Remove the {descendants.size} descendants of {id.name()}?",
-      "Remove them",
-      detail: "Only a cell that divided can have any.",
-    )
-    if not is_sure { return }
-  }
-
-  tracking.record(id, outcome)
-}
-
-pub action remove_family(number: Size) {
-  skip if running
-
-  cells = tracking.lives.of_family(number).size.with_noun("cell", "cells")
-  question = "Remove family {number} and its {cells}?"
-  if await confirm_removal(question, "Remove it") { tracking.remove_family(number) }
-}
-
-// A yes counts only for the experiment as it was when the question was asked.
-pub fn confirm_removal(question: Str, accept: Str, detail: Str = "") -> Bool {
-  claim if result { dialog.confirm returned true }
-
-  asked_about = copy library.open_key
-  if not await dialog.confirm(question, detail: detail, accept: accept, is_destructive: true) {
-    return false
-  }
-
-  if library.is_still_at(asked_about) { return true }
-  toasts.show("Another tab has changed this experiment, so nothing was removed.", kind: :error)
-  false
+  questions.record_outcome(outcome)
 }
 
 fn outcome_of(fate: Fate, frame: Frame?) -> Outcome? {

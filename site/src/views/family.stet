@@ -2,6 +2,7 @@
 import icons { Icon }
 import ../commands
 import ../library
+import ../questions
 import ../rules/experiment { Family }
 import ../rules/settings
 import ../tracking
@@ -47,7 +48,7 @@ view FamilyCard(family: Family) {
         class="ghost icon"
         aria-label="Remove this family"
         data-tip="Remove this family"
-        on.click={commands.remove_family(family.number)}
+        on.click={questions.remove_family(family.number)}
       >
         <Icon name={icons.trash_2}/>
       </button>

@@ -1,5 +1,5 @@
 // Says which cell to follow, and where in the time-lapse to find it.
-import ../commands
+import ../questions
 import ../rules/lives { Life }
 import ../tracking
 import ../words
@@ -15,7 +15,7 @@ pub view Prompt() {
         <h2 class="correcting">"Correcting " <b>{life.id.short_name()}</b></h2>
         <p>"It {words.outcome_phrase(life.outcome)}. A tap replaces that."</p>
         <div class="row">
-          <button class="link" on.click={commands.record_outcome(:unfinished)}>
+          <button class="link" on.click={questions.record_outcome(:unfinished)}>
             "Mark as unfinished"
           </button>
           <button class="link" on.click={tracking.stop_correcting()}>"Leave it as it is"</button>

@@ -2,9 +2,9 @@
 import icons { Icon }
 import unicode
 import widgets/dialog
-import widgets/toasts
 import ../commands
 import ../library
+import ../questions
 import ../rules/experiment { CellId }
 import ../tracking
 import ../words
@@ -40,10 +40,7 @@ view SwapForm(id: CellId, on.close) {
   }
 
   fn submit() {
-    if not library.is_still_at(@asked_about) {
-      toasts.show("Another tab has changed this experiment, so nothing was swapped.", kind: :error)
-      return on.close()
-    }
+    if not questions.accept_answer(@asked_about, "swapped") { return on.close() }
 
     typed = unicode.trim(@name)
     if typed.is_empty() { return refuse("Enter the other cell's name first.") }

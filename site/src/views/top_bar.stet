@@ -2,10 +2,10 @@
 import icons { Icon }
 import uploads
 import widgets/menus
-import ../commands
 import ../files
 import ../library
 import ../listings
+import ../questions
 import ./help { Help }
 import ./settings_form { SettingsDialog }
 
@@ -14,20 +14,6 @@ type Overlay = new_experiment | settings | help
 var overlay: Overlay? = none
 
 pub fn set_up_experiment() { @overlay = :new_experiment }
-
-pub action ask_to_delete() {
-  skip if running
-
-  (question, accept) = if library.is_practice {
-    ("Start the practice over?", "Start over")
-  } else {
-    ("Delete “{library.open.settings.title}”?", "Delete")
-  }
-
-  if await commands.confirm_removal(question, accept, detail: "This can't be undone.") {
-    library.delete_open()
-  }
-}
 
 pub view TopBar() {
   <header>
@@ -71,7 +57,7 @@ view ExperimentMenu() {
     }
     <hr/>
     <menus.MenuItem on.click={set_up_experiment()}>"New experiment…"</menus.MenuItem>
-    <menus.MenuItem on.click={ask_to_delete()}>
+    <menus.MenuItem on.click={questions.delete_open_experiment()}>
       if library.is_practice { "Start the practice over…" } else { "Delete this experiment…" }
     </menus.MenuItem>
   </menus.Menu>
