@@ -2,7 +2,7 @@
 import widgets/dialog
 import widgets/toasts
 import widgets/tooltips
-import ./commands
+import ./keyboard
 import ./lasting { BrowserKeeper, Keeper }
 import ./library
 import ./listings
@@ -27,7 +27,7 @@ claim before shelf.delete(_) { questions.confirm_removal returned true }
 claim before Experiment.remove_family(_, _) { questions.confirm_removal returned true }
 
 view Page() {
-  <div class="app" on.keydown={if not shelf.is_loading { commands.press(event) }}>
+  <div class="app" on.keydown={if not shelf.is_loading { keyboard.press(event, :page) }}>
     if not shelf.is_loading {
       <TopBar/>
       if shelf.is_incomplete {
@@ -41,7 +41,7 @@ view Page() {
         </p>
       }
       <main>
-        <section class="pad dark" aria-label="Keypad" on.keydown={commands.press_in_keypad(event)}>
+        <section class="pad dark" aria-label="Keypad" on.keydown={keyboard.press(event, :keypad)}>
           <Prompt/>
           <Keypad/>
           if tracking.current is some(life) {

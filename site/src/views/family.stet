@@ -1,6 +1,7 @@
 // The family that's being followed, and the branches that are waiting.
 import icons { Icon }
 import ../commands
+import ../keyboard
 import ../library
 import ../questions
 import ../rules/experiment { Family }
@@ -38,7 +39,7 @@ view FamilyCard(family: Family) {
         aria-label="Treatment"
         value={family.treatment}
         on.change={set_treatment(value)}
-        on.keydown={commands.press_in_select(event)}
+        on.keydown={keyboard.press(event, :treatment_list)}
       >
         for treatment in library.open.settings.treatments {
           <option value="{treatment.id}">{treatment.name}</option>

@@ -1,21 +1,13 @@
 // Notes that help to find a cell again, such as where it is or which of two sisters it is.
-import ../commands
+import ../keyboard
 import ../library
 import ../rules/experiment { CellId }
 import ../rules/lives { Life }
 import ../tracking
 
 pub view Notes(life: Life) {
-  // The label gets the focus if another tab takes the field's cell away, and it keeps the keys, or
-  // the rest of the note would go to the keypad.
-  <label
-    class="input"
-    tabindex="-1"
-    on.keydown={
-      event.stop_propagation()
-      if event.key is "Enter" | "Escape" { commands.focus_display() }
-    }
-  >
+  // The label gets the focus if another tab takes the field's cell away.
+  <label class="input" tabindex="-1" on.keydown={keyboard.press(event, :note)}>
     <span>"Note"</span>
     <NoteField key="{library.open_origin} {life.id.name()}" life={life}/>
   </label>

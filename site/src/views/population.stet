@@ -1,6 +1,7 @@
 // The living count through the time-lapse, and the sum behind it at any frame.
 import fields
 import extra/data_table
+import ../keyboard
 import ../library
 import ../rules/axis { Axis }
 import ../rules/cell { Frame }
@@ -49,7 +50,7 @@ pub view PopulationPanel() {
         max={@last}
         value={Int(@frame)}
         on.input={@picked = value}
-        on.keydown={if event.key.starts_with("Arrow") { event.stop_propagation() }}
+        on.keydown={keyboard.press(event, :counting_slider)}
       />
       <Figures frame={@frame}/>
     </section>
