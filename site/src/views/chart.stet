@@ -26,6 +26,3 @@ pub view Chart(
     </svg>
   </div>
 }
-
-// A path needs no finer places than these.
-pub fn hundredths(percent: F64) -> F64 { (percent * 100.0).round() / 100.0 }

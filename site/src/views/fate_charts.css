@@ -1,13 +1,7 @@
 .pair { --chart-height: 13rem; display: grid; grid-template-columns: repeat(auto-fit, minmax(min(19rem, 100%), 1fr)); gap: 0.5rem; }
 
-svg { overflow: visible; }
-path { fill: none; stroke-width: 2.25; stroke-linejoin: round; vector-effect: non-scaling-stroke; }
-g path { stroke: var(--hue); }
-.dashed { stroke-dasharray: 4 4; }
-circle { fill: var(--hue); stroke: var(--card); stroke-width: 1.5; }
-.half, .cursor { stroke: var(--muted-foreground); }
+.half { stroke: var(--muted-foreground); }
 
 .key { display: flex; flex-wrap: wrap; justify-content: center; gap: 0.25rem 1rem; margin: 0; padding: 0; list-style: none; }
 .key li { margin: 0; overflow-wrap: anywhere; }
 .key .muted { flex-basis: 100%; font-size: 0.85rem; text-align: center; }
-.key svg { display: inline; margin-inline-end: 0.45em; stroke: currentColor; }

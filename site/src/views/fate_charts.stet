@@ -3,9 +3,10 @@ import ../rules/axis { Axis }
 import ../rules/cell { Frame }
 import ../rules/fates { Fates, enough_watched }
 import ../rules/settings { Film }
-import ../rules/shares { Shares }
+import ../rules/shares { Shares, all_waiting }
 import ../rules/units { in_unit }
-import ./chart { Chart, hundredths }
+import ./chart { Chart }
+import ./curve { Cursor, Curve, DashedSample, Dot, Level, hundredths }
 
 table Plotted | title: Str {
   divided     | "Divided"
@@ -23,7 +24,7 @@ pub view FateCharts(all: [Fates], film: Film, age: Frame?) {
       <li class="swatch" data-hue={settings.hue(own.treatment)}>{own.name}</li>
     }
     <li class="muted">
-      <svg width="20" height="10" aria-hidden="true"><path class="dashed" d="M0 5H20"/></svg>
+      <DashedSample/>
       "Dashed where fewer than {enough_watched} cells are watched. A curve stops where its shares become unknown."
     </li>
   </ul>
@@ -38,44 +39,33 @@ view FateChart(fate: Plotted, all: [Fates], film: Film, age: Frame?) {
     up_title="{fate.title}, in %"
   >
     <line class="half" x1="0" x2="100%" y1="50%" y2="50%"/>
-    if age is some(picked) {
-      x = x_of(picked, film)
-      <line class="cursor" x1="{x}%" x2="{x}%" y1="0" y2="100%"/>
-    }
-    for own in all { <Curve fate={fate} own={own} film={film} age={age}/> }
+    if age is some(picked) { <Cursor x={x_of(picked, film)}/> }
+    for own in all { <ShareCurve fate={fate} own={own} film={film} age={age}/> }
   </Chart>
 }
 
-view Curve(fate: Plotted, own: Fates, film: Film, age: Frame?) {
+view ShareCurve(fate: Plotted, own: Fates, film: Film, age: Frame?) {
+  live levels: List<Level> = [Level { from: 0, y: y_of(fate, all_waiting) }]
+    + own.steps.map(step => Level { from: step.tally.age, y: y_of(fate, step.shares) })
   live solid_until: Frame? = own.oldest_age(enough_watched)
   live known_until: Frame? = if own.is_settled() { film.length() } else { own.oldest_age(1) }
+  live dot: Dot? = dot_at(age, fate, own, film)
 
   end = @known_until else return
 
-  <g data-hue={settings.hue(own.treatment)}>
-    <svg viewBox="0 0 100 100" preserveAspectRatio="none">
-      if @solid_until is some(last) {
-        <path class="solid" d={staircase(fate, own, film, 0, last)}/>
-      }
-      <path class="dashed" d={staircase(fate, own, film, @solid_until else 0, end)}/>
-    </svg>
-    if age is some(picked) and own.shares_at(picked) is some(shown) {
-      <circle cx="{x_of(picked, film)}%" cy="{y_of(fate, shown)}%" r="4.5"/>
-    }
-  </g>
+  <Curve
+    treatment={own.treatment}
+    levels={@levels}
+    solid_until={@solid_until}
+    end={end}
+    x_of={it => x_of(it, film)}
+    dot={@dot}
+  />
 }
 
-// The path of a share from one age to another, with the step at the second but not at the first.
-fn staircase(fate: Plotted, own: Fates, film: Film, from: Frame, to: Frame) -> Text {
-  start = own.shares_at(from) else panic("a curve begins where its shares are known")
-  var path = "M{x_of(from, film)} {y_of(fate, start)}"
-  for step in own.steps {
-    if from < step.tally.age <= to {
-      path.add("H{x_of(step.tally.age, film)}V{y_of(fate, step.shares)}")
-    }
-  }
-
-  "{path}H{x_of(to, film)}"
+fn dot_at(age: Frame?, fate: Plotted, own: Fates, film: Film) -> Dot? {
+  picked = try age
+  Dot { x: x_of(picked, film), y: y_of(fate, try own.shares_at(picked)), radius: 4.5 }
 }
 
 fn x_of(age: Frame, film: Film) -> F64 { hundredths(100.0 * F64(age) / F64(film.length())) }

@@ -7,11 +7,5 @@
 .sum i { font-size: 1.3rem; font-style: normal; color: var(--muted-foreground); }
 .sum .total { padding: 0.3rem 0.7rem; border-radius: var(--radius); background: var(--secondary); }
 
-svg { overflow: visible; }
-path { fill: none; stroke: var(--hue); stroke-width: 2.25; stroke-linejoin: round; vector-effect: non-scaling-stroke; }
-.unsettled { stroke-dasharray: 4 4; }
-circle { fill: var(--hue); stroke: var(--card); stroke-width: 1.5; }
-.cursor { stroke: var(--muted-foreground); }
-
 /* The slider's thumb lines up with the chart's cursor. */
 input { width: auto; margin-inline: calc(3.4rem - 8px) calc(0.9rem - 8px); }

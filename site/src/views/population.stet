@@ -9,8 +9,9 @@ import ../rules/census { Census, Step, census, growth, settled_until }
 import ../rules/lives { Lives }
 import ../rules/settings { Treatment }
 import ../tracking
-import ./chart { Chart, hundredths }
+import ./chart { Chart }
 import ./columns { figure, heading }
+import ./curve { Cursor, Curve, Dot, Level, hundredths }
 
 data Series { treatment: Treatment, lives: Lives, steps: List<Step> }
 
@@ -42,7 +43,7 @@ pub view PopulationPanel() {
         </p>
       </hgroup>
       <Sum total={census(tracking.lives, @frame)}/>
-      <Curves frame={@frame}/>
+      <CountChart frame={@frame}/>
       <input
         type="range"
         aria-label="Frame to count at"
@@ -75,9 +76,7 @@ view Term(count: Size, label: Str, ...span) {
   <span ...><b>"{count} "</b><small>{label}</small></span>
 }
 
-view Curves(frame: Frame) {
-  live x = @across.percent(F64(frame))
-
+view CountChart(frame: Frame) {
   <Chart
     label="Living cells by frame"
     across={@across}
@@ -85,36 +84,26 @@ view Curves(frame: Frame) {
     up={@up}
     up_title="Living cells"
   >
-    <line class="cursor" x1="{@x}%" x2="{@x}%" y1="0" y2="100%"/>
+    <Cursor x={@across.percent(F64(frame))}/>
     for series in @all_series key series.treatment.id {
-      if not series.steps.is_empty() { <Curve series={series} frame={frame}/> }
+      if not series.steps.is_empty() { <CountCurve series={series} frame={frame}/> }
     }
   </Chart>
 }
 
-view Curve(series: Series, frame: Frame) {
-  live settled: Frame = settled_until(series.lives) else tracking.film.last_frame
+view CountCurve(series: Series, frame: Frame) {
+  live levels = series.steps.map(step => Level { from: step.frame, y: y_of(step.living) })
+  live solid_until: Frame = settled_until(series.lives) else tracking.film.last_frame
   live living = census(series.lives, frame).living
 
-  <g data-hue={settings.hue(series.treatment.id)}>
-    <svg viewBox="0 0 100 100" preserveAspectRatio="none">
-      <path class="settled" d={staircase(series.steps, tracking.film.first_frame, @settled)}/>
-      <path class="unsettled" d={staircase(series.steps, @settled, tracking.film.last_frame)}/>
-    </svg>
-    <circle cx="{@across.percent(F64(frame))}%" cy="{y_of(@living)}%" r="5"/>
-  </g>
-}
-
-// The path of the count from one frame to another.
-fn staircase(steps: [Step], from: Frame, to: Frame) -> Text {
-  start =
-    steps.last_where(step => step.frame <= from) else panic("a curve begins in the first frame")
-  var path = "M{x_of(from)} {y_of(start.living)}"
-  for step in steps {
-    if from < step.frame <= to { path.add("H{x_of(step.frame)}V{y_of(step.living)}") }
-  }
-
-  "{path}H{x_of(to)}"
+  <Curve
+    treatment={series.treatment.id}
+    levels={@levels}
+    solid_until={@solid_until}
+    end={tracking.film.last_frame}
+    x_of={x_of}
+    dot={Dot { x: @across.percent(F64(frame)), y: y_of(@living), radius: 5.0 }}
+  />
 }
 
 fn x_of(frame: Frame) -> F64 { hundredths(@across.percent(F64(frame))) }

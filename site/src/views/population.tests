@@ -7,7 +7,7 @@ with test_tabs, Keeper = FakeKeeper {}
 
 // The path of the dashed part of a treatment's curve.
 fn dashes(tab: BrowserTab, hue: Int) -> Text {
-  tab.attribute(css("[data-hue='{hue}'] .unsettled"), "d") else panic("there's no curve")
+  tab.attribute(css("[data-hue='{hue}'] .dashed"), "d") else panic("there's no curve")
 }
 
 test "the sum and the table follow the slider" {
@@ -27,9 +27,9 @@ test "the sum and the table follow the slider" {
 test "a curve steps at each event, and is dashed from the first unfinished cell on" {
   tab = open_with(pilot())
   tab.click("Living count")
-  expect tab.attribute(css("[data-hue='1'] .settled"), "d")
+  expect tab.attribute(css("[data-hue='1'] .solid"), "d")
     == "M0 87.5H19.19V75H69.7V62.5H79.8V50H79.8"
-  expect tab.attribute(css("[data-hue='1'] .unsettled"), "d") == "M79.8 50H89.9V62.5H100V75H100"
+  expect tab.attribute(css("[data-hue='1'] .dashed"), "d") == "M79.8 50H89.9V62.5H100V75H100"
 }
 
 // Frame 30 is at 29.29 across, and the last frame at 100.
