@@ -92,11 +92,6 @@ fn group_of(experiment: Experiment, treatment: Treatment) -> Group {
 // How many families the cycle times come from.
 pub fn Group.families(self) -> Size { Set.of(@cycles.map(cycle => cycle.id.family)).size }
 
-// How much longer this group's median is than another's, as a percentage.
-pub fn Group.percent_longer_than(self, other: Group) -> F64? {
-  ((try @spread).median / (try other.spread).median - 1.0) * 100.0
-}
-
 // What `Lives.new` claims of one treatment's list.
 spec fn is_list_of(lives: [Life], experiment: Experiment, treatment: Size) -> Bool {
   has_every_cell(lives, experiment, treatment) and every life in lives {

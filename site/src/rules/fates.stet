@@ -105,8 +105,3 @@ pub fn Fates.shares_at(self, age: Frame) -> Shares? {
 pub fn Fates.half_divided_by(self) -> Frame? {
   @steps.first_where(step => step.shares.divided.is_half_or_more())?.tally.age
 }
-
-// How much longer half of these cells took to divide than half of the others, as a percentage.
-pub fn Fates.percent_longer_than(self, other: Fates) -> F64? {
-  (F64(try @half_divided_by()) / F64(try other.half_divided_by()) - 1.0) * 100.0
-}

@@ -26,6 +26,11 @@ pub fn spread(cycles: [Cycle]) -> Spread? {
   }
 }
 
+// How much longer a time is than the one that it's compared with, as a percentage.
+pub fn percent_longer(time: F64?, reference: F64?) -> F64? {
+  ((try time) / (try reference) - 1.0) * 100.0
+}
+
 // The mean difference between two sisters.
 pub fn sister_gap(pairs: [Sisters]) -> F64? {
   if pairs.is_empty() { return none }

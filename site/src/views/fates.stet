@@ -11,7 +11,7 @@ import ../rules/fates { Fates }
 import ../rules/units { time }
 import ../tracking
 import ../words
-import ./columns { figure, heading }
+import ./columns { change_from_first, figure, heading }
 import ./fate_charts { FateCharts }
 
 pub view FatesPanel() {
@@ -102,13 +102,17 @@ data SummaryRow {
 SummaryRow is fields.Fields
 
 view Summary(all: [Fates]) {
-  live rows = all.map(it => SummaryRow {
-    name: it.name,
-    cells: it.counted.size,
-    families: it.families(),
-    unfinished: it.unfinished,
-    half: half_time(it),
-    change: change(it, all[0]),
+  live halves: List<F64?> = all.map(it => it.half_divided_by().map(age => F64(age)))
+  live rows = List.filled_by(all.size, row => {
+    own = all[row]
+    SummaryRow {
+      name: own.name,
+      cells: own.counted.size,
+      families: own.families(),
+      unfinished: own.unfinished,
+      half: half_time(own),
+      change: change_from_first(@halves, row),
+    }
   })
 
   live columns = [
@@ -127,11 +131,6 @@ view Summary(all: [Fates]) {
 fn half_time(own: Fates) -> Text {
   if own.counted.is_empty() { return "–" }
   time(F64(own.half_divided_by() else return "not reached"), tracking.film)
-}
-
-fn change(own: Fates, reference: Fates) -> Text {
-  if own.treatment == reference.treatment { return "–" }
-  words.percent_change(own.percent_longer_than(reference))
 }
 
 view AgeField() {

@@ -6,8 +6,7 @@ import ../rules/comparison { Group }
 import ../rules/settings { Film }
 import ../rules/swarm { swarm }
 import ../rules/units { in_unit, time }
-import ../words
-import ./columns { figure, heading }
+import ./columns { change_from_first, figure, heading }
 
 pub view TreatmentsPanel(groups: [Group], film: Film, on.show_fates) {
   live times = groups.flat_map(group => group.cycles.map(it => in_unit(F64(it.frames), film)))
@@ -86,14 +85,18 @@ data Row {
 Row is fields.Fields
 
 view Figures(groups: [Group], film: Film) {
-  live rows = groups.map(group => Row {
-    name: group.name,
-    cycles: group.cycles.size,
-    families: group.families(),
-    median: time(group.spread?.median, film),
-    change: change(group, groups[0]),
-    mean: time(group.spread?.mean, film),
-    deviation: time(group.spread?.deviation, film),
+  live medians: List<F64?> = groups.map(group => group.spread?.median)
+  live rows = List.filled_by(groups.size, row => {
+    group = groups[row]
+    Row {
+      name: group.name,
+      cycles: group.cycles.size,
+      families: group.families(),
+      median: time(@medians[row], film),
+      change: change_from_first(@medians, row),
+      mean: time(group.spread?.mean, film),
+      deviation: time(group.spread?.deviation, film),
+    }
   })
 
   live columns = [
@@ -108,11 +111,6 @@ view Figures(groups: [Group], film: Film) {
   live table = data_table.table(@rows, row => row.name, @columns, is_paged: false)
 
   <data_table.Table class="in-pane" table={@table} label="Cycle times"/>
-}
-
-fn change(group: Group, reference: Group) -> Text {
-  if group.treatment == reference.treatment { return "–" }
-  words.percent_change(group.percent_longer_than(reference))
 }
 
 data LeftOutRow {
