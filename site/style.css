@@ -9,10 +9,10 @@
   --glow: #5cf0ae;
 }
 
-[data-fate="divided"] { --fate: light-dark(#0b8560, #5cf0ae); }
-[data-fate="died"] { --fate: light-dark(#c9304a, #ff8f9c); }
-[data-fate="left"] { --fate: light-dark(#9a6200, #ffc86b); }
-[data-fate="reached_end"] { --fate: light-dark(#4b6480, #a9c6ea); }
+[data-outcome="divided"] { --outcome: light-dark(#0b8560, #5cf0ae); }
+[data-outcome="died"] { --outcome: light-dark(#c9304a, #ff8f9c); }
+[data-outcome="left"] { --outcome: light-dark(#9a6200, #ffc86b); }
+[data-outcome="reached_end"] { --outcome: light-dark(#4b6480, #a9c6ea); }
 
 /* Each treatment has a color, from Okabe and Ito's set for color-blind readers. */
 [data-hue="0"] { --hue: light-dark(#00906a, #3fd6a4); }

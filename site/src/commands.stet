@@ -4,20 +4,21 @@ import ./questions
 import ./rules/cell { Frame, Outcome }
 import ./tracking
 
-pub table Fate | label: Str        | key: Str {
+// The four keys that say what became of a cell.
+pub table OutcomeKey | label: Str        | letter: Str {
   divided      | "Divided"         | "d"
   died         | "Died"            | "x"
   left         | "Left the view"   | "l"
   reached_end  | "Reached the end" | "e"
 }
 
-pub type Action = record(Fate) | step(Int) | erase | stop_correcting | undo | redo
+pub type Action = record(OutcomeKey) | step(Int) | erase | stop_correcting | undo | redo
 
 // As a constant, this list stops the proof of the claims in app.stet.
-pub live all: List<Command<Action>> = Fate.all.map(fate => Command {
-  id: Action.record(fate),
-  label: fate.label,
-  keys: fate.key,
+pub live all: List<Command<Action>> = OutcomeKey.all.map(key => Command {
+  id: Action.record(key),
+  label: key.label,
+  keys: key.letter,
 })
   + [
     Command { id: :step(1), label: "Next frame", keys: "right" },
@@ -34,7 +35,7 @@ pub fn focus_display() { Window.focus("frame") }
 
 pub fn run(action: Action) {
   match action {
-    :record(fate) => record(fate)
+    :record(key) => record(key)
     :step(frames) => tracking.step(frames)
     :erase => tracking.erase()
     :stop_correcting => tracking.stop_correcting()
@@ -44,15 +45,15 @@ pub fn run(action: Action) {
 }
 
 // The focus leaves the key, or a Space that was meant for the viewer would press it again.
-pub fn record(fate: Fate) {
+pub fn record(key: OutcomeKey) {
   focus_display()
   outcome =
-    outcome_of(fate, tracking.entry.frame) else return tracking.refuse("Enter the frame first.")
+    outcome_of(key, tracking.entry.frame) else return tracking.refuse("Enter the frame first.")
   questions.record_outcome(outcome)
 }
 
-fn outcome_of(fate: Fate, frame: Frame?) -> Outcome? {
-  match fate {
+fn outcome_of(key: OutcomeKey, frame: Frame?) -> Outcome? {
+  match key {
     :divided => :divided(try frame)
     :died => :died(try frame)
     :left => :left(try frame)

@@ -8,7 +8,7 @@ import ./rules/fixtures { id, pilot }
 
 with test_tabs, Keeper = FakeKeeper {}
 
-test "a frame and a fate that are typed on the list of treatments go to the keypad" {
+test "a frame and an outcome that are typed on the list of treatments go to the keypad" {
   tab = open_with(pilot())
   tab.press_in("Treatment", "right")
   expect (tab.value("Treatment"), display(tab)) == ("0", "35")

@@ -7,13 +7,13 @@ LEGEND = """all('.legend :is(line, path, circle)').map(shape => {
   return [shape.closest('li').textContent, shape.tagName, stroke, fill, strokeWidth, strokeDasharray]
 })"""
 
-# The style rules that paint some element with a treatment's or a fate's color, where it has none.
+# The style rules that paint some element with a treatment's or an outcome's color, where it has none.
 UNPAINTED = """{
   const flatten = parent => [...parent.cssRules ?? []].flatMap(rule => [rule, ...flatten(rule)])
   const rules = [...document.styleSheets].flatMap(flatten).filter(rule => rule.selectorText)
   const lacks = (rule, color) => rule.style.cssText.includes(`var(${color})`)
     && all(rule.selectorText).some(it => !getComputedStyle(it).getPropertyValue(color))
-  rules.filter(rule => lacks(rule, '--hue') || lacks(rule, '--fate')).map(rule => rule.selectorText)
+  rules.filter(rule => lacks(rule, '--hue') || lacks(rule, '--outcome')).map(rule => rule.selectorText)
 }"""
 
 # A box has an outline as strong as its median's, and lets the pointer through to the dots under it.

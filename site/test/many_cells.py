@@ -33,15 +33,15 @@ def grow(last_frame, rng):
 
     def follow(path, born):
         frame = born + max(1, round(rng.gauss(0.2, 0.05) * last_frame))
-        fate = rng.choices(["divided", "died", "left"], [8, 1, 1])[0]
+        ending = rng.choices(["divided", "died", "left"], [8, 1, 1])[0]
         if frame > last_frame:
-            fate = "reached_end"
-        outcome = fate if fate == "reached_end" else {fate: frame}
+            ending = "reached_end"
+        outcome = ending if ending == "reached_end" else {ending: frame}
         cells.append({"family": len(families), "path": path, "outcome": outcome, "note": ""})
         if path:
-            last_seen = {"reached_end": last_frame, "left": frame - 1}.get(fate, frame)
-            daughters.append((last_seen - born, fate))
-        if fate == "divided":
+            last_seen = {"reached_end": last_frame, "left": frame - 1}.get(ending, frame)
+            daughters.append((last_seen - born, ending))
+        if ending == "divided":
             follow(path + "a", frame)
             follow(path + "b", frame)
 
@@ -61,7 +61,7 @@ def four_decimals(share):
 def expected_rows(daughters):
     ages, endings = sorted(age for age, _ in daughters), collections.Counter(daughters)
     divided, died, waiting = Fraction(0), Fraction(0), Fraction(1)
-    for age in sorted({age for age, fate in daughters if fate in ("divided", "died")}):
+    for age in sorted({age for age, ending in daughters if ending in ("divided", "died")}):
         n, d, x = len(ages) - bisect.bisect_left(ages, age), endings[age, "divided"], endings[age, "died"]
         divided, died = divided + waiting * d / n, died + waiting * x / n
         waiting *= Fraction(n - d - x, n)

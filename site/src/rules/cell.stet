@@ -82,8 +82,8 @@ pub spec fn Cell.note_at(self, path: [Side]) -> Text? { @at(path)?.note }
 
 pub spec fn Cell.is_blank(self) -> Bool { @outcome is :unfinished and @note.is_empty() }
 
-// Whether this cell has the other's outcome, and just her descendants, down to their notes.
-pub spec fn Cell.has_fate_of(self, other: Cell) -> Bool {
+// A cell's future is her outcome and her descendants, down to their notes.
+pub spec fn Cell.has_future_of(self, other: Cell) -> Bool {
   @outcome == other.outcome and identical(@daughters, other.daughters)
 }
 
@@ -254,7 +254,7 @@ pub fn Cell.graft(edit self, path: [Side], born: Frame, donor: Cell) {
     if (old self).ends_by(last) and donor.ends_by(last) { @ends_by(last) }
   }
 
-  claim @at(path) is some(cell) and cell.has_fate_of(donor)
+  claim @at(path) is some(cell) and cell.has_future_of(donor)
 
   // Only her outcome and her descendants differ.
   claim every other: [Side] {

@@ -274,7 +274,7 @@ pub fn Experiment.swap(edit self, one: CellId, other: CellId) fails SwapRefusal 
   @families[first.position].founder.graft(one.path, start, second.cell)
   @families[second.position].founder.graft(other.path, start, first.cell)
   prove @families[first.position].founder.at(one.path) is some(cell)
-    and cell.has_fate_of(second.cell)
+    and cell.has_future_of(second.cell)
   prove @families[first.position].founder.birth_at(one.path, start) == first.born
   prove @families[second.position].founder.birth_at(other.path, start) == second.born
 }

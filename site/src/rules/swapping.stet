@@ -50,7 +50,7 @@ spec fn has_taken_over(
       if to.number == taker.family and from.number == giver.family {
         to.founder.at(taker.path) is some(now)
           and from.founder.at(giver.path) is some(was)
-          and now.has_fate_of(was)
+          and now.has_future_of(was)
       }
     }
   }
@@ -97,18 +97,18 @@ pub proof fn swaps_back(
   prove every i, was in original.families { identical(twice.families[i].founder, was.founder) } by {
     now = twice.families[i].founder
     prove every path: [Side] { agree_at(now, was.founder, path) } by {
-      same_fate_same_line(now, was.founder, one.path, path)
-      same_fate_same_line(now, was.founder, other.path, path)
+      same_future_same_line(now, was.founder, one.path, path)
+      same_future_same_line(now, was.founder, other.path, path)
     }
 
     same_cells_same_tree(now, was.founder, original.settings.film.first_frame)
   }
 }
 
-proof fn same_fate_same_line(one: Cell, other: Cell, top: [Side], path: [Side]) {
+proof fn same_future_same_line(one: Cell, other: Cell, top: [Side], path: [Side]) {
   claim if one.at(top) is some(now)
       and other.at(top) is some(was)
-      and now.has_fate_of(was)
+      and now.has_future_of(was)
       and top.is_prefix_of(path) {
     one.outcome_at(path) == other.outcome_at(path)
       and (path == top or one.note_at(path) == other.note_at(path))

@@ -22,7 +22,7 @@ test "each line runs from its cell's birth to its end, and has the right mark" {
     "0.0 to 9.1", "9.1 to 33.3", "33.3 to 39.4", "51.5 to 69.7", "51.5 to 100.0", "33.3 to 33.3",
   ]
   expect ["1ba", "1aba", "1abb"].map(
-    it => tab.attribute(css("[aria-label='Cell {it}'] .mark"), "data-fate") else ""
+    it => tab.attribute(css("[aria-label='Cell {it}'] .mark"), "data-outcome") else ""
   ) == ["died", "left", "reached_end"]
   expect tab.texts(css(".scale text")) == ["20", "40", "60", "80", "100"]
   expect tab.count(css("[aria-label='Cell 1bb'][aria-current=true] .open")) == 1

@@ -12,7 +12,7 @@ import ../rules/units { time }
 import ../tracking
 import ../words
 import ./columns { change_from_first, figure, heading }
-import ./fate_charts { FateCharts }
+import ./fates_charts { FatesCharts }
 
 pub view FatesPanel() {
   <section class="sheet">
@@ -73,7 +73,7 @@ view Findings(chosen: Births) {
     </p>
   } else {
     <Summary all={@all}/>
-    <FateCharts all={@all} film={tracking.film} age={fates_fields.age}/>
+    <FatesCharts all={@all} film={tracking.film} age={fates_fields.age}/>
     <AgeField/>
     if fates_fields.age is some(age) {
       <SharesAt all={@all} age={age}/>

@@ -262,9 +262,9 @@ test "frames in which no counted cell was born say what to do" {
 }
 
 // The solid part of a treatment's curve, and then the dashed part.
-fn curve(tab: BrowserTab, fate: Str, hue: Int) -> List<Text> {
+fn curve(tab: BrowserTab, share: Str, hue: Int) -> List<Text> {
   ["solid", "dashed"].map(part => {
-    path = css("[aria-label='Share {fate} by age'] [data-hue='{hue}'] .{part}")
+    path = css("[aria-label='Share {share} by age'] [data-hue='{hue}'] .{part}")
     if tab.count(path) == 0 { "" } else { tab.attribute(path, "d") else "" }
   })
 }
@@ -291,8 +291,8 @@ test "a curve with none left waiting goes on to the end, and one of few cells is
 test "the charts are in the experiment's unit, and mark 50% and the age" {
   tab = open_fates(trial())
   tab.type("Age in frames", "60")
-  for (fate, drug_at) in [("divided", "73.3"), ("died", "80.0")] {
-    chart = "[aria-label='Share {fate} by age']"
+  for (share, drug_at) in [("divided", "73.3"), ("died", "80.0")] {
+    chart = "[aria-label='Share {share} by age']"
     expect tab.texts(css("{chart} .across")) == ["0", "10", "20", "30", "40"]
     expect tab.texts(css("{chart} .up")) == ["0", "25", "50", "75", "100"]
     expect percent(tab, "{chart} .half", "y1") == "50.0"

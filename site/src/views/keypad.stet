@@ -1,7 +1,7 @@
 // The display, the digits and the four keys that say what became of a cell.
 import icons { Icon }
 import widgets/shortcuts
-import ../commands { Fate }
+import ../commands { OutcomeKey }
 import ../tracking
 import ../words
 
@@ -18,8 +18,8 @@ pub view Keypad() {
         <Icon name={icons.delete}/>
       </button>
     </div>
-    <div class="fates">
-      for fate in Fate.all { <FateKey fate={fate}/> }
+    <div class="outcomes">
+      for outcome_key in OutcomeKey.all { <OutcomeButton outcome_key={outcome_key}/> }
     </div>
   </fieldset>
   <Status/>
@@ -55,21 +55,21 @@ view Display() {
 }
 
 // A double click counts once, or its second half would land on the next cell.
-view FateKey(fate: Fate) {
+view OutcomeButton(outcome_key: OutcomeKey) {
   <button
-    data-fate={fate.name}
-    aria-label={fate.label}
-    aria-keyshortcuts={fate.key}
-    on.click={if event.click_count < 2 { commands.record(fate) }}
+    data-outcome={outcome_key.name}
+    aria-label={outcome_key.label}
+    aria-keyshortcuts={outcome_key.letter}
+    on.click={if event.click_count < 2 { commands.record(outcome_key) }}
   >
-    match fate {
+    match outcome_key {
       :divided => <Icon name={icons.git_fork}/>
       :died => <Icon name={icons.x}/>
       :left => <Icon name={icons.arrow_up_right}/>
       :reached_end => <Icon name={icons.arrow_right_to_line}/>
     }
-    <span>{fate.label}</span>
-    <shortcuts.KeyCaps keys={fate.key}/>
+    <span>{outcome_key.label}</span>
+    <shortcuts.KeyCaps keys={outcome_key.letter}/>
   </button>
 }
 

@@ -1,7 +1,7 @@
 .sheet { --chart-height: 15rem; }
 
 .sum { display: flex; justify-content: center; align-items: baseline; gap: clamp(0.2rem, 1.4vw, 1.1rem); }
-.sum span { display: grid; justify-items: center; min-width: 2.75rem; color: var(--fate, inherit); }
+.sum span { display: grid; justify-items: center; min-width: 2.75rem; color: var(--outcome, inherit); }
 .sum b { font-size: clamp(1.3rem, 4vw, 2rem); line-height: 1.2; font-variant-numeric: tabular-nums; }
 .sum small { color: var(--muted-foreground); }
 .sum i { font-size: 1.3rem; font-style: normal; color: var(--muted-foreground); }

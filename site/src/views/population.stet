@@ -62,11 +62,11 @@ view Sum(total: Census) {
   <p class="sum">
     <Term count={total.starting} label="starting"/>
     <i>" + "</i>
-    <Term count={total.divisions} label="divided" data-fate="divided"/>
+    <Term count={total.divisions} label="divided" data-outcome="divided"/>
     <i>" − "</i>
-    <Term count={total.deaths} label="died" data-fate="died"/>
+    <Term count={total.deaths} label="died" data-outcome="died"/>
     <i>" − "</i>
-    <Term count={total.departures} label="left" data-fate="left"/>
+    <Term count={total.departures} label="left" data-outcome="left"/>
     <i>" = "</i>
     <Term count={total.living} label="living" class="total"/>
   </p>

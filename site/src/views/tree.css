@@ -10,7 +10,7 @@ svg { overflow: visible; }
 
 .life, .fork { stroke: var(--hue); stroke-width: 2; stroke-linecap: round; }
 .dot { fill: var(--hue); }
-.mark { fill: none; stroke: var(--fate); stroke-width: 2.2; stroke-linecap: round; stroke-linejoin: round; }
+.mark { fill: none; stroke: var(--outcome); stroke-width: 2.2; stroke-linecap: round; stroke-linejoin: round; }
 .open { stroke: var(--hue); stroke-width: 2; fill: var(--card); }
 .open path { stroke-dasharray: 3 3; }
 

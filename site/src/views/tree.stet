@@ -133,9 +133,9 @@ fn last_seen(life: Life) -> Frame {
 view Mark(outcome: Outcome) {
   match outcome {
     :divided(_) => <circle class="dot" r="3.5"/>
-    :died(_) => <path class="mark" data-fate="died" d="M-4-4 4 4M-4 4 4-4"/>
-    :left(_) => <path class="mark" data-fate="left" d="M0 0 6-6M0-7H7V0"/>
-    :reached_end => <path class="mark" data-fate="reached_end" d="M0-4V4"/>
+    :died(_) => <path class="mark" data-outcome="died" d="M-4-4 4 4M-4 4 4-4"/>
+    :left(_) => <path class="mark" data-outcome="left" d="M0 0 6-6M0-7H7V0"/>
+    :reached_end => <path class="mark" data-outcome="reached_end" d="M0-4V4"/>
     :unfinished => <g class="open"><path d="M0 0H17"/><circle cx="22" r="4.5"/></g>
   }
 }

@@ -8,15 +8,16 @@ import ../rules/units { in_unit }
 import ./chart { Chart }
 import ./curve { Cursor, Curve, DashedSample, Dot, Level, hundredths }
 
+// Which of the shares a chart plots.
 table Plotted | title: Str {
   divided     | "Divided"
   died        | "Died"
 }
 
-pub view FateCharts(all: [Fates], film: Film, age: Frame?) {
+pub view FatesCharts(all: [Fates], film: Film, age: Frame?) {
   <div class="pair">
-    for fate in Plotted.all {
-      <FateChart fate={fate} all={all} film={film} age={age}/>
+    for plotted in Plotted.all {
+      <ShareChart plotted={plotted} all={all} film={film} age={age}/>
     }
   </div>
   <ul class="key">
@@ -30,26 +31,26 @@ pub view FateCharts(all: [Fates], film: Film, age: Frame?) {
   </ul>
 }
 
-view FateChart(fate: Plotted, all: [Fates], film: Film, age: Frame?) {
+view ShareChart(plotted: Plotted, all: [Fates], film: Film, age: Frame?) {
   <Chart
-    label="Share {fate.name} by age"
+    label="Share {plotted.name} by age"
     across={axis.from_zero(in_unit(F64(film.length()), film))}
     across_title="Age in {units.unit(film).name}"
     up={Axis { low: 0.0, high: 100.0, step: 25.0 }}
-    up_title="{fate.title}, in %"
+    up_title="{plotted.title}, in %"
   >
     <line class="half" x1="0" x2="100%" y1="50%" y2="50%"/>
     if age is some(picked) { <Cursor x={x_of(picked, film)}/> }
-    for own in all { <ShareCurve fate={fate} own={own} film={film} age={age}/> }
+    for own in all { <ShareCurve plotted={plotted} own={own} film={film} age={age}/> }
   </Chart>
 }
 
-view ShareCurve(fate: Plotted, own: Fates, film: Film, age: Frame?) {
-  live levels: List<Level> = [Level { from: 0, y: y_of(fate, all_waiting) }]
-    + own.steps.map(step => Level { from: step.tally.age, y: y_of(fate, step.shares) })
+view ShareCurve(plotted: Plotted, own: Fates, film: Film, age: Frame?) {
+  live levels: List<Level> = [Level { from: 0, y: y_of(plotted, all_waiting) }]
+    + own.steps.map(step => Level { from: step.tally.age, y: y_of(plotted, step.shares) })
   live solid_until: Frame? = own.oldest_age(enough_watched)
   live known_until: Frame? = if own.is_settled() { film.length() } else { own.oldest_age(1) }
-  live dot: Dot? = dot_at(age, fate, own, film)
+  live dot: Dot? = dot_at(age, plotted, own, film)
 
   end = @known_until else return
 
@@ -63,15 +64,15 @@ view ShareCurve(fate: Plotted, own: Fates, film: Film, age: Frame?) {
   />
 }
 
-fn dot_at(age: Frame?, fate: Plotted, own: Fates, film: Film) -> Dot? {
+fn dot_at(age: Frame?, plotted: Plotted, own: Fates, film: Film) -> Dot? {
   picked = try age
-  Dot { x: x_of(picked, film), y: y_of(fate, try own.shares_at(picked)), radius: 4.5 }
+  Dot { x: x_of(picked, film), y: y_of(plotted, try own.shares_at(picked)), radius: 4.5 }
 }
 
 fn x_of(age: Frame, film: Film) -> F64 { hundredths(100.0 * F64(age) / F64(film.length())) }
 
-fn y_of(fate: Plotted, shown: Shares) -> F64 {
-  share = match fate {
+fn y_of(plotted: Plotted, shown: Shares) -> F64 {
+  share = match plotted {
     :divided => shown.divided
     :died => shown.died
   }
