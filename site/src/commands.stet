@@ -6,10 +6,10 @@ import ./tracking
 
 // The four keys that say what became of a cell.
 pub table OutcomeKey | label: Str        | letter: Str {
-  divided      | "Divided"         | "d"
-  died         | "Died"            | "x"
-  left         | "Left the view"   | "l"
-  reached_end  | "Reached the end" | "e"
+  divided            | "Divided"         | "d"
+  died               | "Died"            | "x"
+  left               | "Left the view"   | "l"
+  reached_end        | "Reached the end" | "e"
 }
 
 pub type Action = record(OutcomeKey) | step(Int) | erase | stop_correcting | undo | redo

@@ -8,6 +8,7 @@ import ./rules/entry { Digit, Entry }
 import ./rules/experiment { CellId, Experiment, Family }
 import ./rules/lives { Life, Lives }
 import ./rules/settings { Settings }
+import ./rules/swap { swap_cells }
 import ./words
 
 // What the last press of the keypad came to.
@@ -99,12 +100,12 @@ pub fn record(id: CellId, outcome: Outcome) {
 }
 
 // Swapping two like outcomes is a step too, or an Undo meant for it would take back an earlier tap.
-pub fn swap(id: CellId, other: CellId) fails experiment.SwapRefusal {
+pub fn swap_and_follow(one: CellId, other: CellId) fails swap.Refusal {
   var changed = copy library.open
-  changed.swap(id, other)
+  swap_cells(edit changed, one, other)
   save_step(changed)
-  follow(next_branch(@lives.all, id)?.id)
-  @notice = :swapped(id, other)
+  follow(next_branch(@lives.all, one)?.id)
+  @notice = :swapped(one, other)
 }
 
 pub fn start_family(treatment: Size) {

@@ -2,6 +2,7 @@
 import ./rules/births
 import ./rules/cell { Outcome }
 import ./rules/experiment { CellId }
+import ./rules/swap
 
 // This goes after a cell's name.
 pub fn outcome_phrase(outcome: Outcome) -> Text {
@@ -37,13 +38,13 @@ pub fn experiment_refusal(refusal: experiment.Refusal) -> Text {
   }
 }
 
-pub fn swap_refusal(refusal: experiment.SwapRefusal) -> Text {
+pub fn swap_refusal(refusal: swap.Refusal) -> Text {
   match refusal {
     :no_such_cell(id) => cell_refusal(:no_such_cell, id)
     :same_cell(id) => "{id.name()} can't swap with itself, so enter another cell's name."
     :same_line(ancestor, descendant) =>
       "{descendant.name()} descends from {ancestor.name()}, so they can't be swapped."
-    :not_after_birth(giver, outcome, taker, born) => "{giver.name()} {outcome_phrase(outcome)} and {taker.name()} wasn't born until frame {born}, so they can't be swapped."
+    :not_after_birth(one, outcome, other, born) => "{one.name()} {outcome_phrase(outcome)} and {other.name()} wasn't born until frame {born}, so they can't be swapped."
   }
 }
 

@@ -82,11 +82,6 @@ pub spec fn Cell.note_at(self, path: [Side]) -> Text? { @at(path)?.note }
 
 pub spec fn Cell.is_blank(self) -> Bool { @outcome is :unfinished and @note.is_empty() }
 
-// A cell's future is her outcome and her descendants, down to their notes.
-pub spec fn Cell.has_future_of(self, other: Cell) -> Bool {
-  @outcome == other.outcome and identical(@daughters, other.daughters)
-}
-
 // Whether the outcome leaves the events of the daughters that this cell has after their birth.
 pub spec fn Cell.has_room_for(self, outcome: Outcome) -> Bool {
   :divided(frame) = outcome else return true
@@ -109,20 +104,6 @@ pub spec fn Cell.living_at(self, frame: Frame) -> Int {
     :died(at) | :left(at) if at <= frame => 0
     else => 1
   }
-}
-
-// How many cells in this tree have the outcome.
-pub spec fn Cell.count_outcome(self, outcome: Outcome) -> Int {
-  own = Int(@outcome == outcome)
-  if @outcome is not :divided(_) { return own }
-  own + @daughters[0].count_outcome(outcome) + @daughters[1].count_outcome(outcome)
-}
-
-// How many cells in this tree have the note.
-pub spec fn Cell.count_note(self, note: Text) -> Int {
-  own = Int(@note == note)
-  if @outcome is not :divided(_) { return own }
-  own + @daughters[0].count_note(note) + @daughters[1].count_note(note)
 }
 
 // Whether this tree is `whole` as far as it has been followed, apart from the notes.
@@ -230,69 +211,6 @@ pub fn Cell.set_note(edit self, path: [Side], note: Str) fails Refusal {
   }
 }
 
-// Returns a descendant and when she was born, given when this cell was.
-pub fn Cell.find(self, path: [Side], born: Frame) -> (Cell, Frame)? {
-  claim (result is none) == (@at(path) is none)
-  claim if result is some((cell, birth)) {
-    identical(@at(path), some(cell))
-      and birth == @birth_at(path, born)
-      and (cell.outcome.is_after(birth) or not @outcome.is_after(born))
-      and every last: Int { cell.ends_by(last) or not @ends_by(last) }
-  }
-
-  side = path.first() else return (self, born)
-  :divided(frame) = @outcome else return none
-  @daughters[Int(side)].find(path[1..], frame)
-}
-
-// Gives a descendant the outcome and the daughters of `donor`. She keeps her own note.
-pub fn Cell.graft(edit self, path: [Side], born: Frame, donor: Cell) {
-  proved require @at(path) is not none and donor.outcome.is_after(@birth_at(path, born))
-
-  claim @outcome == if path.is_empty() { donor.outcome } else { old @outcome }
-  claim every last: Int {
-    if (old self).ends_by(last) and donor.ends_by(last) { @ends_by(last) }
-  }
-
-  claim @at(path) is some(cell) and cell.has_future_of(donor)
-
-  // Only her outcome and her descendants differ.
-  claim every other: [Side] {
-    path.is_prefix_of(other)
-      or other.is_prefix_of(path)
-      or identical(@at(other), (old self).at(other))
-  }
-
-  claim every other: [Side] {
-    path.is_prefix_of(other) or @outcome_at(other) == (old self).outcome_at(other)
-  }
-
-  claim every other: [Side] {
-    if other == path or not path.is_prefix_of(other) {
-      @note_at(other) == (old self).note_at(other)
-        and @birth_at(other, born) == (old self).birth_at(other, born)
-    }
-  }
-
-  // The tree loses what was hers, and gains what's the donor's.
-  claim (old self).at(path) is some(was) and every outcome: Outcome {
-    @count_outcome(outcome) - (old self).count_outcome(outcome)
-      == donor.count_outcome(outcome) - was.count_outcome(outcome)
-  }
-
-  claim (old self).at(path) is some(was) and every note: Text {
-    @count_note(note) - (old self).count_note(note)
-      == (donor.count_note(note) - Int(donor.note == note))
-        - (was.count_note(note) - Int(was.note == note))
-  }
-
-  if path.first() is some(side) and @outcome is :divided(frame) {
-    @daughters[Int(side)].graft(path[1..], frame, donor)
-  } else {
-    (@outcome, @daughters) = (donor.outcome, copy donor.daughters)
-  }
-}
-
 // Makes every cell that reached the end unfinished.
 pub fn Cell.reopen(edit self) {
   claim every path: [Side] {
@@ -321,4 +239,14 @@ pub fn Cell.latest_frame(self) -> Frame {
   own = @outcome.frame() else 0
   [a, b] = @daughters else return own
   max(own, max(a.latest_frame(), b.latest_frame()))
+}
+
+// Puts a cell together, from parts that have to keep the rules.
+pub fn Cell.from_parts(outcome: Outcome, take note: Text, take daughters: List<Cell>) -> Cell {
+  proved require daughters.size == if outcome is :divided(_) { 2 } else { 0 }
+  proved require if outcome is :divided(frame) {
+    daughters[0].outcome.is_after(frame) and daughters[1].outcome.is_after(frame)
+  }
+
+  Cell { outcome, note, daughters }
 }

@@ -4,7 +4,6 @@ import ./cell { Cell, Frame, Outcome, Side }
 import ./round_trip
 import ./saved
 import ./settings { Film, Settings }
-import ./swapping { can_swap, is_swapped }
 
 // A cell is known by its family's number and its path, and is named as in "3", "3a" and "3ab".
 pub data CellId { family: Size, path: List<Side> = [] }
@@ -43,12 +42,6 @@ pub type Refusal =
   | after_last_frame(last: Frame)
   | event_outside_film(family: Size, frame: Frame)
   | treatment_in_use(name: Text)
-
-pub type SwapRefusal =
-  | no_such_cell(CellId)
-  | same_cell(CellId)
-  | same_line(ancestor: CellId, descendant: CellId)
-  | not_after_birth(giver: CellId, outcome: Outcome, taker: CellId, born: Frame)
 
 // A starting cell is already there in the first frame, so even its own event comes after that.
 pub spec fn Family.fits(self, film: Film) -> Bool {
@@ -244,55 +237,13 @@ pub fn Experiment.set_note(edit self, id: CellId, note: Str) fails Refusal | cel
   @families[position].founder.set_note(id.path, note)
 }
 
-// Two cells trade their outcomes and their descendants, and each keeps her own note.
-pub fn Experiment.swap(edit self, one: CellId, other: CellId) fails SwapRefusal {
-  claim succeeds == can_swap(old self, one, other)
-  claim if fails { identical(self, old self) } else { is_swapped(self, old self, one, other) }
-  claim if succeeds { can_swap(self, one, other) }
+// Replaces the whole tree of the family at this position in the list.
+pub fn Experiment.set_founder(edit self, position: Size, take founder: Cell) {
+  proved require position < @families.size
+  proved require founder.outcome.is_after(@settings.film.first_frame)
+    and founder.ends_by(@settings.film.last_frame)
 
-  // No event or note is lost, and none is invented.
-  claim every outcome: Outcome {
-    @families.sum(it => it.founder.count_outcome(outcome))
-      == (old @families).sum(it => it.founder.count_outcome(outcome))
-  }
-
-  claim every note: Text {
-    @families.sum(it => it.founder.count_note(note))
-      == (old @families).sum(it => it.founder.count_note(note))
-  }
-
-  start = @settings.film.first_frame
-  (first, second) = (@locate(one), @locate(other))
-  proof swapping.ancestor_ends_first(@families[first.position].founder, start, one.path, other.path)
-  proof swapping.ancestor_ends_first(@families[first.position].founder, start, other.path, one.path)
-  if one == other { fail SwapRefusal.same_cell(one) }
-  if other.descends_from(one) { fail SwapRefusal.same_line(one, other) }
-  if one.descends_from(other) { fail SwapRefusal.same_line(other, one) }
-  first.check_gift_to(second)
-  second.check_gift_to(first)
-
-  @families[first.position].founder.graft(one.path, start, second.cell)
-  @families[second.position].founder.graft(other.path, start, first.cell)
-  prove @families[first.position].founder.at(one.path) is some(cell)
-    and cell.has_future_of(second.cell)
-  prove @families[first.position].founder.birth_at(one.path, start) == first.born
-  prove @families[second.position].founder.birth_at(other.path, start) == second.born
-}
-
-// A copy of a cell, with her family's position in the list.
-data Located { id: CellId, position: Size, cell: Cell, born: Frame }
-
-fn Experiment.locate(self, id: CellId) -> Located fails SwapRefusal {
-  position = @position_of(id.family) catch _ { fail SwapRefusal.no_such_cell(id) }
-  (cell, born) = @families[position].founder.find(id.path, @settings.film.first_frame)
-    else fail SwapRefusal.no_such_cell(id)
-  Located { id, position, cell, born }
-}
-
-fn Located.check_gift_to(self, taker: Located) fails SwapRefusal {
-  if not @cell.outcome.is_after(taker.born) {
-    fail SwapRefusal.not_after_birth(@id, @cell.outcome, taker.id, taker.born)
-  }
+  @families[position].founder = founder
 }
 
 // Settings that would strand something that's been recorded are refused. A later last frame reopens

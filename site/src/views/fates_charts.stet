@@ -41,7 +41,9 @@ view ShareChart(plotted: Plotted, all: [Fates], film: Film, age: Frame?) {
   >
     <line class="half" x1="0" x2="100%" y1="50%" y2="50%"/>
     if age is some(picked) { <Cursor x={x_of(picked, film)}/> }
-    for own in all { <ShareCurve plotted={plotted} own={own} film={film} age={age}/> }
+    for own in all {
+      <ShareCurve plotted={plotted} own={own} film={film} age={age}/>
+    }
   </Chart>
 }
 

@@ -45,7 +45,7 @@ view SwapForm(id: CellId, on.close) {
     typed = unicode.trim(@name)
     if typed.is_empty() { return refuse("Enter the other cell's name first.") }
     other = tracking.lives.named(typed) else return refuse("There's no cell named “{typed}”.")
-    tracking.swap(id, other.id) catch why { return refuse(words.swap_refusal(why)) }
+    tracking.swap_and_follow(id, other.id) catch why { return refuse(words.swap_refusal(why)) }
     on.close()
   }
 

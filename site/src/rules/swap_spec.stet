@@ -1,20 +1,21 @@
 // What swapping two cells has to do, and the proof that it can be taken back. None of this is run.
-import ./cell { Cell, Frame, Side }
+import ./cell { Cell, Frame, Outcome, Side }
 import ./experiment { CellId, Experiment, Family }
 import ./round_trip { agree_at, same_cells_same_tree }
 
 // Two different cells can swap if each one's event, if she has one, is after the other's birth.
 pub spec fn can_swap(experiment: Experiment, one: CellId, other: CellId) -> Bool {
-  one != other and can_give(experiment, one, other) and can_give(experiment, other, one)
+  one != other and is_late_enough(experiment, one, other) and is_late_enough(experiment, other, one)
 }
 
-spec fn can_give(experiment: Experiment, giver: CellId, taker: CellId) -> Bool {
+// Whether the one's event, if she has any, is after the other's birth.
+spec fn is_late_enough(experiment: Experiment, one: CellId, other: CellId) -> Bool {
   any from in experiment.families {
     any to in experiment.families {
-      from.number == giver.family
-        and to.number == taker.family
-        and from.founder.outcome_at(giver.path) is some(outcome)
-        and outcome.is_after(to.founder.birth_at(taker.path, experiment.settings.film.first_frame))
+      from.number == one.family
+        and to.number == other.family
+        and from.founder.outcome_at(one.path) is some(outcome)
+        and outcome.is_after(to.founder.birth_at(other.path, experiment.settings.film.first_frame))
     }
   }
 }
@@ -38,22 +39,22 @@ pub spec fn is_swapped(after: Experiment, before: Experiment, one: CellId, other
     }
 }
 
-// Whether the taker has the giver's old outcome, and just her old descendants, with their notes.
-spec fn has_taken_over(
-  after: Experiment,
-  before: Experiment,
-  taker: CellId,
-  giver: CellId,
-) -> Bool {
+// Whether the one has the other's old outcome, and just her old descendants, with their notes.
+spec fn has_taken_over(after: Experiment, before: Experiment, one: CellId, other: CellId) -> Bool {
   every to in after.families {
     every from in before.families {
-      if to.number == taker.family and from.number == giver.family {
-        to.founder.at(taker.path) is some(now)
-          and from.founder.at(giver.path) is some(was)
-          and now.has_future_of(was)
+      if to.number == one.family and from.number == other.family {
+        to.founder.at(one.path) is some(now)
+          and from.founder.at(other.path) is some(was)
+          and has_future_of(now, was)
       }
     }
   }
+}
+
+// A cell's future is her outcome and her descendants, down to their notes.
+pub spec fn has_future_of(one: Cell, other: Cell) -> Bool {
+  one.outcome == other.outcome and identical(one.daughters, other.daughters)
 }
 
 // Whether a path in a family leads to this cell or to one of her descendants.
@@ -63,6 +64,20 @@ spec fn is_in_line(family: Family, path: [Side], id: CellId) -> Bool {
 
 spec fn is_below(family: Family, path: [Side], id: CellId) -> Bool {
   is_in_line(family, path, id) and path != id.path
+}
+
+// How many cells in a tree have the outcome.
+pub spec fn count_outcome(tree: Cell, outcome: Outcome) -> Int {
+  own = Int(tree.outcome == outcome)
+  if tree.outcome is not :divided(_) { return own }
+  own + count_outcome(tree.daughters[0], outcome) + count_outcome(tree.daughters[1], outcome)
+}
+
+// How many cells in a tree have the note.
+pub spec fn count_note(tree: Cell, note: Text) -> Int {
+  own = Int(tree.note == note)
+  if tree.outcome is not :divided(_) { return own }
+  own + count_note(tree.daughters[0], note) + count_note(tree.daughters[1], note)
 }
 
 // An ancestor has divided by the time that her descendant is born, so the two can never swap.
@@ -108,7 +123,7 @@ pub proof fn swaps_back(
 proof fn same_future_same_line(one: Cell, other: Cell, top: [Side], path: [Side]) {
   claim if one.at(top) is some(now)
       and other.at(top) is some(was)
-      and now.has_future_of(was)
+      and has_future_of(now, was)
       and top.is_prefix_of(path) {
     one.outcome_at(path) == other.outcome_at(path)
       and (path == top or one.note_at(path) == other.note_at(path))
