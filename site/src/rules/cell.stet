@@ -45,78 +45,6 @@ pub type Cell {
 
 pub fn Cell.new() -> Cell { Cell {} }
 
-// The descendant that a path leads to.
-pub spec fn Cell.at(self, path: [Side]) -> Cell? {
-  side = path.first() else return self
-  if @outcome is not :divided(_) { return none }
-  @daughters[Int(side)].at(path[1..])
-}
-
-// When that descendant was born, given when this cell was.
-pub spec fn Cell.birth_at(self, path: [Side], born: Frame) -> Frame {
-  side = path.first() else return born
-  :divided(frame) = @outcome else return born
-  @daughters[Int(side)].birth_at(path[1..], frame)
-}
-
-pub spec fn Cell.outcome_at(self, path: [Side]) -> Outcome? { @at(path)?.outcome }
-
-// A descendant's mother is in the tree too, and the descendant was born when she divided.
-pub proof fn born_at_division(founder: Cell, first_frame: Frame, mother: [Side], side: Side) {
-  claim if founder.at(mother + [side]) is not none {
-    founder.outcome_at(mother) == :divided(founder.birth_at(mother + [side], first_frame))
-  }
-}
-
-pub proof fn generations_take_frames(founder: Cell, born: Frame, path: [Side]) {
-  claim if founder.outcome.is_after(born) and founder.at(path) is not none {
-    born + path.size <= max_frame
-  }
-
-  if path.first() is some(side) and founder.outcome is :divided(frame) {
-    generations_take_frames(founder.daughters[Int(side)], frame, path[1..])
-  }
-}
-
-pub spec fn Cell.note_at(self, path: [Side]) -> Text? { @at(path)?.note }
-
-pub spec fn Cell.is_blank(self) -> Bool { @outcome is :unfinished and @note.is_empty() }
-
-// Whether the outcome leaves the events of the daughters that this cell has after their birth.
-pub spec fn Cell.has_room_for(self, outcome: Outcome) -> Bool {
-  :divided(frame) = outcome else return true
-  every daughter in @daughters { daughter.outcome.is_after(frame) }
-}
-
-// Whether no event in this tree is later than `last`.
-pub spec fn Cell.ends_by(self, last: Int) -> Bool {
-  match @outcome {
-    :divided(frame) => frame <= last and @daughters[0].ends_by(last) and @daughters[1].ends_by(last)
-    :died(frame) | :left(frame) => frame <= last
-    :unfinished | :reached_end => true
-  }
-}
-
-// How many cells this one has become by a frame, if it had been born by then.
-pub spec fn Cell.living_at(self, frame: Frame) -> Int {
-  match @outcome {
-    :divided(at) if at <= frame => @daughters[0].living_at(frame) + @daughters[1].living_at(frame)
-    :died(at) | :left(at) if at <= frame => 0
-    else => 1
-  }
-}
-
-// Whether this tree is `whole` as far as it has been followed, apart from the notes.
-pub spec fn Cell.is_start_of(self, whole: Cell) -> Bool {
-  match @outcome {
-    :unfinished => true
-    :divided(_) => @outcome == whole.outcome
-      and @daughters[0].is_start_of(whole.daughters[0])
-      and @daughters[1].is_start_of(whole.daughters[1])
-    else => @outcome == whole.outcome
-  }
-}
-
 // Records or corrects the outcome of a descendant, where `born` is when this cell was born. A
 // division that's moved keeps its descendants, and one that's replaced loses them.
 pub fn Cell.record(edit self, path: [Side], born: Frame, outcome: Outcome) fails Refusal {
@@ -249,4 +177,52 @@ pub fn Cell.from_parts(outcome: Outcome, take note: Text, take daughters: List<C
   }
 
   Cell { outcome, note, daughters }
+}
+
+// The rest of this file is never run. It defines the words that the claims about a tree use.
+
+// The descendant that a path leads to.
+pub spec fn Cell.at(self, path: [Side]) -> Cell? {
+  side = path.first() else return self
+  if @outcome is not :divided(_) { return none }
+  @daughters[Int(side)].at(path[1..])
+}
+
+// When that descendant was born, given when this cell was.
+pub spec fn Cell.birth_at(self, path: [Side], born: Frame) -> Frame {
+  side = path.first() else return born
+  :divided(frame) = @outcome else return born
+  @daughters[Int(side)].birth_at(path[1..], frame)
+}
+
+pub spec fn Cell.outcome_at(self, path: [Side]) -> Outcome? { @at(path)?.outcome }
+
+pub spec fn Cell.note_at(self, path: [Side]) -> Text? { @at(path)?.note }
+
+pub spec fn Cell.is_blank(self) -> Bool { @outcome is :unfinished and @note.is_empty() }
+
+// Whether the outcome leaves the events of the daughters that this cell has after their birth.
+pub spec fn Cell.has_room_for(self, outcome: Outcome) -> Bool {
+  :divided(frame) = outcome else return true
+  every daughter in @daughters { daughter.outcome.is_after(frame) }
+}
+
+// Whether no event in this tree is later than `last`.
+pub spec fn Cell.ends_by(self, last: Int) -> Bool {
+  match @outcome {
+    :divided(frame) => frame <= last and @daughters[0].ends_by(last) and @daughters[1].ends_by(last)
+    :died(frame) | :left(frame) => frame <= last
+    :unfinished | :reached_end => true
+  }
+}
+
+// Whether this tree is `whole` as far as it has been followed, apart from the notes.
+pub spec fn Cell.is_start_of(self, whole: Cell) -> Bool {
+  match @outcome {
+    :unfinished => true
+    :divided(_) => @outcome == whole.outcome
+      and @daughters[0].is_start_of(whole.daughters[0])
+      and @daughters[1].is_start_of(whole.daughters[1])
+    else => @outcome == whole.outcome
+  }
 }

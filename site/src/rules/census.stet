@@ -1,7 +1,7 @@
 // How many cells are living at a frame, and the events that account for them.
 import ./cell { Frame }
 import ./experiment { Experiment }
-import ./lives { Lives }
+import ./lives { Lives, living_at }
 
 pub data Census { starting: Size, divisions: Size, deaths: Size, departures: Size, living: Size }
 
@@ -30,7 +30,7 @@ pub proof fn census_agrees_with_trees(experiment: Experiment, treatment: Size?, 
   claim if Lives(experiment, treatment: treatment) returns lives {
     census(lives, frame).starting == experiment.families.count(it => it.is_in(treatment))
       and census(lives, frame).living == experiment.families.sum(it => if it.is_in(treatment) {
-        it.founder.living_at(frame)
+        living_at(it.founder, frame)
       } else {
         0
       })

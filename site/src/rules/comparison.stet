@@ -1,5 +1,5 @@
 // What there is to compare for each treatment.
-import ./cell { Side, born_at_division, generations_take_frames, max_frame }
+import ./cell { Cell, Frame, Side, max_frame }
 import ./cycles { Cycle, LeftOut, Sisters, are_sisters, has_cycle }
 import ./experiment { Experiment }
 import ./lives { Life, Lives, has_every_cell, is_recorded }
@@ -134,5 +134,22 @@ proof fn pair_is_listed(lives: [Life], experiment: Experiment, treatment: Size, 
     family.founder.at(mother.path + [:a]) is none or family.founder.at(mother.path) is not none
   } by {
     born_at_division(family.founder, experiment.settings.film.first_frame, mother.path, :a)
+  }
+}
+
+// A descendant's mother is in the tree too, and the descendant was born when she divided.
+pub proof fn born_at_division(founder: Cell, first_frame: Frame, mother: [Side], side: Side) {
+  claim if founder.at(mother + [side]) is not none {
+    founder.outcome_at(mother) == :divided(founder.birth_at(mother + [side], first_frame))
+  }
+}
+
+pub proof fn generations_take_frames(founder: Cell, born: Frame, path: [Side]) {
+  claim if founder.outcome.is_after(born) and founder.at(path) is not none {
+    born + path.size <= max_frame
+  }
+
+  if path.first() is some(side) and founder.outcome is :divided(frame) {
+    generations_take_frames(founder.daughters[Int(side)], frame, path[1..])
   }
 }

@@ -31,6 +31,16 @@ pub spec fn surplus(lives: [Life], frame: Frame) -> Int {
     + lives.count(it => it.has_left_by(frame))
 }
 
+// How many cells one has become by a frame, if it had been born by then.
+pub spec fn living_at(cell: Cell, frame: Frame) -> Int {
+  match cell.outcome {
+    :divided(at) if at <= frame =>
+      living_at(cell.daughters[0], frame) + living_at(cell.daughters[1], frame)
+    :died(at) | :left(at) if at <= frame => 0
+    else => 1
+  }
+}
+
 // Whole families, each with a mother first, then daughter a's line and then daughter b's.
 pub type Lives { pub readonly all: List<Life> }
   claim every frame: Frame { surplus(@all, frame) == 0 }
@@ -90,7 +100,7 @@ pub fn Lives.new(experiment: Experiment, treatment: Size? = none) -> Lives {
     if frame >= experiment.settings.film.first_frame {
       result.all.count(it => it.is_living_at(frame))
         == experiment.families.sum(it => if it.is_in(treatment) {
-          it.founder.living_at(frame)
+          living_at(it.founder, frame)
         } else {
           0
         })
@@ -133,7 +143,7 @@ fn line_of(cell: Cell, id: CellId, treatment: Size, born: Frame) -> List<Life> {
   claim every frame: Frame {
     result.count(it => it.has_started_by(frame)) == Int(id.path.size == 0 and born <= frame)
       and result.count(it => it.is_living_at(frame))
-        == if born <= frame { cell.living_at(frame) } else { 0 }
+        == if born <= frame { living_at(cell, frame) } else { 0 }
   }
 
   // Each life is the cell that its path leads to, and was born when its mother divided.
