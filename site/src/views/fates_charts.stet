@@ -48,8 +48,7 @@ view ShareChart(plotted: Plotted, all: [Fates], film: Film, age: Frame?) {
 }
 
 view ShareCurve(plotted: Plotted, own: Fates, film: Film, age: Frame?) {
-  live levels: List<Level> = [Level { from: 0, y: y_of(plotted, all_waiting) }]
-    + own.steps.map(step => Level { from: step.tally.age, y: y_of(plotted, step.shares) })
+  live levels = levels_of(plotted, own)
   live solid_until: Frame? = own.oldest_age(enough_watched)
   live known_until: Frame? = if own.is_settled() { film.length() } else { own.oldest_age(1) }
   live dot: Dot? = dot_at(age, plotted, own, film)
@@ -64,6 +63,16 @@ view ShareCurve(plotted: Plotted, own: Fates, film: Film, age: Frame?) {
     x_of={it => x_of(it, film)}
     dot={@dot}
   />
+}
+
+// Joining these with `+` was measured to slow the later listing of a very deep tree, in Chromium.
+fn levels_of(plotted: Plotted, own: Fates) -> List<Level> {
+  var levels: List<Level> = [Level { from: 0, y: y_of(plotted, all_waiting) }]
+  for step in own.steps {
+    levels.push(Level { from: step.tally.age, y: y_of(plotted, step.shares) })
+  }
+
+  levels
 }
 
 fn dot_at(age: Frame?, plotted: Plotted, own: Fates, film: Film) -> Dot? {
