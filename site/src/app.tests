@@ -1,11 +1,31 @@
 import test_tabs { css, wait }
 import ./driving {
-  FakeKeeper, change_setting, display, notice, open_page, open_with, prompt, reload, tap,
+  FakeKeeper, change_setting, display, notice, open_page, open_with, prompt, reload, rows, tap,
 }
 import ./lasting { Keeper }
 import ./rules/fixtures { empty, vehicle_pairs }
 
 with test_tabs, Keeper = FakeKeeper {}
+
+test "the example in README.md leads from a new experiment to a cycle time" {
+  tab = open_page()
+  tab.click("Set up my own experiment")
+  expect (tab.value("First frame"), tab.value("Treatment 1")) == ("1", "Control")
+  for (field, text) in [("Name", "HeLa"), ("Last frame", "100"), ("Minutes per frame", "30")] {
+    tab.type(field, text)
+  }
+
+  tab.click("Create")
+  tab.click("Add a starting cell in Control")
+  expect prompt(tab) == "Go to frame 1 and follow 1, a starting cell."
+  tap(tab, 10, "Divided")
+  expect prompt(tab) == "Stay at frame 10 and follow 1a, the first daughter of 1."
+  tap(tab, 40, "Divided")
+  for _ in 0..2 { tab.click("Reached the end") }
+  expect prompt(tab) == "Go back to frame 10 and follow 1b, the second daughter of 1."
+  tab.click("Treatments")
+  expect rows(tab, "Cycle times") == ["Control | 1 | 1 | 15.0 h | – | 15.0 h | –"]
+}
 
 test "a division leads to its first daughter, and her end leads back to the second" {
   tab = open_page()
