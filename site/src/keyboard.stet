@@ -8,7 +8,7 @@ import ./rules/entry { Digit }
 import ./tracking
 
 // The parts of the page that listen for keys. A press reaches the innermost one first, and then the
-// page. But the three controls settle what they have a rule for, so the page never hears of that.
+// page, unless a control has already said who takes it.
 pub table Part    | is_control: Bool {
   page            | false
   keypad          | false

@@ -65,8 +65,7 @@ pub fn delete_open() {
   start_afresh()
 }
 
-// When the person opens or deletes an experiment, nothing that she had typed or picked carries
-// over.
+// Once the person opens or deletes an experiment, nothing that she typed or picked carries over.
 fn start_afresh() {
   tracking.start_afresh()
   fates_fields.reset()

@@ -288,6 +288,12 @@ test "a curve with none left waiting goes on to the end, and one of few cells is
   expect curve(tab, "divided", 0) == ["", "M0 100H30.3V50H40.4V0H100"]
 }
 
+test "a curve that's in sight is drawn again when only its scale changes" {
+  tab = open_fates(trial())
+  change_setting(tab, "First frame", "0")
+  expect curve(tab, "died", 1) == ["M0 100H10V80H10", "M10 80H60V80H80"]
+}
+
 test "the charts are in the experiment's unit, and mark 50% and the age" {
   tab = open_fates(trial())
   tab.type("Age in frames", "60")

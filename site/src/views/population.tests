@@ -1,5 +1,5 @@
 import test_tabs { BrowserTab, css }
-import ../driving { FakeKeeper, open_with, percent, rows, tap }
+import ../driving { FakeKeeper, change_setting, open_with, percent, rows, tap }
 import ../lasting { Keeper }
 import ../rules/fixtures { empty, pilot, trial }
 
@@ -42,6 +42,13 @@ test "a curve is solid throughout once its cells are finished, and no cells have
   expect dashes(tab, 1).starts_with("M100 ")
   expect rows(tab, "Living cells")
     == ["Control | 2 | 5 | 1 | 2 | 4", "Drug | 3 | 3 | 2 | 0 | 4", "Taxol | 0 | 0 | 0 | 0 | 0"]
+}
+
+test "a curve that's in sight is drawn again when its scale changes" {
+  tab = open_with(pilot())
+  tab.click("Living count")
+  change_setting(tab, "First frame", "0")
+  expect dashes(tab, 1) == "M80 50H90V62.5H100V75H100"
 }
 
 test "the count follows the keypad, down to none" {
